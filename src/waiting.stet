@@ -1,6 +1,6 @@
 // Decides which readers have had their time to continue, and adds those up.
 import time { Date }
-import ./counts { Cohort, Episode }
+import ./counts { Cohort, Episode, EpisodeNumber, Series }
 
 pub type Days = Int where it >= 0
 
@@ -65,4 +65,22 @@ pub fn tally(episode: Episode, cutoff: Cutoff) -> Tally {
   }
 
   total
+}
+
+// A series as the statistics see it, with its episodes in order.
+pub data Evidence { name: Text, genre: Text, episodes: List<TalliedEpisode> }
+
+pub data TalliedEpisode { number: EpisodeNumber, tally: Tally }
+
+pub fn evidence(series: Series, cutoff: Cutoff) -> Evidence {
+  episodes = series.episodes.map((number, episode) => TalliedEpisode {
+    number,
+    tally: tally(episode, cutoff),
+  })
+
+  Evidence {
+    name: series.name,
+    genre: series.genre,
+    episodes: episodes.sorted_by(episode => episode.number),
+  }
 }

@@ -42,3 +42,16 @@ test "each week is judged by itself, in any order" {
   ]
   expect tally_of(rows, "2026-12-07") == Tally { continued: 22, lost: 8, waiting: 400 }
 }
+
+test "a series' episodes are tallied in order" {
+  catalog = counts.read("""
+    series,genre,episode,week,started,continued,next_released
+    Moth,fantasy,10,2026-11-09,7,0,
+    Moth,fantasy,9,2026-11-02,10,7,2026-11-09
+    """)
+  expect evidence(catalog["Moth"], Cutoff { as_of: date("2027-01-04"), wait_days: 14 }).episodes
+    == [
+      TalliedEpisode { number: 9, tally: Tally { continued: 7, lost: 3 } },
+      TalliedEpisode { number: 10, tally: Tally { waiting: 7 } },
+    ]
+}

@@ -1,0 +1,90 @@
+// Learns each genre's typical retention, from the first episode on.
+import ./beta { Beta }
+import ./counts { EpisodeNumber }
+import ./fit
+import ./waiting { Evidence, Tally }
+
+// Retention changes fastest at the start, where there's also the most evidence. Later episodes
+// share a pattern with their neighbors.
+pub table Stage | episodes: Str {
+  first         | "1"
+  second        | "2"
+  third         | "3"
+  early         | "4-5"
+  middle        | "6-9"
+  late          | "10-19"
+  ongoing       | "20+"
+}
+
+table stage_of(number: EpisodeNumber) -> Stage {
+  1       => :first
+  2       => :second
+  3       => :third
+  4..=5   => :early
+  6..=9   => :middle
+  10..=19 => :late
+  else    => :ongoing
+}
+
+// The share of readers who typically continue, for each of the stages in order.
+pub type Pattern { stages: List<Beta> }
+
+pub fn Pattern.at_stage(self, stage: Stage) -> Beta { @stages[Int(stage)] }
+
+pub fn Pattern.at_episode(self, number: EpisodeNumber) -> Beta { @at_stage(stage_of(number)) }
+
+// With fewer series than this, a genre's pattern would mostly be each one's own counts, and a lucky
+// series would be pulled toward its own luck.
+const min_series_for_genre = 3
+
+// One stage's episodes that have settled readers, and how many series they come from.
+data Pool { tallies: List<Tally> = [], series: Int = 0 }
+
+fn pool_of(all_series: [Evidence], stage: Stage) -> Pool {
+  var pool = Pool {}
+  for series in all_series {
+    size_before = pool.tallies.size
+    for episode in series.episodes {
+      if stage_of(episode.number) == stage and episode.tally.settled() > 0 {
+        pool.tallies.push(episode.tally)
+      }
+    }
+
+    if pool.tallies.size > size_before { pool.series += 1 }
+  }
+
+  pool
+}
+
+// Each stage starts from the one before it, and keeps that one's pattern if no series has got this
+// far. The first starts from thinking every share equally likely.
+fn learn_platform(all_series: [Evidence]) -> Pattern {
+  var stages = List<Beta>(), latest = Beta { kept: 1.0, lost: 1.0 }
+  for stage in Stage.all {
+    latest = fit.pattern(pool_of(all_series, stage).tallies, latest)
+    stages.push(latest)
+  }
+
+  Pattern { stages }
+}
+
+fn learn_genre(members: [Evidence], platform: Pattern) -> Pattern {
+  stages = Stage.all.map(stage => {
+    pool = pool_of(members, stage)
+    broader = platform.at_stage(stage)
+    if pool.series < min_series_for_genre { broader } else { fit.pattern(pool.tallies, broader) }
+  })
+
+  Pattern { stages }
+}
+
+// Returns a pattern for every genre that these series have.
+pub fn learn(all_series: [Evidence]) -> Map<Text, Pattern> {
+  platform = learn_platform(all_series)
+  var patterns = Map<Text, Pattern>()
+  for genre, members in all_series.group_by(series => series.genre) {
+    patterns[genre] = learn_genre(members, platform)
+  }
+
+  patterns
+}

@@ -1,0 +1,42 @@
+import ./samples
+
+test stage_of {
+  1    => :first
+  2    => :second
+  3    => :third
+  4    => :early
+  5    => :early
+  6    => :middle
+  9    => :middle
+  10   => :late
+  19   => :late
+  20   => :ongoing
+  9999 => :ongoing
+}
+
+fn two_genres() -> List<Evidence> {
+  samples.genre("comedy", [50, 80, 90]) + samples.genre("mystery", [70, 75, 95])
+}
+
+test "each genre gets its own pattern" {
+  patterns = learn(two_genres())
+  for (genre, shares) in [("comedy", [0.5, 0.8, 0.9]), ("mystery", [0.7, 0.75, 0.95])] {
+    for at, share in shares {
+      expect patterns[genre].at_episode(at + 1).mean().is_near(share, 0.01)
+    }
+  }
+}
+
+test "a genre uses the platform's pattern until three of its series have evidence" {
+  lucky = samples.series("Lucky", "western", [(50, 50)])
+  unread = samples.series("Unread", "western", [(0, 0)])
+  too_few = two_genres() + [lucky, lucky, unread]
+  expect learn(too_few)["western"] == learn_platform(too_few)
+  expect learn(too_few + [lucky])["western"].at_episode(1).mean() > 0.8
+}
+
+test "episodes that no series has reached take the last pattern that was learned" {
+  platform = learn_platform(two_genres())
+  expect platform.at_episode(3).mean().is_near(0.925, 0.01)
+  expect platform.at_episode(each(4, 9, 500)) == platform.at_episode(3)
+}
