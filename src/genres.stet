@@ -27,7 +27,7 @@ table stage_of(number: EpisodeNumber) -> Stage {
 }
 
 // The share of readers who typically continue, for each of the stages in order.
-pub type Pattern { stages: List<Beta> }
+pub data Pattern { stages: List<Beta> } where stages.size == Stage.all.size
 
 pub fn Pattern.at_stage(self, stage: Stage) -> Beta { @stages[Int(stage)] }
 

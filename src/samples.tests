@@ -1,4 +1,6 @@
 // Made-up series for the other tests.
+import ./beta { Beta }
+import ./genres { Pattern }
 import ./waiting { Evidence, TalliedEpisode, Tally }
 
 // A series whose episodes, from the first on, had these numbers of (started, continued).
@@ -20,4 +22,10 @@ pub fn genre(name: Str, percents: [Int]) -> List<Evidence> {
     counts = percents.map(percent => (1000, 10 * percent + (i % 5 - 2) * (100 - percent)))
     series("{name} {i}", name, counts)
   })
+}
+
+// A genre in which 60% of readers go on from the first episode, and more from each later stage.
+pub fn typical() -> Pattern {
+  stages = [(15, 10), (32, 8), (72, 8), (141, 9), (192, 8), (194, 6), (196, 4)]
+  Pattern { stages: stages.map(((kept, lost)) => Beta { kept: F64(kept), lost: F64(lost) }) }
 }

@@ -1,0 +1,71 @@
+// Scores a series by the share of new readers who will reach its tenth episode.
+import ./beta { Beta }
+import ./genres { Pattern }
+import ./waiting { Evidence, TalliedEpisode }
+
+// Every series is measured over the same stretch, so being short or long is no advantage.
+pub const goal_episode = 10
+
+// How sure we have to be that a series is at least as good as its score.
+const confidence = 0.95
+
+// Scores are whole numbers, so that two which print the same are tied.
+pub type Thousandths = Int where 0 <= it < 1000
+
+pub data Score {
+  cautious: Thousandths,  // The chart is ranked by this.
+  expected: F64,
+}
+
+// The episodes on the way to the goal for which some reader's wait has ended.
+pub fn measured_episodes(series: Evidence) -> List<TalliedEpisode> {
+  series.episodes.filter(episode => episode.number < goal_episode and episode.tally.settled() > 0)
+}
+
+// The share who continue past all of these episodes, taken as independent. A product of betas isn't
+// a beta, so this is the one with the same mean and variance. Nothing here subtracts numbers that
+// are nearly equal, since a large audience's variance would be lost in the rounding.
+fn through_all(episodes: [Beta]) -> Beta {
+  var kept = 1.0, lost = 0.0, relative_variance = 0.0
+  for episode in episodes {
+    lost += kept * episode.lost / episode.strength()
+    kept *= episode.mean()
+    relative_variance += (1.0 + relative_variance) * episode.lost
+      / (episode.kept * (episode.strength() + 1.0))
+  }
+
+  strength = lost / (kept * relative_variance) - 1.0
+  Beta { kept: kept * strength, lost: lost * strength }
+}
+
+// The most thousandths that we're confident the share is above.
+fn lower_bound(belief: Beta) -> Thousandths {
+  var sure = 0, unsure = 1000
+  while unsure - sure > 1 {
+    middle = (sure + unsure) / 2
+    share = F64(middle) / 1000.0
+
+    // The first test is Markov's inequality. It settles the beliefs with a vanishing mean, whose
+    // weights are too large for lgamma's differences to be accurate.
+    if belief.mean() >= confidence * share and belief.chance_above(share) >= confidence {
+      sure = middle
+    } else {
+      unsure = middle
+    }
+  }
+
+  sure
+}
+
+// Each episode's counts are pulled toward the genre's pattern. An episode that readers haven't
+// reached keeps that pattern, with all of its uncertainty.
+pub fn score(series: Evidence, typical: Pattern) -> Score {
+  var beliefs = List.filled_by(goal_episode - 1, at => typical.at_episode(at + 1))
+  for episode in measured_episodes(series) {
+    edit belief = beliefs[episode.number - 1]
+    belief = belief.after(episode.tally.continued, episode.tally.lost)
+  }
+
+  reach = through_all(beliefs)
+  Score { cautious: lower_bound(reach), expected: reach.mean() }
+}

@@ -1,0 +1,75 @@
+import random
+import ./samples
+
+fn cautious(counts: [(Int, Int)]) -> Int {
+  score(samples.series("Moth", "comedy", counts), samples.typical()).cautious
+}
+
+test "a bound is rounded down to a thousandth" {
+  // The chance that Beta(n, 1) is below x is x^n, so the bound is 0.05^(1/n).
+  expect lower_bound(Beta { kept: 2.0, lost: 1.0 }) == 223
+  expect lower_bound(Beta { kept: 10.0, lost: 1.0 }) == 741
+  expect lower_bound(Beta { kept: 1e9, lost: 1.0 }) == 999
+  expect lower_bound(Beta { kept: 1.0, lost: 1e90 }) == 0
+}
+
+test "betas that multiply to a beta give exactly that one" {
+  product = through_all([Beta { kept: 3.0, lost: 2.0 }, Beta { kept: 5.0, lost: 4.0 }])
+  expect product.kept.is_near(3.0, 1e-12) and product.lost.is_near(6.0, 1e-12)
+}
+
+test "the true share is above the bound 95 times in 100" {
+  weights = [(6, 4), (16, 4), (9, 1), (19, 1), (19, 1), (29, 1), (29, 1), (29, 1), (29, 1)]
+  beliefs = weights.map(((kept, lost)) => Beta { kept: F64(kept), lost: F64(lost) })
+  bound = F64(lower_bound(through_all(beliefs))) / 1000.0
+
+  var rng = random.new(7), above = 0
+  for _ in 0..4000 {
+    var share = 1.0
+    for (kept, lost) in weights {
+      share *= List.filled_by(kept + lost - 1, _ => rng.float()).sorted_by(x => x)[kept - 1]
+    }
+
+    if share > bound { above += 1 }
+  }
+
+  expect 3760 <= above <= 3840
+}
+
+test "a huge audience is scored by its own counts, up to the goal" {
+  counts = List.filled(9, (10_000_000_000, 9_000_000_000))
+  found = score(samples.series("Moth", "comedy", counts + [(5000, 0)]), samples.typical())
+  expect found.cautious == 387  // 0.9^9 is 0.38742.
+  expect found.expected.is_near(0.38742, 1e-5)
+}
+
+test "the best and worst possible counts have scores" {
+  expect cautious(List.filled(9, (10_000_000_000, 10_000_000_000))) == 999
+  expect cautious(List.filled(9, (10_000_000_000, 0))) == 0
+}
+
+test "a handful of lucky readers doesn't beat a large audience that stays" {
+  proven = [(5000, 3500), (3500, 2975), (2975, 2740)]
+  expect cautious(List.filled(9, (5, 5))) < cautious(proven)
+}
+
+test "the same good shares score higher with more readers behind them" {
+  found = [10, 100, 1000].map(n => cautious([(n, n * 8 / 10), (n, n * 9 / 10)]))
+  expect found[0] < found[1] < found[2]
+}
+
+test "a good newcomer beats an ordinary veteran" {
+  veteran = [60, 80, 90, 94, 94, 96, 96, 96, 96].map(percent => (100_000, 1000 * percent))
+  expect cautious([(150, 120), (120, 108)]) > cautious(veteran)
+}
+
+type Sample = List<(u8, u8)> where 1 <= it.size <= 9
+
+test "a reader who stays never scores lower than one who leaves" (sample: Sample, pick: u8) {
+  var counts = sample.map(((continued, lost)) => (Int(continued) + lost, Int(continued)))
+  at = Int(pick) % counts.size
+  counts[at].0 += 1
+  if_left = cautious(counts)
+  counts[at].1 += 1
+  expect cautious(counts) >= if_left
+}
