@@ -1,0 +1,49 @@
+// Finds the episodes where unusually many readers leave.
+import ./beta { Beta }
+import ./counts { EpisodeNumber }
+import ./genres { Pattern }
+import ./waiting { Evidence, Tally }
+
+// A large audience makes even a trivial difference certain, so a drop also has to be big. It's
+// measured in odds because a share can't double where most readers already leave.
+const unusual_odds = 2.0
+
+// A platform has thousands of episodes, so this is stricter than the scores' confidence.
+const confidence = 0.99
+
+pub data Drop {
+  series: Text,
+  episode: EpisodeNumber,
+  readers: Int,  // This counts only those whose wait has ended.
+  lost: Int,
+  typical_loss: F64,
+}
+
+fn is_drop(tally: Tally, typical: Beta) -> Bool {
+  // An episode is never blamed unless readers really left it.
+  claim if result { tally.lost > 0 }
+
+  if tally.lost == 0 { return false }
+  unusually_few_continue = typical.kept / (typical.kept + unusual_odds * typical.lost)
+  belief = typical.after(tally.continued, tally.lost)
+  1.0 - belief.chance_above(unusually_few_continue) >= confidence
+}
+
+// This looks at every episode, including those past the ones that are scored.
+pub fn find(series: Evidence, pattern: Pattern) -> List<Drop> {
+  var found = List<Drop>()
+  for episode in series.episodes {
+    typical = pattern.at_episode(episode.number)
+    if is_drop(episode.tally, typical) {
+      found.push(Drop {
+        series: series.name,
+        episode: episode.number,
+        readers: episode.tally.settled(),
+        lost: episode.tally.lost,
+        typical_loss: typical.lost / typical.strength(),
+      })
+    }
+  }
+
+  found
+}

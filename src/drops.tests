@@ -1,0 +1,55 @@
+import ./genres
+import ./samples
+
+fn flagged(counts: [(Int, Int)]) -> List<Int> {
+  find(samples.series("Moth", "comedy", counts), samples.typical()).map(drop => drop.episode)
+}
+
+test "a drop is reported with its counts and what's typical" {
+  series = samples.series("Moth", "comedy", [(1000, 600), (600, 480), (480, 240), (240, 225)])
+  expect find(series, samples.typical())
+    == [Drop { series: "Moth", episode: 3, readers: 480, lost: 240, typical_loss: 0.1 }]
+}
+
+test "a loss that's normal for a first episode is a drop in a later one" {
+  expect flagged([(1000, 600), (1000, 600), (1000, 600)]) == [2, 3]
+}
+
+test "episodes past the scored ones are looked at too" {
+  expect flagged(List.filled(29, (1000, 970)) + [(1000, 800)]) == [30]
+}
+
+test "a handful of unlucky readers doesn't get an episode flagged" {
+  expect flagged(List.filled(30, (4, 0))) == []
+}
+
+test "a huge audience has to leave at twice the typical odds" {
+  // Typically 2 leave the first episode for every 3 who stay, so the line is at 4 for every 3.
+  expect flagged([(7_000_000, 3_010_000)]) == []
+  expect flagged([(7_000_000, 2_990_000)]) == [1]
+}
+
+test "readers who are still waiting make no drop" {
+  expect not is_drop(Tally { waiting: 1_000_000 }, Beta { kept: 1.9, lost: 0.1 })
+}
+
+test "an episode that does as well as its genre is never flagged" (
+  continued: u16,
+  lost: u16,
+  typically_kept: u8,
+  typically_lost: u8,
+) {
+  typical = Beta { kept: F64(typically_kept) + 1.0, lost: F64(typically_lost) + 1.0 }
+  if is_drop(Tally { continued, lost }, typical) {
+    expect F64(continued) / F64(Int(continued) + lost) < typical.mean()
+  }
+}
+
+test "a drop stands out in a small genre, though it helped to shape the pattern" {
+  all_series = [900, 910, 890, 400].map(continued => {
+    samples.series("{continued}", "comedy", [(1000, continued)])
+  })
+
+  pattern = genres.learn(all_series)["comedy"]
+  expect all_series.flat_map(series => find(series, pattern)).map(drop => drop.series) == ["400"]
+}
