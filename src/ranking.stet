@@ -1,0 +1,62 @@
+// Puts scored series in order. Equal scores share a rank, and the ranks that they use up are
+// skipped, as in 1, 2, 2, 4.
+import ./scores { Score }
+
+pub data Entry {
+  series: Text,
+  genre: Text,
+  score: Score,
+  episodes: Int,  // how many of the scored episodes have evidence
+  readers: Int,   // the most settled readers that any of those has
+}
+
+pub data Place { rank: Int, is_tied: Bool, entry: Entry }
+
+// Finds an entry's place among entries that are in order, best first.
+fn place_of(entry: Entry, in_order: [Entry]) -> Place {
+  proved require every i in 0..in_order.size {
+    every j in i..in_order.size { in_order[i].score.cautious >= in_order[j].score.cautious }
+  }
+
+  claim identical(result.entry, entry)
+  claim result.rank == 1 + in_order.count(other => other.score.cautious > entry.score.cautious)
+  claim result.is_tied
+    == (in_order.count(other => other.score.cautious == entry.score.cautious) > 1)
+
+  above = in_order.partition_point(other => other.score.cautious > entry.score.cautious)
+  at_least = in_order.partition_point(other => other.score.cautious >= entry.score.cautious)
+  prove in_order[..above].count(other => other.score.cautious > entry.score.cautious) == above
+  prove in_order[above..].count(other => other.score.cautious > entry.score.cautious) == 0
+  prove in_order[..above].count(other => other.score.cautious == entry.score.cautious) == 0
+  prove in_order[above..at_least].count(other => other.score.cautious == entry.score.cautious)
+    == at_least - above
+  prove in_order[at_least..].count(other => other.score.cautious == entry.score.cautious) == 0
+  Place { rank: above + 1, is_tied: at_least - above > 1, entry }
+}
+
+// Tied series are listed by name, which has no effect on their rank.
+pub fn rank(entries: [Entry]) -> List<Place> {
+  claim is_permutation(result.map(place => place.entry), entries)
+  claim every place in result {
+    place.rank == 1 + entries.count(other => other.score.cautious > place.entry.score.cautious)
+  }
+
+  claim every place in result {
+    place.is_tied
+      == (entries.count(other => other.score.cautious == place.entry.score.cautious) > 1)
+  }
+
+  claim every i in 1..result.size {
+    result[i - 1].entry.score.cautious >= result[i].entry.score.cautious
+  }
+
+  // No series is ranked behind one that it equals or beats.
+  claim every a in result {
+    every b in result {
+      (a.rank <= b.rank) == (a.entry.score.cautious >= b.entry.score.cautious)
+    }
+  }
+
+  in_order = entries.sorted_by(entry => (-entry.score.cautious, entry.series[..]))
+  in_order.map(entry => place_of(entry, in_order))
+}
