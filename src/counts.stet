@@ -21,7 +21,7 @@ pub data Episode {
   cohorts: List<Cohort> = [],
 }
 
-pub data Series { name: Text, genre: Text, episodes: Map<EpisodeNumber, Episode> = Map() }
+pub data Series { genre: Text, episodes: Map<EpisodeNumber, Episode> = Map() }
 
 // One line of the file, which nothing has checked yet.
 pub data Row {
@@ -78,8 +78,7 @@ fn add_row(edit catalog: Map<Text, Series>, row: Row) {
   if row.series.is_empty() or row.genre.is_empty() { fail row.rejected(:blank_name) }
   if cohort.continued > 0 and row.next_released is none { fail row.rejected(:nothing_to_read) }
 
-  edit series =
-    catalog.get_or_insert_by(row.series, () => Series { name: row.series, genre: row.genre })
+  edit series = catalog.get_or_insert_by(row.series, () => Series { genre: row.genre })
   if series.genre != row.genre { fail row.rejected(:different_genre) }
 
   edit episode = series.episodes.get_or_insert(number, Episode { next_released: row.next_released })

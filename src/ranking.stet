@@ -37,6 +37,11 @@ fn place_of(entry: Entry, in_order: [Entry]) -> Place {
 // Tied series are listed by name, which has no effect on their rank.
 pub fn rank(entries: [Entry]) -> List<Place> {
   claim is_permutation(result.map(place => place.entry), entries)
+  claim every name: Text {
+    result.count(place => place.entry.series == name)
+      == entries.count(entry => entry.series == name)
+  }
+
   claim every place in result {
     place.rank == 1 + entries.count(other => other.score.cautious > place.entry.score.cautious)
   }

@@ -17,9 +17,9 @@ pub data Score {
   expected: F64,
 }
 
-// The episodes on the way to the goal for which some reader's wait has ended.
-pub fn measured_episodes(series: Evidence) -> List<TalliedEpisode> {
-  series.episodes.filter(episode => episode.number < goal_episode and episode.tally.settled() > 0)
+// Whether this episode is on the way to the goal, and some reader's wait on it has ended.
+pub fn is_measured(episode: TalliedEpisode) -> Bool {
+  episode.number < goal_episode and episode.tally.settled() > 0
 }
 
 // The share who continue past all of these episodes, taken as independent. A product of betas isn't
@@ -61,7 +61,7 @@ fn lower_bound(belief: Beta) -> Thousandths {
 // reached keeps that pattern, with all of its uncertainty.
 pub fn score(series: Evidence, typical: Pattern) -> Score {
   var beliefs = List.filled_by(goal_episode - 1, at => typical.at_episode(at + 1))
-  for episode in measured_episodes(series) {
+  for episode in series.episodes.filter(is_measured) {
     edit belief = beliefs[episode.number - 1]
     belief = belief.after(episode.tally.continued, episode.tally.lost)
   }

@@ -39,11 +39,19 @@ spec fn settled_cohorts(episode: Episode, cutoff: Cutoff) -> [Cohort] {
   episode.cohorts.filter(cohort => not anyone_has_time(cohort.week, episode.next_released, cutoff))
 }
 
+pub spec fn has_settled_reader(episode: Episode, cutoff: Cutoff) -> Bool {
+  opaque
+  any cohort in episode.cohorts {
+    cohort.started > 0 and not anyone_has_time(cohort.week, episode.next_released, cutoff)
+  }
+}
+
 // A week that's still waiting is set aside whole. Its early continuers would otherwise make every
 // new episode look perfect.
 pub fn tally(episode: Episode, cutoff: Cutoff) -> Tally {
   claim result.lost == settled_cohorts(episode, cutoff).sum(c => c.started - c.continued)
   claim result.continued == settled_cohorts(episode, cutoff).sum(c => c.continued)
+  claim (result.continued + result.lost > 0) == has_settled_reader(episode, cutoff)
 
   // Every reader is counted once.
   claim result.continued + result.lost + result.waiting == episode.cohorts.sum(c => c.started)
@@ -72,15 +80,24 @@ pub data Evidence { name: Text, genre: Text, episodes: List<TalliedEpisode> }
 
 pub data TalliedEpisode { number: EpisodeNumber, tally: Tally }
 
-pub fn evidence(series: Series, cutoff: Cutoff) -> Evidence {
+pub fn evidence(name: Str, series: Series, cutoff: Cutoff) -> Evidence {
+  claim result.name == name
+  claim every number, episode in series.episodes {
+    any tallied in result.episodes {
+      tallied.number == number
+        and (tallied.tally.settled() > 0) == has_settled_reader(episode, cutoff)
+    }
+  }
+
+  claim every tallied in result.episodes {
+    series.episodes.get(tallied.number) is some(episode)
+      and (tallied.tally.settled() > 0) == has_settled_reader(episode, cutoff)
+  }
+
   episodes = series.episodes.map((number, episode) => TalliedEpisode {
     number,
     tally: tally(episode, cutoff),
   })
 
-  Evidence {
-    name: series.name,
-    genre: series.genre,
-    episodes: episodes.sorted_by(episode => episode.number),
-  }
+  Evidence { name, genre: series.genre, episodes: episodes.sorted_by(episode => episode.number) }
 }

@@ -49,9 +49,9 @@ test "a series' episodes are tallied in order" {
     Moth,fantasy,10,2026-11-09,7,0,
     Moth,fantasy,9,2026-11-02,10,7,2026-11-09
     """)
-  expect evidence(catalog["Moth"], Cutoff { as_of: date("2027-01-04"), wait_days: 14 }).episodes
-    == [
-      TalliedEpisode { number: 9, tally: Tally { continued: 7, lost: 3 } },
-      TalliedEpisode { number: 10, tally: Tally { waiting: 7 } },
-    ]
+  cutoff = Cutoff { as_of: date("2027-01-04"), wait_days: 14 }
+  expect evidence("Moth", catalog["Moth"], cutoff).episodes == [
+    TalliedEpisode { number: 9, tally: Tally { continued: 7, lost: 3 } },
+    TalliedEpisode { number: 10, tally: Tally { waiting: 7 } },
+  ]
 }

@@ -1,0 +1,118 @@
+// Makes the whole chart from the counts.
+import ./counts { Series }
+import ./drops { Drop }
+import ./genres { Pattern }
+import ./ranking { Entry, Place }
+import ./scores
+import ./waiting { Cutoff, Evidence }
+
+// A series that has no evidence to be ranked on yet.
+pub data Unranked { series: Text, genre: Text }
+
+pub data Chart {
+  cutoff: Cutoff,
+  places: List<Place>,
+  unranked: List<Unranked>,
+  drops: List<Drop>,
+  patterns: Map<Text, Pattern>,
+}
+
+// Some reader's wait has ended on one of the episodes before the tenth.
+spec fn is_eligible(series: Series, cutoff: Cutoff) -> Bool {
+  any number, episode in series.episodes {
+    number < 10 and waiting.has_settled_reader(episode, cutoff)
+  }
+}
+
+fn has_evidence(series: Evidence) -> Bool { series.episodes.any(scores.is_measured) }
+
+fn evidence_of(name: Str, series: Series, cutoff: Cutoff) -> Evidence {
+  claim result.name == name
+  claim has_evidence(result) == is_eligible(series, cutoff)
+
+  waiting.evidence(name, series, cutoff)
+}
+
+// Tallies every series, and puts them in order of name.
+fn gather(catalog: Map<Text, Series>, cutoff: Cutoff) -> List<Evidence> {
+  claim result.size == catalog.size
+  claim every name, series in catalog {
+    result.count(found => found.name == name and has_evidence(found))
+      == Int(is_eligible(series, cutoff))
+  }
+
+  claim every name, series in catalog {
+    result.count(found => found.name == name and not has_evidence(found))
+      == Int(not is_eligible(series, cutoff))
+  }
+
+  var all_series = List<Evidence>()
+  for name, series in catalog { all_series.push(evidence_of(name, series, cutoff)) }
+  all_series.sorted_by(series => series.name[..])
+}
+
+fn entry_of(series: Evidence, typical: Pattern) -> Entry {
+  claim result.series == series.name
+
+  measured = series.episodes.filter(scores.is_measured)
+  Entry {
+    series: series.name,
+    genre: series.genre,
+    score: scores.score(series, typical),
+    episodes: measured.size,
+    readers: measured.map(episode => episode.tally.settled()).max()
+      else panic("only a series with evidence is scored"),
+  }
+}
+
+// Scores the series that have evidence, and sets the others aside.
+fn score_all(
+  all_series: [Evidence],
+  patterns: Map<Text, Pattern>,
+) -> (List<Entry>, List<Unranked>) {
+  claim result.0.size + result.1.size == all_series.size
+  claim every name: Text {
+    result.0.count(entry => entry.series == name)
+      == all_series.count(found => found.name == name and has_evidence(found))
+  }
+
+  claim every name: Text {
+    result.1.count(other => other.series == name)
+      == all_series.count(found => found.name == name and not has_evidence(found))
+  }
+
+  var entries = List<Entry>(), unranked = List<Unranked>()
+  for series in all_series {
+    if has_evidence(series) {
+      entries.push(entry_of(series, patterns[series.genre]))
+    } else {
+      unranked.push(Unranked { series: series.name, genre: series.genre })
+    }
+  }
+
+  (entries, unranked)
+}
+
+pub fn build(catalog: Map<Text, Series>, cutoff: Cutoff) -> Chart {
+  // Each series is in exactly one of the two lists, and is ranked if it's eligible.
+  claim every name, series in catalog {
+    result.places.count(place => place.entry.series == name) == Int(is_eligible(series, cutoff))
+  }
+
+  claim every name, series in catalog {
+    result.unranked.count(other => other.series == name) == Int(not is_eligible(series, cutoff))
+  }
+
+  claim result.places.size + result.unranked.size == catalog.size
+
+  all_series = gather(catalog, cutoff)
+  patterns = genres.learn(all_series)
+  (entries, unranked) = score_all(all_series, patterns)
+  Chart {
+    cutoff,
+    places: ranking.rank(entries),
+    unranked,
+    drops: all_series.flat_map(series => drops.find(series, patterns[series.genre])),
+    patterns,
+  }
+}

@@ -1,0 +1,92 @@
+import random
+import time { Date }
+import ./counts
+
+// With so few choices, generated rows often share a series, an episode or a genre.
+table Title | genre: Str {
+  ant       | "comedy"
+  bee       | "comedy"
+  cat       | "comedy"
+  dog       | "comedy"
+  eel       | "horror"
+}
+
+table Number | value: Int | next_released: Str {
+  first      | 1          | "2026-10-01"
+  second     | 2          | "2026-10-08"
+  fresh      | 3          | "2026-12-21"
+  ninth      | 9          | "2026-10-15"
+  tenth      | 10         | "2026-10-22"
+}
+
+table Week     | date: Str {
+  long_ago     | "2026-10-05"
+  just_ended   | "2026-12-14"
+  nearly_ended | "2026-12-15"
+}
+
+data Line { title: Title, number: Number, week: Week, continued: u8, stopped: u8 }
+type Lines = List<Line> where it.size <= 20
+
+// As of 2027-01-04, with a wait of 14 days.
+fn Line.is_waiting(self) -> Bool { @week is :nearly_ended or @number is :fresh }
+
+fn Line.started(self) -> Int { Int(@continued) + @stopped }
+
+// The reader rejects a repeated week, so only the last line for each is kept.
+fn distinct(lines: Lines) -> List<Line> {
+  Map.of(lines, line => ((line.title, line.number, line.week), line)).values()
+}
+
+fn chart_of(lines: [Line]) -> Chart {
+  var text = "series,genre,episode,next_released,week,started,continued\n"
+  for line in lines {
+    text += "{line.title.name},{line.title.genre},{line.number.value},{line.number.next_released},"
+    text += "{line.week.date},{line.started()},{line.continued}\n"
+  }
+
+  as_of = Date.of(2027, 1, 4) else panic("that's a date")
+  build(counts.read(text), Cutoff { as_of, wait_days: 14 })
+}
+
+test "every series is listed once, and is ranked if it's eligible" (generated: Lines) {
+  lines = distinct(generated)
+  chart = chart_of(lines)
+  for title in Title.all {
+    own = lines.filter(line => line.title == title)
+    eligible =
+      own.any(line => line.number.value < 10 and not line.is_waiting() and line.started() > 0)
+    expect chart.places.count(place => place.entry.series == title.name) == Int(eligible)
+    expect chart.unranked.count(other => other.series == title.name)
+      == Int(not own.is_empty() and not eligible)
+  }
+}
+
+test "a crowd of waiting readers changes no score, rank, drop or pattern" (generated: Lines) {
+  lines = distinct(generated)
+  crowded = lines.map(line => {
+    if line.is_waiting() { Line { ..line, continued: 0, stopped: 255 } } else { line }
+  })
+
+  expect chart_of(crowded) == chart_of(lines)
+}
+
+test "the order of the rows makes no difference" (generated: Lines, seed: u16) {
+  lines = distinct(generated)
+  var shuffled = copy lines, rng = random.new(seed)
+  rng.shuffle(edit shuffled)
+  expect chart_of(shuffled) == chart_of(lines)
+}
+
+test "series with the same counts are tied" {
+  line = Line { title: :ant, number: :first, week: :long_ago, continued: 200, stopped: 20 }
+  chart = chart_of([
+    line,
+    Line { ..line, title: :bee, stopped: 150 },
+    Line { ..line, title: :cat },
+    Line { ..line, title: :dog, week: :nearly_ended },
+  ])
+  expect chart.places.map(place => (place.rank, place.is_tied, place.entry.series))
+    == [(1, true, "ant"), (1, true, "cat"), (3, false, "bee")]
+  expect chart.unranked == [Unranked { series: "dog", genre: "comedy" }]
+}
