@@ -1,17 +1,27 @@
-// fairchart [FILE]
+// fairchart --as-of DATE [--wait DAYS] [FILE]
 //
 // Ranks webcomics by how well they keep their readers.
 import cli
 import io
 import system
+import time { Date }
+import ./chart
 import ./counts
+import ./report
+import ./waiting { Cutoff, Days }
 
 // Ranks webcomics by how well they keep their readers.
 data Options {
-  file: cli.File?,  // the counts, as CSV (default: standard input)
+  file: cli.File?,       // the counts, as CSV (default: standard input)
+  as_of: Date,           // the day on which the counts were taken, such as 2027-01-04
+  wait_days: Days = 14,  // how long a reader has to continue
 }
 
-Options is cli.Cli { file as "FILE" }
+// --as-of doesn't default to today, since with an old file that would count waiting readers as
+// lost.
+Options is cli.Cli {
+  file as "FILE", as_of as "--as-of DATE", wait_days as "--wait DAYS"
+}
 
 // Prints the message on standard error, with any control characters escaped.
 fn complain(message: Str) { Log.line("fairchart: {system.unquoted_line(message)}") }
@@ -33,7 +43,8 @@ fn main() -> u8 {
     return 1
   }
 
-  io.write_stdout("{catalog.size} series\n") catch e {
+  built = chart.build(catalog, Cutoff { as_of: options.as_of, wait_days: options.wait_days })
+  io.write_stdout(report.text(built)) catch e {
     complain("the output is incomplete: {e}")
     return 3
   }

@@ -6,12 +6,12 @@ cat > counts.csv <<'END'
 series,genre,episode,week,started,continued,next_released
 Moth,fantasy,1,2026-11-02,10,7,2026-11-09
 END
-"$PROGRAM" counts.csv > out
-grep -qF '1 series' out
+"$PROGRAM" --as-of 2027-01-04 counts.csv > out
+grep -q '^ *1  Moth  *fantasy' out
 
 echo 'Moth,fantasy,2,2026-11-09,7,8,2026-11-16' >> counts.csv
 code=0
-"$PROGRAM" counts.csv > out 2> err || code=$?
+"$PROGRAM" --as-of 2027-01-04 counts.csv > out 2> err || code=$?
 test "$code" = 1
 test ! -s out
 grep -qF '"Moth", episode 2: more readers continued than started' err

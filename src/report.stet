@@ -1,0 +1,96 @@
+// Lays the chart out as text, for people.
+import unicode { Align }
+import ./chart { Chart }
+import ./genres { Stage }
+import ./ranking { Place }
+import ./scores { Thousandths }
+
+fn percent(share: F64) -> Text { "{(100.0 * share).to_fixed(1)}%" }
+
+fn score_text(score: Thousandths) -> Text { "{score / 10}.{score % 10}%" }
+
+fn rank_text(place: Place) -> Text {
+  if place.is_tied { "={place.rank}" } else { "{place.rank}" }
+}
+
+fn section(title: Str, columns: [(Str, Align)], rows: [List<Text>]) -> Text {
+  if rows.is_empty() { return "{title}: none\n" }
+  var lines = List<List<Text>>()
+  lines.push(columns.map(((heading, _)) => "{heading}"))
+  lines.extend(rows)
+  "{title}:\n" + unicode.format_table(lines, columns.map(((_, align)) => align))
+}
+
+fn places_section(chart: Chart) -> Text {
+  section(
+    "Ranked by a cautious estimate of the share who reach episode {scores.goal_episode}",
+    [
+      ("Rank", :right),
+      ("Series", :left),
+      ("Genre", :left),
+      ("Score", :right),
+      ("Expected", :right),
+      ("Episodes", :right),
+      ("Readers", :right),
+    ],
+    chart.places.map(place => [
+      rank_text(place),
+      place.entry.series,
+      place.entry.genre,
+      score_text(place.entry.score.cautious),
+      percent(place.entry.score.expected),
+      "{place.entry.episodes} of {scores.goal_episode - 1}",
+      place.entry.readers.with_commas(),
+    ]),
+  )
+}
+
+fn unranked_section(chart: Chart) -> Text {
+  section(
+    "Not ranked, as no reader's wait has ended on episodes 1 to {scores.goal_episode - 1}",
+    [("Series", :left), ("Genre", :left)],
+    chart.unranked.map(unranked => [unranked.series, unranked.genre]),
+  )
+}
+
+fn drops_section(chart: Chart) -> Text {
+  section(
+    "Episodes after which unusually many readers leave",
+    [
+      ("Series", :left),
+      ("Episode", :right),
+      ("Readers", :right),
+      ("Left", :right),
+      ("Typical", :right),
+    ],
+    chart.drops.map(drop => [
+      drop.series,
+      "{drop.episode}",
+      drop.readers.with_commas(),
+      percent(F64(drop.lost) / F64(drop.readers)),
+      percent(drop.typical_loss),
+    ]),
+  )
+}
+
+fn patterns_section(chart: Chart) -> Text {
+  var columns: List<(Str, Align)> = [("Genre", :left)], rows = List<List<Text>>()
+  for stage in Stage.all { columns.push((stage.episodes, :right)) }
+  for genre in chart.patterns.keys().sorted() {
+    rows.push([genre] + chart.patterns[genre].stages.map(typical => percent(typical.mean())))
+  }
+
+  section("Typical share who continue, by episode", columns, rows)
+}
+
+pub fn text(chart: Chart) -> Text {
+  wait = chart.cutoff.wait_days.with_noun("day", "days")
+  sections = [
+    "Fair chart as of {chart.cutoff.as_of}, giving readers {wait} to continue\n",
+    places_section(chart),
+    unranked_section(chart),
+    drops_section(chart),
+    patterns_section(chart),
+  ]
+  sections.join("\n")
+}
