@@ -1,4 +1,4 @@
-// fairchart --as-of DATE [--wait DAYS] [FILE]
+// fairchart --as-of DATE [--wait DAYS] [--json] [FILE]
 //
 // Ranks webcomics by how well they keep their readers.
 import cli
@@ -7,6 +7,7 @@ import system
 import time { Date }
 import ./chart
 import ./counts
+import ./export
 import ./report
 import ./waiting { Cutoff, Days }
 
@@ -15,6 +16,7 @@ data Options {
   file: cli.File?,       // the counts, as CSV (default: standard input)
   as_of: Date,           // the day on which the counts were taken, such as 2027-01-04
   wait_days: Days = 14,  // how long a reader has to continue
+  json: Bool,            // print JSON in place of tables
 }
 
 // --as-of doesn't default to today, since with an old file that would count waiting readers as
@@ -44,7 +46,8 @@ fn main() -> u8 {
   }
 
   built = chart.build(catalog, Cutoff { as_of: options.as_of, wait_days: options.wait_days })
-  io.write_stdout(report.text(built)) catch e {
+  output = if options.json { export.json_text(built) } else { report.text(built) }
+  io.write_stdout(output) catch e {
     complain("the output is incomplete: {e}")
     return 3
   }

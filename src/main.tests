@@ -1,4 +1,5 @@
 // These tests run the real main on a simulated machine.
+import json
 import server/scenarios { CommandResult, run_command }
 
 const header = "series,genre,episode,week,started,continued,next_released\n"
@@ -87,5 +88,25 @@ test "a title can't add a line to the chart or to a message" with scenarios {
 
     rejected = run_on(header + "{title},fantasy,1,2026-11-02,10,11,2026-11-09\n").stderr
     expect rejected.lines().size == 1 and not rejected.contains("\u{1b}")
+  })
+}
+
+test "--json gives the same chart for programs" with scenarios {
+  with_tool(() => {
+    printed = run_on(example_counts, "--json").stdout
+    document = json.parse(printed)
+    expect document.at("ranked")
+        .items()
+        .map(item => (item.at("rank").int(), item.at("tied").bool()))
+      == [1, 2, 3, 4, 5, 5, 7, 8, 9].map(rank => (rank, rank == 5))
+    for part in [
+      `{"as_of":"2027-01-04","wait_days":14,"ranked":[{"rank":1,"tied":false,"series":"Iron Orchard",`,
+      `"genre":"fantasy","score":0.362,"expected":0.366,"episodes":9,"readers":48000}`,
+      `"unranked":[{"series":"Cellar Door","genre":"horror"}]`,
+      `[{"series":"The Salt Road","episode":6,"readers":4155,"lost":1601,"typical_loss":0.0729}]`,
+      `{"genre":"comedy","episodes":"2","continuing":0.8371,"strength":59.4}`,
+    ] {
+      expect printed.contains(part)
+    }
   })
 }

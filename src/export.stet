@@ -1,0 +1,80 @@
+// Writes the chart as JSON, for the platform's own code. Shares are fractions of 1.
+import json { Json }
+import time { Date }
+import ./chart { Chart }
+import ./genres { Stage }
+
+data Document is Json {
+  as_of: Date,
+  wait_days: Int,
+  ranked: List<RankedSeries>,
+  unranked: List<UnrankedSeries>,
+  drops: List<EpisodeDrop>,
+  patterns: List<TypicalStage>,
+}
+
+data RankedSeries {
+  rank: Int,
+  tied: Bool,
+  series: Text,
+  genre: Text,
+  score: F64,
+  expected: F64,
+  episodes: Int,
+  readers: Int,
+}
+
+data UnrankedSeries { series: Text, genre: Text }
+data EpisodeDrop { series: Text, episode: Int, readers: Int, lost: Int, typical_loss: F64 }
+data TypicalStage { genre: Text, episodes: Text, continuing: F64, strength: F64 }
+
+// The fit isn't accurate to more places than this.
+fn rounded(share: F64) -> F64 { share.round_to(4) }
+
+fn typical_stages(chart: Chart) -> List<TypicalStage> {
+  var stages = List<TypicalStage>()
+  for genre in chart.patterns.keys().sorted() {
+    for stage in Stage.all {
+      typical = chart.patterns[genre].at_stage(stage)
+      stages.push(TypicalStage {
+        genre,
+        episodes: stage.episodes,
+        continuing: rounded(typical.mean()),
+        strength: typical.strength().round_to(1),
+      })
+    }
+  }
+
+  stages
+}
+
+pub fn json_text(chart: Chart) -> Text {
+  document = Document {
+    as_of: chart.cutoff.as_of,
+    wait_days: chart.cutoff.wait_days,
+    ranked: chart.places.map(place => RankedSeries {
+      rank: place.rank,
+      tied: place.is_tied,
+      series: place.entry.series,
+      genre: place.entry.genre,
+      score: F64(place.entry.score.cautious) / 1000.0,
+      expected: rounded(place.entry.score.expected),
+      episodes: place.entry.episodes,
+      readers: place.entry.readers,
+    }),
+    unranked: chart.unranked.map(other => UnrankedSeries {
+      series: other.series,
+      genre: other.genre,
+    }),
+    drops: chart.drops.map(drop => EpisodeDrop {
+      series: drop.series,
+      episode: drop.episode,
+      readers: drop.readers,
+      lost: drop.lost,
+      typical_loss: rounded(drop.typical_loss),
+    }),
+    patterns: typical_stages(chart),
+  }
+
+  json.encode(document) + "\n"
+}
