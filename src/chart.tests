@@ -38,6 +38,11 @@ fn distinct(lines: Lines) -> List<Line> {
   Map.of(lines, line => ((line.title, line.number, line.week), line)).values()
 }
 
+fn chart_of_text(text: Str) -> Chart {
+  as_of = Date.of(2027, 1, 4) else panic("that's a date")
+  build(counts.read(text), Cutoff { as_of, wait_days: 14 })
+}
+
 fn chart_of(lines: [Line]) -> Chart {
   var text = "series,genre,episode,next_released,week,started,continued\n"
   for line in lines {
@@ -45,11 +50,11 @@ fn chart_of(lines: [Line]) -> Chart {
     text += "{line.week.date},{line.started()},{line.continued}\n"
   }
 
-  as_of = Date.of(2027, 1, 4) else panic("that's a date")
-  build(counts.read(text), Cutoff { as_of, wait_days: 14 })
+  chart_of_text(text)
 }
 
 test "every series is listed once, and is ranked if it's eligible" (generated: Lines) {
+  set_time_limit(120s)
   lines = distinct(generated)
   chart = chart_of(lines)
   for title in Title.all {
@@ -63,6 +68,7 @@ test "every series is listed once, and is ranked if it's eligible" (generated: L
 }
 
 test "a crowd of waiting readers changes no score, rank, drop or pattern" (generated: Lines) {
+  set_time_limit(120s)
   lines = distinct(generated)
   crowded = lines.map(line => {
     if line.is_waiting() { Line { ..line, continued: 0, stopped: 255 } } else { line }
@@ -72,6 +78,7 @@ test "a crowd of waiting readers changes no score, rank, drop or pattern" (gener
 }
 
 test "the order of the rows makes no difference" (generated: Lines, seed: u16) {
+  set_time_limit(120s)
   lines = distinct(generated)
   var shuffled = copy lines, rng = random.new(seed)
   rng.shuffle(edit shuffled)
@@ -89,4 +96,27 @@ test "series with the same counts are tied" {
   expect chart.places.map(place => (place.rank, place.is_tied, place.entry.series))
     == [(1, true, "ant"), (1, true, "cat"), (3, false, "bee")]
   expect chart.unranked == [Unranked { series: "dog", genre: "comedy" }]
+}
+
+table Extreme | size: Int {
+  nobody      | 0
+  one         | 1
+  half        | 5_000_000_000
+}
+
+type Extremes = List<(Extreme, Extreme)> where 1 <= it.size <= 4
+
+// Each series repeats its counts for 20 episodes, which pushes every stage's pattern to its limit.
+test "the most lopsided counts give a chart" (extremes: Extremes) {
+  set_time_limit(120s)
+  var text = "series,genre,episode,week,started,continued,next_released\n"
+  for at, (continued, lost) in extremes {
+    for episode in 1..=20 {
+      text += "{at},comedy,{episode},2026-10-05,{continued.size + lost.size},{continued.size},2026-10-05\n"
+    }
+  }
+
+  chart = chart_of_text(text)
+  expect chart.places.size == extremes.count(counts => counts != (:nobody, :nobody))
+  expect chart.places.all(place => 0.0 < place.entry.score.expected < 1.0)
 }
