@@ -11,6 +11,9 @@ const unusual_odds = 2.0
 // A platform has thousands of episodes, so this is stricter than the scores' confidence.
 const confidence = 0.99
 
+// On a small platform the pattern can be so weak that two readers would outweigh it.
+const min_lost = 10
+
 pub data Drop {
   series: Text,
   episode: EpisodeNumber,
@@ -20,10 +23,7 @@ pub data Drop {
 }
 
 fn is_drop(tally: Tally, typical: Beta) -> Bool {
-  // An episode is never blamed unless readers really left it.
-  claim if result { tally.lost > 0 }
-
-  if tally.lost == 0 { return false }
+  if tally.lost < min_lost { return false }
   unusually_few_continue = typical.kept / (typical.kept + unusual_odds * typical.lost)
   belief = typical.after(tally.continued, tally.lost)
   1.0 - belief.chance_above(unusually_few_continue) >= confidence
@@ -31,6 +31,13 @@ fn is_drop(tally: Tally, typical: Beta) -> Bool {
 
 // This looks at every episode, including those past the ones that are scored.
 pub fn find(series: Evidence, pattern: Pattern) -> List<Drop> {
+  // An episode is never blamed for a handful of readers, or for those who are still waiting.
+  claim every drop in result {
+    drop.lost >= 10 and any episode in series.episodes {
+      episode.number == drop.episode and episode.tally.lost == drop.lost
+    }
+  }
+
   var found = List<Drop>()
   for episode in series.episodes {
     typical = pattern.at_episode(episode.number)

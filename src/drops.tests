@@ -23,6 +23,12 @@ test "a handful of unlucky readers doesn't get an episode flagged" {
   expect flagged(List.filled(30, (4, 0))) == []
 }
 
+test "it takes ten readers leaving, even where the genre's pattern is weak" {
+  weak = Beta.of_mean(0.99, 2.0)
+  expect not is_drop(Tally { lost: each(2, 9) }, weak)
+  expect is_drop(Tally { lost: 10 }, weak)
+}
+
 test "a huge audience has to leave at twice the typical odds" {
   // Typically 2 leave the first episode for every 3 who stay, so the line is at 4 for every 3.
   expect flagged([(7_000_000, 3_010_000)]) == []
