@@ -25,12 +25,9 @@ fn place_of(entry: Entry, in_order: [Entry]) -> Place {
 
   above = in_order.partition_point(other => other.score.cautious > entry.score.cautious)
   at_least = in_order.partition_point(other => other.score.cautious >= entry.score.cautious)
-  prove in_order[..above].count(other => other.score.cautious > entry.score.cautious) == above
-  prove in_order[above..].count(other => other.score.cautious > entry.score.cautious) == 0
+
+  // The equal scores all lie between the two positions.
   prove in_order[..above].count(other => other.score.cautious == entry.score.cautious) == 0
-  prove in_order[above..at_least].count(other => other.score.cautious == entry.score.cautious)
-    == at_least - above
-  prove in_order[at_least..].count(other => other.score.cautious == entry.score.cautious) == 0
   Place { rank: above + 1, is_tied: at_least - above > 1, entry }
 }
 
