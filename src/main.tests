@@ -110,3 +110,55 @@ test "--json gives the same chart for programs" with scenarios {
     }
   })
 }
+
+// Three series, A, B and C, whose readers all continue from episodes 1 to 9.
+fn read_by_friends(genre: Str, readers: Int) -> Text {
+  var rows = ""
+  for title in ["A", "B", "C"] {
+    for episode in 1..=9 {
+      rows += "{title},{genre},{episode},2026-10-05,{readers},{readers},2026-10-05\n"
+    }
+  }
+
+  rows
+}
+
+test "three comics with two readers each don't top the chart" with scenarios {
+  with_tool(() => {
+    counts = example_counts.utf8_lossy() + read_by_friends("romance", 2)
+    expect run_on(counts).stdout == """
+      Fair chart as of 2027-01-04, giving readers 14 days to continue
+
+      Ranked by a cautious estimate of the share who reach episode 10:
+      Rank  Series           Genre    Score  Expected  Episodes  Readers
+         1  Iron Orchard     fantasy  36.2%     36.6%    9 of 9   48,000
+         2  Desk Goblins     comedy   32.5%     33.0%    9 of 9   31,000
+         3  Tea, Again       comedy   30.6%     35.8%    6 of 9    1,400
+         4  Moth & Mortar    fantasy  28.8%     37.9%    2 of 9      180
+         5  The Salt Road    fantasy  24.8%     25.6%    9 of 9    9,000
+        =6  Small Talk       comedy   22.8%     31.7%    1 of 9        4
+        =6  Two Left Hooves  comedy   22.8%     31.7%    1 of 9        4
+        =8  A                romance  22.5%     34.6%    9 of 9        2
+        =8  B                romance  22.5%     34.6%    9 of 9        2
+        =8  C                romance  22.5%     34.6%    9 of 9        2
+        11  Ninth Lantern    fantasy  21.0%     25.2%    7 of 9    2,200
+        12  Pigeon Court     comedy   19.8%     23.9%    4 of 9      800
+
+      Not ranked, as no reader's wait has ended on episodes 1 to 9:
+      Series       Genre
+      Cellar Door  horror
+
+      Episodes after which unusually many readers leave:
+      Series         Episode  Readers   Left  Typical
+      The Salt Road        6    4,155  38.5%     7.3%
+
+      Typical share who continue, by episode:
+      Genre        1      2      3    4-5    6-9  10-19    20+
+      comedy   52.2%  83.7%  92.6%  95.7%  94.2%  96.8%  96.8%
+      fantasy  64.0%  83.1%  90.4%  93.6%  92.7%  96.8%  96.8%
+      horror   58.7%  82.4%  90.9%  94.3%  94.2%  96.8%  96.8%
+      romance  58.7%  82.4%  90.9%  94.3%  94.2%  96.8%  96.8%
+
+      """
+  })
+}
