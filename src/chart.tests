@@ -11,12 +11,13 @@ table Title | genre: Str {
   eel       | "horror"
 }
 
-table Number | value: Int | next_released: Str {
-  first      | 1          | "2026-10-01"
-  second     | 2          | "2026-10-08"
-  fresh      | 3          | "2026-12-21"
-  ninth      | 9          | "2026-10-15"
-  tenth      | 10         | "2026-10-22"
+table Number | value: Int | group: Str | next_released: Str {
+  first      | 1          | "1"        | "2026-10-01"
+  second     | 2          | "2"        | "2026-10-08"
+  fresh      | 3          | "3"        | "2026-12-21"
+  sixth      | 6          | "6-9"      | "2026-10-12"
+  ninth      | 9          | "6-9"      | "2026-10-15"
+  tenth      | 10         | "10-19"    | "2026-10-22"
 }
 
 table Week     | date: Str {
@@ -83,6 +84,52 @@ test "the order of the rows makes no difference" (generated: Lines, seed: u16) {
   var shuffled = copy lines, rng = random.new(seed)
   rng.shuffle(edit shuffled)
   expect chart_of(shuffled) == chart_of(lines)
+}
+
+// Draws most of the possible lines, with episodes on both sides of 20 readers. Generated Lines are
+// too sparse to give a genre a pattern of its own.
+fn busy_platform(edit rng: random.Rng) -> List<Line> {
+  var lines = List<Line>()
+  for number in Number.all {
+    most = 4 + rng.below(24)
+    for title in Title.all {
+      for week in Week.all {
+        if rng.below(4) == 0 { continue }
+        (continued, stopped) = (u8(rng.below(most)), u8(rng.below(most)))
+        lines.push(Line { title, number, week, continued, stopped })
+      }
+    }
+  }
+
+  lines
+}
+
+// Whether the wait has ended for 20 readers of this line's episode, over all its weeks.
+fn Line.is_well_read(self, lines: [Line]) -> Bool {
+  weeks = lines.filter(line => line.title == @title and line.number == @number)
+  weeks.filter(line => not line.is_waiting()).sum(line => line.started()) >= 20
+}
+
+fn Line.is_thin_beside_well_read(self, lines: [Line]) -> Bool {
+  not @is_well_read(lines)
+    and lines.any(line => line.number.group == @number.group and line.is_well_read(lines))
+}
+
+test "beside a well-read episode, thin ones change no pattern and no other series" (seed: u16) {
+  set_time_limit(120s)
+  var rng = random.new(seed)
+  lines = busy_platform(edit rng)
+  chart = chart_of(lines)
+  for title in Title.all {
+    without = chart_of(
+      lines.filter(line => line.title != title or not line.is_thin_beside_well_read(lines))
+    )
+    for genre, pattern in without.patterns { expect pattern == chart.patterns[genre] }
+    expect without.places.map(place => place.entry).filter(entry => entry.series != title.name)
+      == chart.places.map(place => place.entry).filter(entry => entry.series != title.name)
+    expect without.drops.filter(drop => drop.series != title.name)
+      == chart.drops.filter(drop => drop.series != title.name)
+  }
 }
 
 test "series with the same counts are tied" {

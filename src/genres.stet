@@ -56,25 +56,46 @@ fn pool_of(all_series: [Evidence], stage: Stage) -> Pool {
   pool
 }
 
+spec fn is_well_read(tally: Tally) -> Bool { tally.continued + tally.lost >= 20 }
+
+spec fn has_well_read(series: Evidence, stage: Stage) -> Bool {
+  any episode in series.episodes {
+    stage_of(episode.number) == stage and is_well_read(episode.tally)
+  }
+}
+
+fn learn_platform_stage(all_series: [Evidence], stage: Stage, previous: Beta) -> Beta {
+  // A handful of readers has no say in a stage that has a well-read episode.
+  claim before fit.pattern(tallies, _) {
+    if all_series.any(series => has_well_read(series, stage)) { tallies.all(is_well_read) }
+  }
+
+  fit.pattern(pool_of(all_series, stage).tallies, previous)
+}
+
 // Each stage starts from the one before it, and keeps that one's pattern if no series has got this
 // far. The first starts from thinking every share equally likely.
 fn learn_platform(all_series: [Evidence]) -> Pattern {
   var stages = List<Beta>(), latest = Beta { kept: 1.0, lost: 1.0 }
   for stage in Stage.all {
-    latest = fit.pattern(pool_of(all_series, stage).tallies, latest)
+    latest = learn_platform_stage(all_series, stage, latest)
     stages.push(latest)
   }
 
   Pattern { stages }
 }
 
-fn learn_genre(members: [Evidence], platform: Pattern) -> Pattern {
-  stages = Stage.all.map(stage => {
-    pool = pool_of(members, stage)
-    broader = platform.at_stage(stage)
-    if pool.series < min_series_for_genre { broader } else { fit.pattern(pool.tallies, broader) }
-  })
+fn learn_genre_stage(members: [Evidence], stage: Stage, platform: Beta) -> Beta {
+  // A handful of readers can't give a genre a pattern of its own, and has no say in one.
+  claim if members.count(series => has_well_read(series, stage)) < 3 { identical(result, platform) }
+  claim before fit.pattern(tallies, _) { tallies.all(is_well_read) }
 
+  pool = pool_of(members, stage)
+  if pool.series < min_series_for_genre { platform } else { fit.pattern(pool.tallies, platform) }
+}
+
+fn learn_genre(members: [Evidence], platform: Pattern) -> Pattern {
+  stages = Stage.all.map(stage => learn_genre_stage(members, stage, platform.at_stage(stage)))
   Pattern { stages }
 }
 
