@@ -16,10 +16,11 @@ continue (14 by default). The first run prints [examples/chart.txt](examples/cha
     Rank  Series           Genre    Score  Expected  Episodes  Readers
        1  Iron Orchard     fantasy  36.2%     36.6%    9 of 9   48,000
        2  Desk Goblins     comedy   32.5%     33.0%    9 of 9   31,000
-       3  Tea, Again       comedy   30.7%     35.8%    6 of 9    1,400
-       4  Moth & Mortar    fantasy  28.9%     38.0%    2 of 9      180
-      =5  Small Talk       comedy   25.1%     36.0%    1 of 9        4
-      =5  Two Left Hooves  comedy   25.1%     36.0%    1 of 9        4
+       3  Tea, Again       comedy   30.6%     35.8%    6 of 9    1,400
+       4  Moth & Mortar    fantasy  28.8%     37.9%    2 of 9      180
+       5  The Salt Road    fantasy  24.8%     25.6%    9 of 9    9,000
+      =6  Small Talk       comedy   22.8%     31.7%    1 of 9        4
+      =6  Two Left Hooves  comedy   22.8%     31.7%    1 of 9        4
 
 **Score** is a cautious estimate of the share of new readers who reach episode 10, and **Expected**
 is the best guess. `=` marks a tie. **Episodes** says how many of episodes 1 to 9 have evidence, and
@@ -44,7 +45,8 @@ A CSV file, with a row for each series, episode and starting week:
 1. A week's readers are set aside until the wait has passed since both the end of that week and the
    next episode's release.
 2. Each genre's typical retention, and how much its series vary, is learned by fitting a
-   beta-binomial model. That uses the C library's `lgamma` and `log1p`, which run in a sandbox.
+   beta-binomial model to the episodes described below. That uses the C library's `lgamma` and
+   `log1p`, which run in a sandbox.
 3. Each episode's counts are pulled toward its genre's pattern, and more so the thinner they are. An
    episode with no evidence keeps the pattern, with all of its uncertainty.
 4. The score is the share reaching episode 10 that the model is 95% sure of. The model treats
@@ -52,6 +54,24 @@ A CSV file, with a row for each series, episode and starting week:
    that was so. When a series' episodes were alike, it was 86%, and 99% in the chart's top tenth.
 5. An episode is flagged if at least ten readers left, and the model is 99% sure that the odds of
    leaving there are over twice the genre's.
+
+## Which episodes shape a pattern
+An episode is *well read* if the wait has ended for at least 20 of its readers, over all its weeks.
+Episodes share a pattern in groups: 1, 2, 3, 4-5, 6-9, 10-19 and 20 on. For each group:
+
+- The platform's pattern is learned from the well-read episodes alone. Only where the group has none
+  is it learned from all the episodes with evidence.
+- A genre has its own pattern only where at least three of its series have a well-read episode in
+  the group, and learns it from well-read episodes alone. Otherwise it takes the platform's.
+
+A thinner episode still counts toward its own series' eligibility, score, Episodes and Readers, and
+can still be flagged. The rule has limits:
+
+- Thin episodes still shape a group in which nothing is well read. Each group's fit starts from the
+  group before, so they have some pull on the later ones too.
+- The program can't tell friends from strangers. Twenty friends make an episode well read, and three
+  such series give a genre its own pattern. Fewer can still lift their own series: added to the
+  example, one whose 12 readers all reach episode 10 comes first.
 
 ## What's proved
 - An episode's lost readers are exactly those who didn't continue, from the weeks in which nobody
@@ -63,10 +83,17 @@ A CSV file, with a row for each series, episode and starting week:
 - A row in which more continue than started is refused with its series and episode, and such counts
   never reach the statistics.
 - A flagged episode has at least ten lost readers.
+- Given the tallies, the platform's fit for a group gets every well-read episode in it, and no
+  thinner one if there's any that's well read. A genre takes the platform's pattern unless three of
+  its series have a well-read episode in the group, and then its fit gets all of those episodes and
+  no thinner one. Only readers who continued or were lost count toward the 20.
 
 ## What's only tested
 - The statistics: the fit, the scores and which episodes are flagged, against reference values and
   simulated platforms of 10,000 series. So is the C code, though the size of its answer is checked
   on every call.
+- That beside a well-read episode, thinner ones in its group change no pattern on the finished
+  chart, and no other series' score or drops. So is learning from thin episodes where none is well
+  read.
 - That the number of waiting readers, and the order of the rows, change nothing on the chart.
 - Reading the CSV, rejecting the whole file for a bad row, and printing the text and the JSON.

@@ -37,15 +37,43 @@ pub fn Pattern.at_episode(self, number: EpisodeNumber) -> Beta { @at_stage(stage
 // series would be pulled toward its own luck.
 const min_series_for_genre = 3
 
-// One stage's episodes that have settled readers, and how many series they come from.
+// An episode is well read once the wait has ended for this many of its readers. Thinner ones are
+// kept out of the patterns, or a few series read by friends would set their own standard.
+const min_well_read = 20
+
+spec fn is_well_read(tally: Tally) -> Bool { tally.continued + tally.lost >= 20 }
+
+spec fn has_well_read(series: Evidence, stage: Stage) -> Bool {
+  any episode in series.episodes {
+    stage_of(episode.number) == stage and is_well_read(episode.tally)
+  }
+}
+
+spec fn has_every_well_read(tallies: [Tally], all_series: [Evidence], stage: Stage) -> Bool {
+  every series in all_series {
+    every episode in series.episodes {
+      if stage_of(episode.number) == stage and is_well_read(episode.tally) {
+        tallies.has(episode.tally)
+      }
+    }
+  }
+}
+
+// Some of one stage's episodes, and how many series they come from.
 data Pool { tallies: List<Tally> = [], series: Int = 0 }
 
-fn pool_of(all_series: [Evidence], stage: Stage) -> Pool {
+fn pool_of(all_series: [Evidence], stage: Stage, min_settled: Int) -> Pool {
+  claim result.tallies.all(tally => tally.continued + tally.lost >= min_settled)
+  claim if min_settled == min_well_read {
+    has_every_well_read(result.tallies, all_series, stage)
+      and result.series == all_series.count(series => has_well_read(series, stage))
+  }
+
   var pool = Pool {}
   for series in all_series {
     size_before = pool.tallies.size
     for episode in series.episodes {
-      if stage_of(episode.number) == stage and episode.tally.settled() > 0 {
+      if stage_of(episode.number) == stage and episode.tally.settled() >= min_settled {
         pool.tallies.push(episode.tally)
       }
     }
@@ -56,21 +84,20 @@ fn pool_of(all_series: [Evidence], stage: Stage) -> Pool {
   pool
 }
 
-spec fn is_well_read(tally: Tally) -> Bool { tally.continued + tally.lost >= 20 }
-
-spec fn has_well_read(series: Evidence, stage: Stage) -> Bool {
-  any episode in series.episodes {
-    stage_of(episode.number) == stage and is_well_read(episode.tally)
-  }
-}
-
 fn learn_platform_stage(all_series: [Evidence], stage: Stage, previous: Beta) -> Beta {
   // A handful of readers has no say in a stage that has a well-read episode.
   claim before fit.pattern(tallies, _) {
     if all_series.any(series => has_well_read(series, stage)) { tallies.all(is_well_read) }
   }
 
-  fit.pattern(pool_of(all_series, stage).tallies, previous)
+  // Every well-read episode does have a say.
+  claim any fit.pattern(tallies, _) returned fitted {
+    identical(result, fitted) and has_every_well_read(tallies, all_series, stage)
+  }
+
+  well_read = pool_of(all_series, stage, min_well_read)
+  pool = if well_read.series > 0 { well_read } else { pool_of(all_series, stage, min_settled: 1) }
+  fit.pattern(pool.tallies, previous)
 }
 
 // Each stage starts from the one before it, and keeps that one's pattern if no series has got this
@@ -90,7 +117,14 @@ fn learn_genre_stage(members: [Evidence], stage: Stage, platform: Beta) -> Beta 
   claim if members.count(series => has_well_read(series, stage)) < 3 { identical(result, platform) }
   claim before fit.pattern(tallies, _) { tallies.all(is_well_read) }
 
-  pool = pool_of(members, stage)
+  // Three series with well-read episodes do give it one, which is fitted to all of those.
+  claim if members.count(series => has_well_read(series, stage)) >= 3 {
+    any fit.pattern(tallies, _) returned fitted {
+      identical(result, fitted) and has_every_well_read(tallies, members, stage)
+    }
+  }
+
+  pool = pool_of(members, stage, min_well_read)
   if pool.series < min_series_for_genre { platform } else { fit.pattern(pool.tallies, platform) }
 }
 

@@ -27,7 +27,7 @@ test "each genre gets its own pattern" {
   }
 }
 
-test "a genre uses the platform's pattern until three of its series have evidence" {
+test "a genre uses the platform's pattern until three of its series are well read" {
   lucky = samples.series("Lucky", "western", [(50, 50)])
   unread = samples.series("Unread", "western", [(0, 0)])
   too_few = two_genres() + [lucky, lucky, unread]

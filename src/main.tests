@@ -98,13 +98,13 @@ test "--json gives the same chart for programs" with scenarios {
     expect document.at("ranked")
         .items()
         .map(item => (item.at("rank").int(), item.at("tied").bool()))
-      == [1, 2, 3, 4, 5, 5, 7, 8, 9].map(rank => (rank, rank == 5))
+      == [1, 2, 3, 4, 5, 6, 6, 8, 9].map(rank => (rank, rank == 6))
     for part in [
       `{"as_of":"2027-01-04","wait_days":14,"ranked":[{"rank":1,"tied":false,"series":"Iron Orchard",`,
       `"genre":"fantasy","score":0.362,"expected":0.366,"episodes":9,"readers":48000}`,
       `"unranked":[{"series":"Cellar Door","genre":"horror"}]`,
       `[{"series":"The Salt Road","episode":6,"readers":4155,"lost":1601,"typical_loss":0.0729}]`,
-      `{"genre":"comedy","episodes":"2","continuing":0.8371,"strength":59.4}`,
+      `{"genre":"comedy","episodes":"2","continuing":0.8367,"strength":60.5}`,
     ] {
       expect printed.contains(part)
     }
