@@ -40,3 +40,9 @@ test "episodes that no series has reached take the last pattern that was learned
   expect platform.at_episode(3).mean().is_near(0.925, 0.01)
   expect platform.at_episode(each(4, 9, 500)) == platform.at_episode(3)
 }
+
+test "one series with three well-read episodes in a stage doesn't give its genre a pattern" {
+  lucky = samples.series("Lucky", "western", List.filled(9, (50, 50)))
+  all_series = two_genres() + [lucky]
+  expect learn(all_series)["western"] == learn_platform(all_series)
+}

@@ -162,3 +162,238 @@ test "three comics with two readers each don't top the chart" with scenarios {
       """
   })
 }
+
+test "thin series don't shape a genre that has its own pattern" with scenarios {
+  with_tool(() => {
+    counts = example_counts.utf8_lossy() + read_by_friends("comedy", 5)
+    expect run_on(counts).stdout == """
+      Fair chart as of 2027-01-04, giving readers 14 days to continue
+
+      Ranked by a cautious estimate of the share who reach episode 10:
+      Rank  Series           Genre    Score  Expected  Episodes  Readers
+         1  Iron Orchard     fantasy  36.2%     36.6%    9 of 9   48,000
+         2  Desk Goblins     comedy   32.5%     33.0%    9 of 9   31,000
+         3  Tea, Again       comedy   30.6%     35.8%    6 of 9    1,400
+         4  Moth & Mortar    fantasy  28.8%     37.9%    2 of 9      180
+        =5  A                comedy   25.3%     34.2%    9 of 9        5
+        =5  B                comedy   25.3%     34.2%    9 of 9        5
+        =5  C                comedy   25.3%     34.2%    9 of 9        5
+         8  The Salt Road    fantasy  24.8%     25.6%    9 of 9    9,000
+        =9  Small Talk       comedy   22.8%     31.7%    1 of 9        4
+        =9  Two Left Hooves  comedy   22.8%     31.7%    1 of 9        4
+        11  Ninth Lantern    fantasy  21.0%     25.2%    7 of 9    2,200
+        12  Pigeon Court     comedy   19.8%     23.9%    4 of 9      800
+
+      Not ranked, as no reader's wait has ended on episodes 1 to 9:
+      Series       Genre
+      Cellar Door  horror
+
+      Episodes after which unusually many readers leave:
+      Series         Episode  Readers   Left  Typical
+      The Salt Road        6    4,155  38.5%     7.3%
+
+      Typical share who continue, by episode:
+      Genre        1      2      3    4-5    6-9  10-19    20+
+      comedy   52.2%  83.7%  92.6%  95.7%  94.2%  96.8%  96.8%
+      fantasy  64.0%  83.1%  90.4%  93.6%  92.7%  96.8%  96.8%
+      horror   58.7%  82.4%  90.9%  94.3%  94.2%  96.8%  96.8%
+
+      """
+  })
+}
+
+test "a thin episode can still be flagged" with scenarios {
+  with_tool(() => {
+    counts = example_counts.utf8_lossy() + "Gorse,fantasy,7,2026-10-05,12,0,2026-10-05\n"
+    expect run_on(counts).stdout == """
+      Fair chart as of 2027-01-04, giving readers 14 days to continue
+
+      Ranked by a cautious estimate of the share who reach episode 10:
+      Rank  Series           Genre    Score  Expected  Episodes  Readers
+         1  Iron Orchard     fantasy  36.2%     36.6%    9 of 9   48,000
+         2  Desk Goblins     comedy   32.5%     33.0%    9 of 9   31,000
+         3  Tea, Again       comedy   30.6%     35.8%    6 of 9    1,400
+         4  Moth & Mortar    fantasy  28.8%     37.9%    2 of 9      180
+         5  The Salt Road    fantasy  24.8%     25.6%    9 of 9    9,000
+        =6  Small Talk       comedy   22.8%     31.7%    1 of 9        4
+        =6  Two Left Hooves  comedy   22.8%     31.7%    1 of 9        4
+         8  Ninth Lantern    fantasy  21.0%     25.2%    7 of 9    2,200
+         9  Pigeon Court     comedy   19.8%     23.9%    4 of 9      800
+        10  Gorse            fantasy  10.6%     17.8%    1 of 9       12
+
+      Not ranked, as no reader's wait has ended on episodes 1 to 9:
+      Series       Genre
+      Cellar Door  horror
+
+      Episodes after which unusually many readers leave:
+      Series         Episode  Readers    Left  Typical
+      Gorse                7       12  100.0%     7.3%
+      The Salt Road        6    4,155   38.5%     7.3%
+
+      Typical share who continue, by episode:
+      Genre        1      2      3    4-5    6-9  10-19    20+
+      comedy   52.2%  83.7%  92.6%  95.7%  94.2%  96.8%  96.8%
+      fantasy  64.0%  83.1%  90.4%  93.6%  92.7%  96.8%  96.8%
+      horror   58.7%  82.4%  90.9%  94.3%  94.2%  96.8%  96.8%
+
+      """
+  })
+}
+
+const three_dramas = """
+  Ash,drama,1,2026-10-05,1000,600,2026-10-05
+  Ash,drama,2,2026-10-05,600,510,2026-10-05
+  Ash,drama,3,2026-10-05,510,469,2026-10-05
+  Ash,drama,4,2026-10-05,469,446,2026-10-05
+  Birch,drama,1,2026-10-05,800,400,2026-10-05
+  Birch,drama,2,2026-10-05,400,320,2026-10-05
+  Birch,drama,3,2026-10-05,320,288,2026-10-05
+  Birch,drama,4,2026-10-05,288,268,2026-10-05
+  Cedar,drama,1,2026-10-05,900,630,2026-10-05
+  Cedar,drama,2,2026-10-05,630,554,2026-10-05
+  Cedar,drama,3,2026-10-05,554,521,2026-10-05
+  Cedar,drama,4,2026-10-05,521,500,2026-10-05
+
+  """
+
+// The wait has ended for 12 of Fern's readers and these later ones. Another 500 are waiting.
+fn three_romances(later: Int) -> Text {
+  """
+    Dew,romance,1,2026-10-05,20,19,2026-10-05
+    Elm,romance,1,2026-10-05,20,18,2026-10-05
+    Fern,romance,1,2026-10-05,12,11,2026-10-05
+    Fern,romance,1,2026-12-14,{later},{later},2026-10-05
+    Fern,romance,1,2026-12-21,500,100,2026-10-05
+
+    """
+}
+
+test "19 readers and a waiting crowd don't make an episode well read" with scenarios {
+  with_tool(() => {
+    counts = header + three_dramas + three_romances(later: 7)
+    expect run_on(counts).stdout == """
+      Fair chart as of 2027-01-04, giving readers 14 days to continue
+
+      Ranked by a cautious estimate of the share who reach episode 10:
+      Rank  Series  Genre    Score  Expected  Episodes  Readers
+         1  Cedar   drama    35.7%     40.1%    4 of 9      900
+         2  Dew     romance  33.0%     45.0%    1 of 9       20
+         3  Fern    romance  32.8%     44.8%    1 of 9       19
+         4  Elm     romance  31.1%     43.0%    1 of 9       20
+         5  Ash     drama    28.8%     32.5%    4 of 9    1,000
+         6  Birch   drama    21.8%     24.9%    4 of 9      800
+
+      Not ranked, as no reader's wait has ended on episodes 1 to 9: none
+
+      Episodes after which unusually many readers leave: none
+
+      Typical share who continue, by episode:
+      Genre        1      2      3    4-5    6-9  10-19    20+
+      drama    60.4%  83.5%  91.5%  94.5%  93.8%  93.8%  93.8%
+      romance  69.2%  81.3%  90.1%  93.8%  93.8%  93.8%  93.8%
+
+      """
+  })
+}
+
+test "20 readers over two weeks make an episode well read" with scenarios {
+  with_tool(() => {
+    counts = header + three_dramas + three_romances(later: 8)
+    expect run_on(counts).stdout == """
+      Fair chart as of 2027-01-04, giving readers 14 days to continue
+
+      Ranked by a cautious estimate of the share who reach episode 10:
+      Rank  Series  Genre    Score  Expected  Episodes  Readers
+         1  Cedar   drama    35.7%     40.1%    4 of 9      900
+        =2  Dew     romance  34.3%     46.4%    1 of 9       20
+        =2  Fern    romance  34.3%     46.4%    1 of 9       20
+         4  Elm     romance  32.7%     44.6%    1 of 9       20
+         5  Ash     drama    28.8%     32.5%    4 of 9    1,000
+         6  Birch   drama    21.8%     24.9%    4 of 9      800
+
+      Not ranked, as no reader's wait has ended on episodes 1 to 9: none
+
+      Episodes after which unusually many readers leave: none
+
+      Typical share who continue, by episode:
+      Genre        1      2      3    4-5    6-9  10-19    20+
+      drama    60.7%  83.5%  91.5%  94.5%  93.8%  93.8%  93.8%
+      romance  87.2%  81.6%  90.1%  93.8%  93.8%  93.8%  93.8%
+
+      """
+  })
+}
+
+test "thin episodes shape only the groups in which nothing is well read" with scenarios {
+  with_tool(() => {
+    counts = header + three_dramas + """
+      Gorse,drama,1,2026-10-05,19,0,2026-10-05
+      Holly,drama,6,2026-10-05,15,14,2026-10-05
+
+      """
+    expect run_on(counts).stdout == """
+      Fair chart as of 2027-01-04, giving readers 14 days to continue
+
+      Ranked by a cautious estimate of the share who reach episode 10:
+      Rank  Series  Genre  Score  Expected  Episodes  Readers
+         1  Cedar   drama  35.7%     39.8%    4 of 9      900
+         2  Ash     drama  28.8%     32.3%    4 of 9    1,000
+         3  Birch   drama  21.8%     24.8%    4 of 9      800
+         4  Holly   drama  20.4%     31.2%    1 of 9       15
+         5  Gorse   drama   8.3%     14.5%    1 of 9       19
+
+      Not ranked, as no reader's wait has ended on episodes 1 to 9: none
+
+      Episodes after which unusually many readers leave: none
+
+      Typical share who continue, by episode:
+      Genre      1      2      3    4-5    6-9  10-19    20+
+      drama  59.5%  83.4%  91.5%  94.5%  93.6%  93.6%  93.6%
+
+      """
+  })
+}
+
+test "where nothing is well read, every genre takes the platform's pattern" with scenarios {
+  with_tool(() => {
+    counts = header + """
+      Ash,drama,1,2026-10-05,19,13,2026-10-05
+      Ash,drama,2,2026-10-05,13,12,2026-10-05
+      Ash,drama,3,2026-10-05,12,11,2026-10-05
+      Ash,drama,4,2026-10-05,11,11,2026-10-05
+      Birch,drama,1,2026-10-05,15,9,2026-10-05
+      Birch,drama,2,2026-10-05,9,8,2026-10-05
+      Birch,drama,3,2026-10-05,8,8,2026-10-05
+      Birch,drama,4,2026-10-05,8,7,2026-10-05
+      Cedar,drama,1,2026-10-05,12,9,2026-10-05
+      Cedar,drama,2,2026-10-05,9,9,2026-10-05
+      Cedar,drama,3,2026-10-05,9,8,2026-10-05
+      Cedar,drama,4,2026-10-05,8,8,2026-10-05
+      Dew,romance,1,2026-10-05,16,8,2026-10-05
+      Dew,romance,2,2026-10-05,8,6,2026-10-05
+      Dew,romance,3,2026-10-05,6,6,2026-10-05
+      Dew,romance,4,2026-10-05,6,6,2026-10-05
+
+      """
+    expect run_on(counts).stdout == """
+      Fair chart as of 2027-01-04, giving readers 14 days to continue
+
+      Ranked by a cautious estimate of the share who reach episode 10:
+      Rank  Series  Genre    Score  Expected  Episodes  Readers
+         1  Cedar   drama    25.0%     40.8%    4 of 9       12
+         2  Ash     drama    24.1%     38.2%    4 of 9       19
+         3  Birch   drama    19.3%     32.9%    4 of 9       15
+         4  Dew     romance  15.4%     27.8%    4 of 9       16
+
+      Not ranked, as no reader's wait has ended on episodes 1 to 9: none
+
+      Episodes after which unusually many readers leave: none
+
+      Typical share who continue, by episode:
+      Genre        1      2      3    4-5    6-9  10-19    20+
+      drama    60.8%  81.5%  90.0%  94.2%  94.2%  94.2%  94.2%
+      romance  60.8%  81.5%  90.0%  94.2%  94.2%  94.2%  94.2%
+
+      """
+  })
+}
