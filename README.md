@@ -83,17 +83,16 @@ can still be flagged. The rule has limits:
 - A row in which more continue than started is refused with its series and episode, and such counts
   never reach the statistics.
 - A flagged episode has at least ten lost readers.
-- Given the tallies, the platform's fit for a group gets every well-read episode in it, and no
-  thinner one if there's any that's well read. A genre takes the platform's pattern unless three of
-  its series have a well-read episode in the group, and then its fit gets all of those episodes and
-  no thinner one. Only readers who continued or were lost count toward the 20.
+- Given the tallies, the platform's fit for a group gets each of its well-read episodes once, and
+  if there are any, no thinner one. Given a genre's series, it takes the platform's pattern unless
+  three of them have a well-read episode in the group, and then its fit gets just the well-read
+  ones. Only readers who continued or were lost count toward the 20.
 
 ## What's only tested
 - The statistics: the fit, the scores and which episodes are flagged, against reference values and
   simulated platforms of 10,000 series. So is the C code, though the size of its answer is checked
   on every call.
 - That beside a well-read episode, thinner ones in its group change no pattern on the finished
-  chart, and no other series' score or drops. So is learning from thin episodes where none is well
-  read.
+  chart, and no other series' score or drops, and that they do shape a group with none well read.
 - That the number of waiting readers, and the order of the rows, change nothing on the chart.
 - Reading the CSV, rejecting the whole file for a bad row, and printing the text and the JSON.

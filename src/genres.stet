@@ -49,12 +49,15 @@ spec fn has_well_read(series: Evidence, stage: Stage) -> Bool {
   }
 }
 
+// The well-read tallies in this list are those of the stage's episodes, once for each episode.
 spec fn has_every_well_read(tallies: [Tally], all_series: [Evidence], stage: Stage) -> Bool {
-  every series in all_series {
-    every episode in series.episodes {
-      if stage_of(episode.number) == stage and is_well_read(episode.tally) {
-        tallies.has(episode.tally)
-      }
+  every tally: Tally {
+    if is_well_read(tally) {
+      tallies.count(other => other == tally) == all_series.sum(series => {
+        series.episodes.count(
+          episode => stage_of(episode.number) == stage and episode.tally == tally
+        )
+      })
     }
   }
 }
@@ -64,9 +67,9 @@ data Pool { tallies: List<Tally> = [], series: Int = 0 }
 
 fn pool_of(all_series: [Evidence], stage: Stage, min_settled: Int) -> Pool {
   claim result.tallies.all(tally => tally.continued + tally.lost >= min_settled)
+  claim if min_settled <= min_well_read { has_every_well_read(result.tallies, all_series, stage) }
   claim if min_settled == min_well_read {
-    has_every_well_read(result.tallies, all_series, stage)
-      and result.series == all_series.count(series => has_well_read(series, stage))
+    result.series == all_series.count(series => has_well_read(series, stage))
   }
 
   var pool = Pool {}
