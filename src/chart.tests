@@ -115,21 +115,21 @@ fn Line.is_thin_beside_well_read(self, lines: [Line]) -> Bool {
     and lines.any(line => line.number.group == @number.group and line.is_well_read(lines))
 }
 
-test "beside a well-read episode, thin ones change no pattern and no other series" (seed: u16) {
+test "beside a well-read episode, thin ones change no pattern and no other series" (
+  seed: u16,
+  title: Title,
+) {
   set_time_limit(120s)
   var rng = random.new(seed)
   lines = busy_platform(edit rng)
   chart = chart_of(lines)
-  for title in Title.all {
-    without = chart_of(
-      lines.filter(line => line.title != title or not line.is_thin_beside_well_read(lines))
-    )
-    for genre, pattern in without.patterns { expect pattern == chart.patterns[genre] }
-    expect without.places.map(place => place.entry).filter(entry => entry.series != title.name)
-      == chart.places.map(place => place.entry).filter(entry => entry.series != title.name)
-    expect without.drops.filter(drop => drop.series != title.name)
-      == chart.drops.filter(drop => drop.series != title.name)
-  }
+  without =
+    chart_of(lines.filter(line => line.title != title or not line.is_thin_beside_well_read(lines)))
+  for genre, pattern in without.patterns { expect pattern == chart.patterns[genre] }
+  expect without.places.map(place => place.entry).filter(entry => entry.series != title.name)
+    == chart.places.map(place => place.entry).filter(entry => entry.series != title.name)
+  expect without.drops.filter(drop => drop.series != title.name)
+    == chart.drops.filter(drop => drop.series != title.name)
 }
 
 test "series with the same counts are tied" {
