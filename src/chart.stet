@@ -28,14 +28,24 @@ fn has_evidence(series: Evidence) -> Bool { series.episodes.any(scores.is_measur
 
 fn evidence_of(name: Str, series: Series, cutoff: Cutoff) -> Evidence {
   claim result.name == name
+  claim waiting.is_evidence_of(result, series, cutoff)
   claim has_evidence(result) == is_eligible(series, cutoff)
 
   waiting.evidence(name, series, cutoff)
 }
 
+// The list has each of the catalog's series once, with its own tallies, and nothing else.
+spec fn is_gathered(all_series: [Evidence], catalog: Map<Text, Series>, cutoff: Cutoff) -> Bool {
+  every name, _ in catalog { all_series.count(found => found.name == name) == 1 }
+    and every found in all_series {
+      catalog.get(found.name) is some(series) and waiting.is_evidence_of(found, series, cutoff)
+    }
+}
+
 // Tallies every series, and puts them in order of name.
 fn gather(catalog: Map<Text, Series>, cutoff: Cutoff) -> List<Evidence> {
   claim result.size == catalog.size
+  claim is_gathered(result, catalog, cutoff)
   claim every name, series in catalog {
     result.count(found => found.name == name and has_evidence(found))
       == Int(is_eligible(series, cutoff))
@@ -104,6 +114,11 @@ pub fn build(catalog: Map<Text, Series>, cutoff: Cutoff) -> Chart {
   }
 
   claim result.places.size + result.unranked.size == catalog.size
+
+  // The patterns are learned from every series' tallies, which count nobody waiting as lost.
+  claim any genres.learn(given) returned learned {
+    is_gathered(given, catalog, cutoff) and identical(result.patterns, learned)
+  }
 
   all_series = gather(catalog, cutoff)
   patterns = genres.learn(all_series)

@@ -39,6 +39,16 @@ spec fn settled_cohorts(episode: Episode, cutoff: Cutoff) -> [Cohort] {
   episode.cohorts.filter(cohort => not anyone_has_time(cohort.week, episode.next_released, cutoff))
 }
 
+// All who started the episode in the weeks in which nobody still has time.
+pub spec fn settled_readers(episode: Episode, cutoff: Cutoff) -> Int {
+  settled_cohorts(episode, cutoff).sum(cohort => cohort.started)
+}
+
+// Those of the settled readers who didn't continue.
+pub spec fn lost_readers(episode: Episode, cutoff: Cutoff) -> Int {
+  settled_cohorts(episode, cutoff).sum(cohort => cohort.started - cohort.continued)
+}
+
 pub spec fn has_settled_reader(episode: Episode, cutoff: Cutoff) -> Bool {
   opaque
   any cohort in episode.cohorts {
@@ -49,7 +59,8 @@ pub spec fn has_settled_reader(episode: Episode, cutoff: Cutoff) -> Bool {
 // A week that's still waiting is set aside whole. Its early continuers would otherwise make every
 // new episode look perfect.
 pub fn tally(episode: Episode, cutoff: Cutoff) -> Tally {
-  claim result.lost == settled_cohorts(episode, cutoff).sum(c => c.started - c.continued)
+  claim result.lost == lost_readers(episode, cutoff)
+  claim result.continued + result.lost == settled_readers(episode, cutoff)
   claim result.continued == settled_cohorts(episode, cutoff).sum(c => c.continued)
   claim (result.continued + result.lost > 0) == has_settled_reader(episode, cutoff)
 
@@ -80,8 +91,34 @@ pub data Evidence { name: Text, genre: Text, episodes: List<TalliedEpisode> }
 
 pub data TalliedEpisode { number: EpisodeNumber, tally: Tally }
 
+// Each of the episode's readers is in the tally once, and as waiting if their week still is.
+pub spec fn is_tally_of(found: Tally, episode: Episode, cutoff: Cutoff) -> Bool {
+  opaque
+  found.lost == lost_readers(episode, cutoff)
+    and found.continued + found.lost == settled_readers(episode, cutoff)
+    and found.continued + found.lost + found.waiting == episode.cohorts.sum(c => c.started)
+}
+
+// The evidence has the series' genre, and the right tally for each of its episodes, just once.
+pub spec fn is_evidence_of(found: Evidence, series: Series, cutoff: Cutoff) -> Bool {
+  opaque
+  found.genre == series.genre
+    and every number, _ in series.episodes {
+      found.episodes.count(tallied => tallied.number == number) == 1
+    }
+    and every tallied in found.episodes {
+      series.episodes.get(tallied.number) is some(episode)
+        and is_tally_of(tallied.tally, episode, cutoff)
+    }
+}
+
 pub fn evidence(name: Str, series: Series, cutoff: Cutoff) -> Evidence {
   claim result.name == name
+  claim is_evidence_of(result, series, cutoff)
+  claim every i in 1..result.episodes.size {
+    result.episodes[i - 1].number <= result.episodes[i].number
+  }
+
   claim every number, episode in series.episodes {
     any tallied in result.episodes {
       tallied.number == number
