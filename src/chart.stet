@@ -34,12 +34,15 @@ fn evidence_of(name: Str, series: Series, cutoff: Cutoff) -> Evidence {
   waiting.evidence(name, series, cutoff)
 }
 
+// These are the genre and the tallies of the series that has this name.
+spec fn is_from(found: Evidence, catalog: Map<Text, Series>, cutoff: Cutoff) -> Bool {
+  catalog.get(found.name) is some(series) and waiting.is_evidence_of(found, series, cutoff)
+}
+
 // The list has each of the catalog's series once, with its own tallies, and nothing else.
 spec fn is_gathered(all_series: [Evidence], catalog: Map<Text, Series>, cutoff: Cutoff) -> Bool {
   every name, _ in catalog { all_series.count(found => found.name == name) == 1 }
-    and every found in all_series {
-      catalog.get(found.name) is some(series) and waiting.is_evidence_of(found, series, cutoff)
-    }
+    and every found in all_series { is_from(found, catalog, cutoff) }
 }
 
 // Tallies every series, and puts them in order of name.
@@ -61,8 +64,27 @@ fn gather(catalog: Map<Text, Series>, cutoff: Cutoff) -> List<Evidence> {
   all_series.sorted_by(series => series.name[..])
 }
 
+// The entry has this series' name and genre, and its Episodes and Readers leave out the waiting.
+spec fn describes(entry: Entry, series: Evidence) -> Bool {
+  opaque
+  entry.series == series.name
+    and entry.genre == series.genre
+    and entry.episodes
+      == series.episodes.count(e => e.number < 10 and e.tally.continued + e.tally.lost > 0)
+    and any e in series.episodes {
+      e.number < 10 and e.tally.continued + e.tally.lost == entry.readers
+    }
+    and every e in series.episodes {
+      if e.number < 10 { e.tally.continued + e.tally.lost <= entry.readers }
+    }
+}
+
 fn entry_of(series: Evidence, typical: Pattern) -> Entry {
   claim result.series == series.name
+  claim describes(result, series)
+  claim any scores.score(given, pattern) returned score {
+    given == series and identical(pattern, typical) and identical(result.score, score)
+  }
 
   measured = series.episodes.filter(scores.is_measured)
   Entry {
@@ -89,6 +111,15 @@ fn score_all(
   claim every name: Text {
     result.1.count(other => other.series == name)
       == all_series.count(found => found.name == name and not has_evidence(found))
+  }
+
+  claim every entry in result.0 {
+    any scores.score(given, typical) returned score {
+      all_series.has(given)
+        and describes(entry, given)
+        and identical(patterns.get(given.genre), some(typical))
+        and identical(entry.score, score)
+    }
   }
 
   var entries = List<Entry>(), unranked = List<Unranked>()
@@ -118,6 +149,16 @@ pub fn build(catalog: Map<Text, Series>, cutoff: Cutoff) -> Chart {
   // The patterns are learned from every series' tallies, which count nobody waiting as lost.
   claim any genres.learn(given) returned learned {
     is_gathered(given, catalog, cutoff) and identical(result.patterns, learned)
+  }
+
+  // Each series is scored from its own tallies and its own genre's pattern.
+  claim every place in result.places {
+    any scores.score(given, typical) returned score {
+      is_from(given, catalog, cutoff)
+        and describes(place.entry, given)
+        and identical(result.patterns.get(given.genre), some(typical))
+        and identical(place.entry.score, score)
+    }
   }
 
   all_series = gather(catalog, cutoff)

@@ -33,11 +33,33 @@ fn Point.moved(self, odds_by: F64, strength_by: F64) -> Point {
 // Some number of episodes that had the same result.
 data Outcome { continued: Size, lost: Size, episodes: Int }
 
+spec fn has_outcome(tally: Tally, outcome: Outcome) -> Bool {
+  tally.continued == outcome.continued and tally.lost == outcome.lost
+}
+
 // Small audiences often give the same result, so merging them saves work. Sorting them fixes the
 // order in which floats are added, which would otherwise depend on the order of the input.
 fn outcomes_of(tallies: [Tally]) -> List<Outcome> {
+  // Each episode with a settled reader is counted once, and its waiting readers aren't counted.
+  claim every outcome in result {
+    outcome.episodes > 0 and outcome.episodes == tallies.count(tally => has_outcome(tally, outcome))
+  }
+
+  claim every tally in tallies {
+    result.count(outcome => has_outcome(tally, outcome)) == Int(tally.continued + tally.lost > 0)
+  }
+
   var episodes = Map<(Size, Size), Int>()
-  for tally in tallies {
+  for at, tally in tallies {
+    invariant every key: (Size, Size) {
+      alike = tallies[..at].count(other => other.continued == key.0 and other.lost == key.1)
+      if alike > 0 and key.0 + key.1 > 0 {
+        episodes.get(key) is some(n) and n == alike
+      } else {
+        not episodes.has(key)
+      }
+    }
+
     if tally.settled() > 0 { episodes.increment((tally.continued, tally.lost)) }
   }
 

@@ -60,6 +60,13 @@ fn lower_bound(belief: Beta) -> Thousandths {
 // Each episode's counts are pulled toward the genre's pattern. An episode that readers haven't
 // reached keeps that pattern, with all of its uncertainty.
 pub fn score(series: Evidence, typical: Pattern) -> Score {
+  // A belief is only moved by one of the first nine episodes' own settled readers.
+  claim before Beta.after(_, continued, lost) {
+    any episode in series.episodes {
+      episode.number < 10 and continued == episode.tally.continued and lost == episode.tally.lost
+    }
+  }
+
   var beliefs = List.filled_by(goal_episode - 1, at => typical.at_episode(at + 1))
   for episode in series.episodes.filter(is_measured) {
     edit belief = beliefs[episode.number - 1]
