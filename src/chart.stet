@@ -134,6 +134,16 @@ fn score_all(
   (entries, unranked)
 }
 
+fn find_all_drops(all_series: [Evidence], patterns: Map<Text, Pattern>) -> List<Drop> {
+  claim every drop in result {
+    any series in all_series { drops.is_drop_of(drop, series) }
+  }
+
+  var found = List<Drop>()
+  for series in all_series { found.append(drops.find(series, patterns[series.genre])) }
+  found
+}
+
 pub fn build(catalog: Map<Text, Series>, cutoff: Cutoff) -> Chart {
   // Each series is in exactly one of the two lists, and is ranked if it's eligible.
   claim every name, series in catalog {
@@ -161,6 +171,22 @@ pub fn build(catalog: Map<Text, Series>, cutoff: Cutoff) -> Chart {
     }
   }
 
+  // A drop counts only readers whose wait has ended, and at least ten of those left.
+  claim every drop in result.drops {
+    catalog.get(drop.series) is some(series)
+      and series.episodes.get(drop.episode) is some(episode)
+      and drop.readers == waiting.settled_readers(episode, cutoff)
+      and drop.lost == waiting.lost_readers(episode, cutoff)
+      and 10 <= drop.lost <= drop.readers
+  }
+
+  // No series is blamed for falling short of another genre's pattern.
+  claim before drops.find(given, typical) {
+    is_from(given, catalog, cutoff)
+      and last genres.learn returned learned
+      and identical(learned.get(given.genre), some(typical))
+  }
+
   all_series = gather(catalog, cutoff)
   patterns = genres.learn(all_series)
   (entries, unranked) = score_all(all_series, patterns)
@@ -168,7 +194,7 @@ pub fn build(catalog: Map<Text, Series>, cutoff: Cutoff) -> Chart {
     cutoff,
     places: ranking.rank(entries),
     unranked,
-    drops: all_series.flat_map(series => drops.find(series, patterns[series.genre])),
+    drops: find_all_drops(all_series, patterns),
     patterns,
   }
 }

@@ -23,20 +23,29 @@ pub data Drop {
 }
 
 fn is_drop(tally: Tally, typical: Beta) -> Bool {
+  claim before Beta.after(_, continued, lost) {
+    continued == tally.continued and lost == tally.lost
+  }
+
   if tally.lost < min_lost { return false }
   unusually_few_continue = typical.kept / (typical.kept + unusual_odds * typical.lost)
   belief = typical.after(tally.continued, tally.lost)
   1.0 - belief.chance_above(unusually_few_continue) >= confidence
 }
 
+// The drop has the counts of one of this series' episodes, which lost at least ten readers.
+pub spec fn is_drop_of(drop: Drop, series: Evidence) -> Bool {
+  drop.series == series.name and drop.lost >= 10 and any episode in series.episodes {
+    episode.number == drop.episode
+      and drop.lost == episode.tally.lost
+      and drop.readers == episode.tally.continued + episode.tally.lost
+  }
+}
+
 // This looks at every episode, including those past the ones that are scored.
 pub fn find(series: Evidence, pattern: Pattern) -> List<Drop> {
   // An episode is never blamed for a handful of readers, or for those who are still waiting.
-  claim every drop in result {
-    drop.lost >= 10 and any episode in series.episodes {
-      episode.number == drop.episode and episode.tally.lost == drop.lost
-    }
-  }
+  claim every drop in result { is_drop_of(drop, series) }
 
   var found = List<Drop>()
   for episode in series.episodes {

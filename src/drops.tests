@@ -39,6 +39,12 @@ test "readers who are still waiting make no drop" {
   expect not is_drop(Tally { waiting: 1_000_000 }, Beta { kept: 1.9, lost: 0.1 })
 }
 
+test "a drop's readers leave out those who are still waiting" {
+  var series = samples.series("Moth", "comedy", [(1000, 100)])
+  series.episodes[0].tally.waiting = 5000
+  expect find(series, samples.typical()).map(drop => (drop.readers, drop.lost)) == [(1000, 900)]
+}
+
 test "an episode that does as well as its genre is never flagged" (
   continued: u16,
   lost: u16,
