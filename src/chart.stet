@@ -156,6 +156,15 @@ pub fn build(catalog: Map<Text, Series>, cutoff: Cutoff) -> Chart {
 
   claim result.places.size + result.unranked.size == catalog.size
 
+  claim ranking.is_ranked(result.places)
+
+  // No series is ranked behind one that it equals or beats.
+  claim every a in result.places {
+    every b in result.places {
+      (a.rank <= b.rank) == (a.entry.score.cautious >= b.entry.score.cautious)
+    }
+  }
+
   // The patterns are learned from every series' tallies, which count nobody waiting as lost.
   claim any genres.learn(given) returned learned {
     is_gathered(given, catalog, cutoff) and identical(result.patterns, learned)

@@ -12,6 +12,20 @@ pub data Entry {
 
 pub data Place { rank: Int, is_tied: Bool, entry: Entry }
 
+// The best come first, a rank is one more than the number of higher scores, and a place is tied
+// exactly when another has its score.
+pub spec fn is_ranked(places: [Place]) -> Bool {
+  opaque
+  every i in 1..places.size {
+    places[i - 1].entry.score.cautious >= places[i].entry.score.cautious
+  }
+    and every place in places {
+      score = place.entry.score.cautious
+      place.rank == 1 + places.count(other => other.entry.score.cautious > score)
+        and place.is_tied == (places.count(other => other.entry.score.cautious == score) > 1)
+    }
+}
+
 // Finds an entry's place among entries that are in order, best first.
 fn place_of(entry: Entry, in_order: [Entry]) -> Place {
   proved require every i in 0..in_order.size {
@@ -59,6 +73,21 @@ pub fn rank(entries: [Entry]) -> List<Place> {
     }
   }
 
+  claim is_ranked(result) by { same_scores(result, entries) }
+
   in_order = entries.sorted_by(entry => (-entry.score.cautious, entry.series[..]))
   in_order.map(entry => place_of(entry, in_order))
+}
+
+// Counting scores among the places is the same as counting them among the entries.
+proof fn same_scores(places: [Place], entries: [Entry]) {
+  require is_permutation(places.map(place => place.entry), entries)
+
+  claim every place in places {
+    score = place.entry.score.cautious
+    places.count(other => other.entry.score.cautious > score)
+        == entries.count(other => other.score.cautious > score)
+      and places.count(other => other.entry.score.cautious == score)
+        == entries.count(other => other.score.cautious == score)
+  }
 }
