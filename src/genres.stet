@@ -49,10 +49,19 @@ spec fn has_well_read(series: Evidence, stage: Stage) -> Bool {
   }
 }
 
-// The well-read tallies in this list are those of the stage's episodes, once for each episode.
 spec fn has_every_well_read(tallies: [Tally], all_series: [Evidence], stage: Stage) -> Bool {
+  has_every_episode(tallies, all_series, stage, min_settled: 20)
+}
+
+// The tallies with this many settled readers are those of the stage's episodes, once for each.
+spec fn has_every_episode(
+  tallies: [Tally],
+  all_series: [Evidence],
+  stage: Stage,
+  min_settled: Int,
+) -> Bool {
   every tally: Tally {
-    if is_well_read(tally) {
+    if tally.continued + tally.lost >= min_settled {
       tallies.count(other => other == tally) == all_series.sum(series => {
         series.episodes.count(
           episode => stage_of(episode.number) == stage and episode.tally == tally
@@ -67,7 +76,7 @@ data Pool { tallies: List<Tally> = [], series: Int = 0 }
 
 fn pool_of(all_series: [Evidence], stage: Stage, min_settled: Int) -> Pool {
   claim result.tallies.all(tally => tally.continued + tally.lost >= min_settled)
-  claim if min_settled <= min_well_read { has_every_well_read(result.tallies, all_series, stage) }
+  claim has_every_episode(result.tallies, all_series, stage, min_settled)
   claim if min_settled == min_well_read {
     result.series == all_series.count(series => has_well_read(series, stage))
   }
@@ -98,6 +107,14 @@ fn learn_platform_stage(all_series: [Evidence], stage: Stage, previous: Beta) ->
     identical(result, fitted) and has_every_well_read(tallies, all_series, stage)
   }
 
+  // Where there's none, every episode with a settled reader has one.
+  claim before fit.pattern(tallies, _) {
+    all_series.any(series => has_well_read(series, stage))
+      or has_every_episode(tallies, all_series, stage, min_settled: 1)
+  }
+
+  claim before fit.pattern(_, broader) { identical(broader, previous) }
+
   well_read = pool_of(all_series, stage, min_well_read)
   pool = if well_read.series > 0 { well_read } else { pool_of(all_series, stage, min_settled: 1) }
   fit.pattern(pool.tallies, previous)
@@ -106,6 +123,15 @@ fn learn_platform_stage(all_series: [Evidence], stage: Stage, previous: Beta) ->
 // Each stage starts from the one before it, and keeps that one's pattern if no series has got this
 // far. The first starts from thinking every share equally likely.
 fn learn_platform(all_series: [Evidence]) -> Pattern {
+  claim every stage: Stage {
+    any learn_platform_stage(given, asked, previous) returned learned {
+      given == all_series
+        and asked == stage
+        and identical(result.at_stage(stage), learned)
+        and (stage is :first or identical(previous, result.stages[Int(stage) - 1]))
+    }
+  }
+
   var stages = List<Beta>(), latest = Beta { kept: 1.0, lost: 1.0 }
   for stage in Stage.all {
     latest = learn_platform_stage(all_series, stage, latest)
@@ -127,17 +153,46 @@ fn learn_genre_stage(members: [Evidence], stage: Stage, platform: Beta) -> Beta 
     }
   }
 
+  claim before fit.pattern(_, broader) { identical(broader, platform) }
+
   pool = pool_of(members, stage, min_well_read)
   if pool.series < min_series_for_genre { platform } else { fit.pattern(pool.tallies, platform) }
 }
 
 fn learn_genre(members: [Evidence], platform: Pattern) -> Pattern {
+  // Each stage is learned from these series, and from the platform's pattern for that same stage.
+  claim every stage: Stage {
+    any learn_genre_stage(given, asked, broader) returned learned {
+      given == members
+        and asked == stage
+        and identical(broader, platform.at_stage(stage))
+        and identical(result.at_stage(stage), learned)
+    }
+  }
+
   stages = Stage.all.map(stage => learn_genre_stage(members, stage, platform.at_stage(stage)))
   Pattern { stages }
 }
 
 // Returns a pattern for every genre that these series have.
 pub fn learn(all_series: [Evidence]) -> Map<Text, Pattern> {
+  claim every genre: Text {
+    result.has(genre) == all_series.any(series => series.genre == genre)
+  }
+
+  // The platform's pattern is learned from every series, and a genre's from just its own.
+  claim before learn_genre(_, broader) {
+    any learn_platform(given) returned learned {
+      given == all_series and identical(broader, learned)
+    }
+  }
+
+  claim every genre, pattern in result {
+    any learn_genre(given, _) returned learned {
+      given == all_series.filter(series => series.genre == genre) and identical(pattern, learned)
+    }
+  }
+
   platform = learn_platform(all_series)
   var patterns = Map<Text, Pattern>()
   for genre, members in all_series.group_by(series => series.genre) {
