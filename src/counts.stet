@@ -50,6 +50,17 @@ pub table Problem   | message: Str {
 
 pub data BadRow { series: Text, episode: Int, problem: Problem }
 
+spec fn names_episode(message: Text, bad: BadRow) -> Bool {
+  opaque
+  message.bytes.ends_with("\"{bad.series}\", episode {bad.episode}: {bad.problem.message}".bytes)
+}
+
+fn BadRow.message(self, line: Size) -> Text {
+  claim names_episode(result, self)
+
+  "line {line}: \"{@series}\", episode {@episode}: {@problem.message}"
+}
+
 fn Row.rejected(self, problem: Problem) -> BadRow {
   BadRow { series: @series, episode: @episode, problem }
 }
@@ -66,7 +77,53 @@ pub fn Row.cohort(self) -> Cohort {
   Cohort { week: @week, started: @started, continued: @continued }
 }
 
+// Whether the row could be true, taken by itself.
+spec fn is_possible(row: Row) -> Bool {
+  0 <= row.continued <= row.started <= 10_000_000_000
+    and row.episode >= 1
+    and row.series.size > 0
+    and row.genre.size > 0
+    and (row.continued == 0 or row.next_released is not none)
+}
+
+spec fn episode_in(catalog: Map<Text, Series>, name: Text, number: Int) -> Episode? {
+  series = try catalog.get(name)
+  series.episodes.get(try EpisodeNumber.of(number))
+}
+
+// Whether the row contradicts or repeats those in the catalog, or overfills its episode.
+spec fn conflicts(row: Row, catalog: Map<Text, Series>) -> Bool {
+  series = catalog.get(row.series) else return false
+  if series.genre != row.genre { return true }
+  episode = episode_in(catalog, row.series, row.episode) else return false
+  episode.next_released != row.next_released
+    or episode.cohorts.any(cohort => cohort.week == row.week)
+    or episode.cohorts.sum(cohort => cohort.started) + row.started > 10_000_000_000
+}
+
+spec fn is_cohort_of(cohort: Cohort, row: Row) -> Bool {
+  cohort.week == row.week and cohort.started == row.started and cohort.continued == row.continued
+}
+
+// How many times the catalog has this row, with all seven of its values.
+spec fn times_kept(catalog: Map<Text, Series>, row: Row) -> Int {
+  opaque
+  series = catalog.get(row.series) else return 0
+  episode = episode_in(catalog, row.series, row.episode) else return 0
+  if series.genre != row.genre or episode.next_released != row.next_released { return 0 }
+  episode.cohorts.count(cohort => is_cohort_of(cohort, row))
+}
+
 fn add_row(edit catalog: Map<Text, Series>, row: Row) {
+  claim succeeds == (is_possible(row) and not conflicts(row, old catalog))
+  claim if succeeds {
+    times_kept(old catalog, row) == 0 and times_kept(catalog, row) == 1
+  }
+
+  claim every other: Row {
+    if fails or other != row { times_kept(catalog, other) == times_kept(old catalog, other) }
+  }
+
   claim if row.continued > row.started {
     fails BadRow { series, episode, problem: :more_continued }
       and series == row.series
@@ -96,31 +153,89 @@ pub data Rejected { messages: List<Text> }
 
 const cell_rules = csv.RecordOptions { trim_cells: true }
 
-// Returns each series under its name. If any row is wrong, this fails and reports them all, as far
-// as the text can be read as CSV.
-pub fn read(text: Str) -> Map<Text, Series> {
+fn parse_message(error: csv.ParseError) -> Text { "line {error.line}: {error.kind.message()}" }
+
+// Returns a reader for the rows that follow the header.
+fn read_header(text: Str) -> csv.Reader {
+  var reader = csv.named_reader(text, ','), messages = List<Text>()
+  reader.rename_columns(name => name.trim())
+  for column in csv.column_names<Row>() {
+    if not reader.names.has(column) { messages.push("the header has no column named {column}") }
+  }
+
+  if not messages.is_empty() { fail Rejected { messages } }
+  reader
+}
+
+// Each row that has been decoded could be true, and is in the catalog once. No other row is.
+spec fn has_decoded_rows(catalog: Map<Text, Series>) -> Bool {
+  every csv.Reader.decode<Row>(_, _) returned row {
+    is_possible(row) and times_kept(catalog, row) == 1
+  }
+    and every row: Row {
+      times_kept(catalog, row) == 0
+        or any csv.Reader.decode<Row>(_, _) returned decoded { decoded == row }
+    }
+}
+
+spec fn has_found_fault() -> Bool {
+  add_row failed _ or csv.Reader.decode<Row> failed _ or csv.Reader.next failed _
+}
+
+fn read_rows(edit reader: csv.Reader) -> Map<Text, Series> {
+  claim if succeeds { has_decoded_rows(result) }
+
+  // One bad row, cell or line rejects them all, and nothing else does.
+  claim fails == has_found_fault()
+
+  // Each row that was refused has a message that names its series and episode.
+  claim if fails Rejected { messages } {
+    every add_row(_, _) failed bad {
+      any message in messages { names_episode(message, bad) }
+    }
+  }
+
+  // No line is skipped.
+  claim if succeeds {
+    last csv.Reader.next returned false
+      and csv.Reader.next.calls.size == csv.Reader.decode<Row>.calls.size + 1
+      and add_row.calls.size == csv.Reader.decode<Row>.calls.size
+  }
+
   var catalog = Map<Text, Series>(), messages = List<Text>()
   {
-    var reader = csv.named_reader(text, ',')
-    reader.rename_columns(name => name.trim())
-    for column in csv.column_names<Row>() {
-      if not reader.names.has(column) { messages.push("the header has no column named {column}") }
-    }
-
-    if not messages.is_empty() { fail Rejected { messages } }
     while reader.next() {
+      invariant messages.is_empty() == not has_found_fault()
+      invariant if messages.is_empty() { has_decoded_rows(catalog) }
+
       add_row(edit catalog, reader.decode<Row>(cell_rules)) catch e {
         messages.push(match e {
-          BadRow(bad) =>
-            "line {reader.line}: \"{bad.series}\", episode {bad.episode}: {bad.problem.message}"
+          BadRow(bad) => bad.message(reader.line)
           csv.RecordError(cell) => "line {reader.line}: {cell.column} {cell.message}"
         })
       }
     }
-  } catch csv.ParseError(e) {
-    messages.push("line {e.line}: {e.kind.message()}")
+  } catch e {
+    messages.push(parse_message(e))
   }
 
   if not messages.is_empty() { fail Rejected { messages } }
   catalog
+}
+
+// Returns each series under its name. If any row is wrong, this fails and reports them all, as far
+// as the text can be read as CSV.
+pub fn read(text: Str) -> Map<Text, Series> {
+  claim if succeeds { has_decoded_rows(result) and read_rows returned _ }
+
+  // A file with a row in which more continue than started is never accepted.
+  claim if succeeds {
+    every csv.Reader.decode<Row>(_, _) returned row { row.continued <= row.started }
+  }
+
+  var reader = read_header(text) catch csv.ParseError(e) {
+    fail Rejected { messages: [parse_message(e)] }
+  }
+
+  read_rows(edit reader)
 }

@@ -1,3 +1,5 @@
+import random
+
 const header = "series,genre,episode,week,started,continued,next_released\n"
 
 fn rejections(text: Str) -> List<Text> {
@@ -96,4 +98,93 @@ test "a file needs its header, but needs no rows" {
   expect rejections("series,genre,episode,week,started,continued\n")
     == ["the header has no column named next_released"]
   expect rejections("").size == 7
+}
+
+// Titles that differ only slightly, or that need quotes.
+table Title | text: Str    | cell: Str {
+  plain     | "Moth"       | " Moth "
+  lower     | "moth"       | "moth"
+  quoted    | `Moth, "II"` | `"Moth, ""II"""`
+}
+
+type Few = Int where 1 <= it <= 3
+data Line { title: Title, episode: Few, day: Few, continued: u16, stopped: u16 }
+
+fn Line.started(self) -> Int { Int(@continued) + @stopped }
+
+fn Line.cells(self) -> List<Text> {
+  [
+    @title.cell,
+    "{@title.name} tales",
+    "{@episode}",
+    "2026-11-0{@day}",
+    "{@started()}",
+    "{@continued}",
+    "2026-12-0{@episode}",
+  ]
+}
+
+// The reader rejects a repeated week, so only the last line for each is kept.
+fn distinct(lines: [Line]) -> List<Line> {
+  Map.of(lines, line => ((line.title, line.episode, line.day), line)).values()
+}
+
+// Writes a file with its columns in a drawn order, and either kind of line ending.
+fn file_of(rows: [List<Text>], seed: u16) -> Text {
+  var order = List.filled_by(7, at => at), rng = random.new(seed)
+  rng.shuffle(edit order)
+  ending = if rng.below(2) == 0 { "\n" } else { "\r\n" }
+  names = header.trim().split(',').list()
+  var text = order.map(at => names[at]).join(",")
+  for cells in rows { text += ending + order.map(at => cells[at]).join(",") }
+  text
+}
+
+test "every line of a file is kept once, under its own series and episode" (
+  generated: List<Line>,
+  seed: u16,
+) {
+  lines = distinct(generated)
+  var kept = List<List<Text>>()
+  for name, series in read(file_of(lines.map(line => line.cells()), seed)) {
+    title = Title.all.first_where(other => other.text == name) else panic("no line has that title")
+    for number, episode in series.episodes {
+      released = episode.next_released else panic("every line has a release")
+      for c in episode.cohorts {
+        kept.push([
+          title.cell,
+          series.genre,
+          "{number}",
+          "{c.week}",
+          "{c.started}",
+          "{c.continued}",
+          "{released}",
+        ])
+      }
+    }
+  }
+
+  expect kept.sorted() == lines.map(line => line.cells()).sorted()
+}
+
+test "one impossible line anywhere rejects the file" (
+  first: Line,
+  others: List<Line>,
+  pick: u8,
+  seed: u16,
+) {
+  lines = distinct([first] + others)
+  at = Int(pick) % lines.size
+  bad = lines[at]
+  var rows = lines.map(line => line.cells())
+  rows[at][5] = "{bad.started() + 1}"
+  expect rejections(file_of(rows, seed)) == [
+    "line {at + 2}: \"{bad.title.text}\", episode {bad.episode}: "
+      + "more readers continued than started",
+  ]
+}
+
+test "a header that isn't CSV, or that repeats a column, is rejected" {
+  expect rejections("\"" + header) == ["line 1: a quote isn't closed"]
+  expect rejections(each("week,", " week ,") + header) == ["line 1: two columns have the same name"]
 }
