@@ -1,8 +1,9 @@
 // Writes the chart as JSON, for the platform's own code. Shares are fractions of 1.
 import json { Json }
 import time { Date }
-import ./chart { Chart }
+import ./chart { Chart, Unranked }
 import ./genres { Stage }
+import ./ranking { Place }
 
 data Document is Json {
   as_of: Date,
@@ -48,7 +49,31 @@ fn typical_stages(chart: Chart) -> List<TypicalStage> {
   stages
 }
 
+// Each place is there once, in order, with its rank, its tie and its score.
+spec fn shows_places(ranked: [RankedSeries], places: [Place]) -> Bool {
+  ranked.size == places.size and every at, place in places {
+    shown = ranked[at]
+    shown.rank == place.rank
+      and shown.tied == place.is_tied
+      and shown.series == place.entry.series
+      and shown.genre == place.entry.genre
+      and identical(shown.score, F64(place.entry.score.cautious) / 1000.0)
+  }
+}
+
+spec fn shows_unranked(shown: [UnrankedSeries], unranked: [Unranked]) -> Bool {
+  shown.size == unranked.size and every at, other in unranked {
+    shown[at].series == other.series and shown[at].genre == other.genre
+  }
+}
+
 pub fn json_text(chart: Chart) -> Text {
+  claim any written: Document {
+    json.means(result, written)
+      and shows_places(written.ranked, chart.places)
+      and shows_unranked(written.unranked, chart.unranked)
+  }
+
   document = Document {
     as_of: chart.cutoff.as_of,
     wait_days: chart.cutoff.wait_days,

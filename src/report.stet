@@ -1,6 +1,6 @@
 // Lays the chart out as text, for people.
 import unicode { Align }
-import ./chart { Chart }
+import ./chart { Chart, Unranked }
 import ./genres { Stage }
 import ./ranking { Place }
 import ./scores { Thousandths }
@@ -13,7 +13,33 @@ fn rank_text(place: Place) -> Text {
   if place.is_tied { "={place.rank}" } else { "{place.rank}" }
 }
 
+// The row has the place's rank, with = in front exactly if it's tied, and its title, genre and
+// score.
+spec fn shows_place(row: [Text], place: Place) -> Bool {
+  opaque
+  score = place.entry.score.cautious
+  row.size == 7
+    and row[0].bytes == (if place.is_tied { "=" } else { "" }).bytes + signed_decimal(place.rank)
+    and row[1] == place.entry.series
+    and row[2] == place.entry.genre
+    and row[3] == "{score / 10}.{score % 10}%"
+}
+
+// There's one row for each place, in order.
+spec fn shows_places(rows: [List<Text>], places: [Place]) -> Bool {
+  rows.size == places.size and every at, place in places { shows_place(rows[at], place) }
+}
+
+spec fn shows_unranked(rows: [List<Text>], unranked: [Unranked]) -> Bool {
+  rows.size == unranked.size
+    and every at, other in unranked { rows[at] == [other.series, other.genre] }
+}
+
 fn section(title: Str, columns: [(Str, Align)], rows: [List<Text>]) -> Text {
+  claim rows.is_empty() or any unicode.format_table(lines, _) returned laid_out {
+    lines.size > 0 and lines[1..] == rows and result.ends_with(laid_out)
+  }
+
   if rows.is_empty() { return "{title}: none\n" }
   var lines = List<List<Text>>()
   lines.push(columns.map(((heading, _)) => "{heading}"))
@@ -84,6 +110,16 @@ fn patterns_section(chart: Chart) -> Text {
 }
 
 pub fn text(chart: Chart) -> Text {
+  // Below its headings, one table has just the places, and another just the series that aren't
+  // ranked.
+  claim chart.places.is_empty() or any unicode.format_table(lines, _) returned laid_out {
+    lines.size > 0 and shows_places(lines[1..], chart.places) and result.contains(laid_out)
+  }
+
+  claim chart.unranked.is_empty() or any unicode.format_table(lines, _) returned laid_out {
+    lines.size > 0 and shows_unranked(lines[1..], chart.unranked) and result.contains(laid_out)
+  }
+
   wait = chart.cutoff.wait_days.with_noun("day", "days")
   sections = [
     "Fair chart as of {chart.cutoff.as_of}, giving readers {wait} to continue\n",
