@@ -29,6 +29,37 @@ Options is cli.Cli {
 fn complain(message: Str) { Log.line("fairchart: {system.unquoted_line(message)}") }
 
 fn main() -> u8 {
+  // The chart is built from all of the input, once it's accepted, with the day and the wait that
+  // were asked for.
+  claim before counts.read(text) {
+    last io.Reader.read_all returned input and text.bytes == input
+  }
+
+  claim before chart.build(catalog, cutoff) {
+    last counts.read returned accepted
+      and identical(catalog, accepted)
+      and last cli.read<Options> returned asked
+      and cutoff.as_of == asked.as_of
+      and cutoff.wait_days == asked.wait_days
+  }
+
+  // Nothing is printed but that chart, whole and at most once.
+  claim before report.text(shown) { last chart.build returned built and identical(shown, built) }
+  claim before export.json_text(shown) {
+    last chart.build returned built and identical(shown, built)
+  }
+
+  claim before io.write_stdout(printed) {
+    (last report.text returned tables and printed == tables.bytes)
+      or (last export.json_text returned document and printed == document.bytes)
+  }
+
+  claim io.write_stdout.calls.size <= 1
+  claim never uses Stdout except [io.write_stdout, cli.read, cli.report]  // Those two print --help.
+
+  // Rejected counts give no chart.
+  claim counts.read never failed or (result == 1 and io.write_stdout never called)
+
   options = cli.read<Options>("fairchart") catch e { return cli.report(e) }
   input = io.reader_or_stdin(options.file?.path()).read_all() catch e {
     complain("{e}")

@@ -15,3 +15,9 @@ code=0
 test "$code" = 1
 test ! -s out
 grep -qF '"Moth", episode 2: more readers continued than started' err
+
+# A chart that couldn't be written mustn't pass for a whole one.
+code=0
+head -n 2 counts.csv | "$PROGRAM" --as-of 2027-01-04 > /dev/full 2> err || code=$?
+test "$code" = 3
+grep -qF 'the output is incomplete' err
