@@ -5,6 +5,12 @@
   the groups that have a well-read episode. Beside the example's counts, a series whose 12 readers
   all reach episode 10 comes first, though it shapes no pattern. If the only large series has just
   one episode, three series with two readers each shape the later groups, and pass it.
+- **Which large audiences does rule 5 protect?** The tests take "a large audience that stays" as at
+  least 1,000 readers, over nine episodes, who stay as well as any other well-read series' do. If it
+  means more, the rule is broken today. Add two comedies to the example, with 20 and 5 readers who
+  all reach episode 10. The first shapes the comedy pattern, so the second scores 41.1% and two
+  four-reader series 37.5%, above Iron Orchard's 36.2% from 48,000. Closing that means changing
+  what's well read, the fit or the score, which the owner has settled, so we've left it.
 
 ## Rules that must always hold
 1. A reader who still has time to continue is never counted as lost.

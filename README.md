@@ -72,6 +72,8 @@ can still be flagged. The rule has limits:
 - The program can't tell friends from strangers. Twenty friends make an episode well read, and three
   such series give a genre its own pattern. Fewer can still lift their own series: added to the
   example, one whose 12 readers all reach episode 10 comes first.
+- A well-read series lifts the thin ones that share its pattern. Add a comedy with twenty such
+  friends to the example, and one with five passes Iron Orchard.
 
 ## What's proved
 - An episode's lost readers are exactly those who didn't continue, from the weeks in which nobody

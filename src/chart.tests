@@ -167,3 +167,89 @@ test "the most lopsided counts give a chart" (extremes: Extremes) {
   expect chart.places.size == extremes.count(counts => counts != (:nobody, :nobody))
   expect chart.places.all(place => 0.0 < place.entry.score.expected < 1.0)
 }
+
+const header = "series,genre,episode,week,started,continued,next_released\n"
+
+// The percentages of readers who leave episodes 1 to 9 of an ordinary series.
+const ordinary_losses = [40, 20, 10, 6, 6, 4, 4, 4, 4]
+
+fn settled_row(
+  title: Str,
+  genre: Int,
+  episode: Int,
+  started: Int,
+  continued: Int,
+  week: Str = "2026-10-05",
+) -> Text {
+  "{title},genre {genre},{episode},{week},{started},{continued},2026-10-05\n"
+}
+
+// A series that loses `leakiness` percent as many readers as an ordinary one.
+fn series_rows(title: Str, genre: Int, audience: Int, episodes: Int, leakiness: Int) -> Text {
+  var rows = "", readers = audience
+  for at in 0..episodes {
+    lost = (readers * ordinary_losses[at] * leakiness).ceil_div(10_000)
+    rows += settled_row(title, genre, at + 1, readers, readers - lost)
+    readers -= lost
+  }
+
+  rows
+}
+
+// Draws a series called Large, in genre 0, and up to eight others that keep their readers no
+// better. They may be all alike or far apart, which makes the patterns strong or weak.
+fn platform_led_by_large(edit rng: random.Rng) -> Text {
+  best = 10 + rng.below(91)
+  spread = [1, 30, 140][rng.below(3)]
+  var text = header + series_rows("Large", 0, [1000, 5000, 50_000][rng.below(3)], 9, best)
+  for other in 0..rng.below(9) {
+    audience = [10, 30, 300, 50_000][rng.below(4)]
+    episodes = min(1 + rng.below(16), 9)
+    text += series_rows("Other {other}", rng.below(2), audience, episodes, best + rng.below(spread))
+  }
+
+  text
+}
+
+fn Chart.rank_of(self, title: Str) -> Int {
+  place = @places.first_where(other => other.entry.series == title) else panic("it's ranked")
+  place.rank
+}
+
+test "up to five lucky readers don't beat the large audience that stays best" (seed: u16) {
+  set_time_limit(120s)
+  var rng = random.new(seed)
+  var text = platform_led_by_large(edit rng)
+
+  // Three series would be enough to give a genre a pattern, and genre 2 has no others.
+  genre = rng.below(3)
+  text += series_rows("Lucky", genre, 5, 9, leakiness: 0)
+  for title in ["Charmed", "Blessed"] {
+    text += series_rows(title, genre, 1 + rng.below(5), min(1 + rng.below(16), 9), leakiness: 0)
+  }
+
+  chart = chart_of_text(text)
+  for title in ["Lucky", "Charmed", "Blessed"] {
+    expect chart.rank_of("Large") < chart.rank_of(title)
+  }
+}
+
+test "up to five unlucky readers get nothing flagged, where a thousand do" (seed: u16) {
+  set_time_limit(120s)
+  var rng = random.new(seed)
+  var text = platform_led_by_large(edit rng)
+  genre = rng.below(3)
+  for episode in 1..=12 {
+    unlucky = 1 + rng.below(5)
+    text += settled_row("Large", 0, episode, unlucky, 0, week: "2026-10-12")
+    text += settled_row("Unlucky", genre, episode, unlucky, 0)
+    text += "Unlucky,genre {genre},{episode},2026-12-28,1000,0,2026-10-05\n"  // These are waiting.
+  }
+
+  // A cliff weakens its own stage's pattern, so each platform has just one.
+  cliff = 2 + rng.below(8)
+  text += settled_row("Cliff", 3, cliff, 1000, 0)
+
+  flagged = chart_of_text(text).drops.filter(drop => not drop.series.starts_with("Other"))
+  expect flagged.map(drop => (drop.series, drop.episode)) == [("Cliff", cliff)]
+}

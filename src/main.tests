@@ -397,3 +397,24 @@ test "where nothing is well read, every genre takes the platform's pattern" with
       """
   })
 }
+
+// This records a limit that README.md gives, and NOTES.md asks the owner about. It isn't a goal.
+test "beside twenty friends in their genre, five lucky readers pass a large audience"
+    with scenarios {
+  with_tool(() => {
+    var counts = example_counts.utf8_lossy()
+    for episode in 1..=9 {
+      counts += "Twenty,comedy,{episode},2026-10-05,20,20,2026-10-05\n"
+      counts += "Five,comedy,{episode},2026-10-05,5,5,2026-10-05\n"
+    }
+
+    expect run_on(counts).stdout.lines()[4..10] == [
+      "   1  Twenty           comedy   57.2%     65.3%    9 of 9       20",
+      "   2  Five             comedy   41.1%     55.3%    9 of 9        5",
+      "  =3  Small Talk       comedy   37.5%     52.6%    1 of 9        4",
+      "  =3  Two Left Hooves  comedy   37.5%     52.6%    1 of 9        4",
+      "   5  Tea, Again       comedy   36.9%     39.2%    6 of 9    1,400",
+      "   6  Iron Orchard     fantasy  36.2%     36.6%    9 of 9   48,000",
+    ]
+  })
+}
