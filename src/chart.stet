@@ -139,6 +139,15 @@ fn find_all_drops(all_series: [Evidence], patterns: Map<Text, Pattern>) -> List<
     any series in all_series { drops.is_drop_of(drop, series) }
   }
 
+  // Every series is looked at, ranked or not, and nothing that's found is left out.
+  claim every series in all_series {
+    any drops.find(given, _) returned own {
+      given == series and every drop in own {
+        any kept in result { identical(kept, drop) }
+      }
+    }
+  }
+
   var found = List<Drop>()
   for series in all_series { found.append(drops.find(series, patterns[series.genre])) }
   found

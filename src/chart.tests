@@ -253,3 +253,16 @@ test "up to five unlucky readers get nothing flagged, where a thousand do" (seed
   flagged = chart_of_text(text).drops.filter(drop => not drop.series.starts_with("Other"))
   expect flagged.map(drop => (drop.series, drop.episode)) == [("Cliff", cliff)]
 }
+
+test "every drop is listed, by title and then episode, even for a series that isn't ranked" {
+  var text: Text = header
+  for episode in [11, 10] {
+    for title in ["b", "c", "d"] { text += settled_row(title, 0, episode, 1000, 950) }
+    for title in ["e", "a"] { text += settled_row(title, 0, episode, 1000, 100) }
+  }
+
+  chart = chart_of_text(text)
+  expect chart.places.is_empty()
+  expect chart.drops.map(drop => (drop.series, drop.episode))
+    == [("a", 10), ("a", 11), ("e", 10), ("e", 11)]
+}

@@ -2,6 +2,7 @@
 import json { Json }
 import time { Date }
 import ./chart { Chart, Unranked }
+import ./drops { Drop }
 import ./genres { Stage }
 import ./ranking { Place }
 
@@ -67,11 +68,21 @@ spec fn shows_unranked(shown: [UnrankedSeries], unranked: [Unranked]) -> Bool {
   }
 }
 
+spec fn shows_drops(shown: [EpisodeDrop], drops: [Drop]) -> Bool {
+  shown.size == drops.size and every at, drop in drops {
+    shown[at].series == drop.series
+      and shown[at].episode == drop.episode
+      and shown[at].readers == drop.readers
+      and shown[at].lost == drop.lost
+  }
+}
+
 pub fn json_text(chart: Chart) -> Text {
   claim any written: Document {
     json.means(result, written)
       and shows_places(written.ranked, chart.places)
       and shows_unranked(written.unranked, chart.unranked)
+      and shows_drops(written.drops, chart.drops)
   }
 
   document = Document {
