@@ -104,6 +104,22 @@ fn busy_platform(edit rng: random.Rng) -> List<Line> {
   lines
 }
 
+test "neither waiting readers nor the rows' order changes a busy platform's chart" (seed: u16) {
+  set_time_limit(120s)
+  var rng = random.new(seed)
+  lines = busy_platform(edit rng)
+  var changed = lines.map(line => {
+    if line.is_waiting() {
+      Line { ..line, continued: u8(rng.below(256)), stopped: 255 }
+    } else {
+      line
+    }
+  })
+
+  rng.shuffle(edit changed)
+  expect chart_of(changed) == chart_of(lines)
+}
+
 // Whether the wait has ended for 20 readers of this line's episode, over all its weeks.
 fn Line.is_well_read(self, lines: [Line]) -> Bool {
   weeks = lines.filter(line => line.title == @title and line.number == @number)

@@ -29,6 +29,13 @@ test "it takes ten readers leaving, even where the genre's pattern is weak" {
   expect is_drop(Tally { lost: 10 }, weak)
 }
 
+test "the model has to be 99% sure" {
+  // From an even chance, the doubt after n readers have all left is (2/3)^(n + 1).
+  even = Beta { kept: 1.0, lost: 1.0 }
+  expect not is_drop(Tally { lost: 10 }, even)  // 1.16%
+  expect is_drop(Tally { lost: 11 }, even)      // 0.77%
+}
+
 test "a huge audience has to leave at twice the typical odds" {
   // Typically 2 leave the first episode for every 3 who stay, so the line is at 4 for every 3.
   expect flagged([(7_000_000, 3_010_000)]) == []

@@ -23,3 +23,16 @@ test "nobody, one series, and all tied" {
   expect ranked([("a", 5)]) == [(1, false, "a")]
   expect ranked([("b", 5), ("a", 5)]) == [(1, true, "a"), (1, true, "b")]
 }
+
+test "a better guess or a larger audience doesn't break a tie" {
+  popular = Entry {
+    ..entry("b", 250),
+    score: Score { cautious: 250, expected: 0.9 },
+    episodes: 9,
+    readers: 5000,
+  }
+
+  expect rank([entry("c", 250), popular, entry("a", 250)])
+      .map(place => (place.rank, place.entry.series))
+    == [(1, "a"), (1, "b"), (1, "c")]
+}
