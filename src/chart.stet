@@ -198,6 +198,10 @@ pub fn build(catalog: Map<Text, Series>, cutoff: Cutoff) -> Chart {
       and 10 <= drop.lost <= drop.readers
   }
 
+  claim any find_all_drops(given, _) returned found {
+    is_gathered(given, catalog, cutoff) and identical(result.drops, found)
+  }
+
   // No series is blamed for falling short of another genre's pattern.
   claim before drops.find(given, typical) {
     is_from(given, catalog, cutoff)

@@ -187,6 +187,9 @@ fn read_rows(edit reader: csv.Reader) -> Map<Text, Series> {
 
   // One bad row, cell or line rejects them all, and nothing else does.
   claim fails == has_found_fault()
+  claim before add_row(_, row) {
+    last csv.Reader.decode<Row> returned decoded and row == decoded
+  }
 
   // Each row that was refused has a message that names its series and episode.
   claim if fails Rejected { messages } {

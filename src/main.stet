@@ -57,6 +57,9 @@ fn main() -> u8 {
   claim io.write_stdout.calls.size <= 1
   claim never uses Stdout except [io.write_stdout, cli.read, cli.report]  // Those two print --help.
 
+  // With valid options, an exit code of 0 means that it was written.
+  claim result != 0 or cli.read<Options> failed _ or io.write_stdout returned _
+
   // Rejected counts give no chart.
   claim counts.read never failed or (result == 1 and io.write_stdout never called)
 
