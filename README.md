@@ -76,25 +76,48 @@ can still be flagged. The rule has limits:
   friends to the example, and one with five passes Iron Orchard.
 
 ## What's proved
-- An episode's lost readers are exactly those who didn't continue, from the weeks in which nobody
-  still has time. Nobody is lost until the next episode has been out for the whole wait.
-- Of the series that were read, each eligible one is ranked exactly once, and each other one is
-  listed once as not ranked.
-- Given the scores, the ranking is in order, a rank is one more than the number of higher scores,
-  and a series is marked as tied exactly when another has its score.
-- A row in which more continue than started is refused with its series and episode, and such counts
-  never reach the statistics.
-- A flagged episode has at least ten lost readers.
-- Given the tallies, the platform's fit for a group gets each of its well-read episodes once, and
-  if there are any, no thinner one. Given a genre's series, it takes the platform's pattern unless
-  three of them have a well-read episode in the group, and then its fit gets just the well-read
-  ones. Only readers who continued or were lost count toward the 20.
+The proofs run from the rows that the CSV library decodes to what's printed. They cover which counts
+the statistics are given, but not the statistics' arithmetic, nor that a run finishes.
+
+- **Reading.** Past the header, a file is rejected exactly when a line or a cell can't be read, or a
+  row is bad by the rules in NOTES.md. Nothing then goes to standard output, and it exits with 1. A
+  row in which more continue than started is always bad, and each refused row gets a message with
+  its series and episode. Of an accepted file, every row is kept once, under its own series and
+  episode, and no row is added.
+- **Waiting.** An episode's settled readers are exactly those from the weeks in which nobody still
+  has time, and its lost readers are those of them who didn't continue. Nobody is lost until the
+  next episode has been out for the whole wait. The patterns, the scores and the drops are given
+  those tallies. Only settled readers count toward Episodes, Readers and a well-read episode's 20.
+- **Patterns.** The platform's fit for a group gets each of its well-read episodes once, and no
+  thinner one. If there are none, it gets each episode with evidence. A genre takes the platform's
+  pattern for that group, unless three of its own series have a well-read episode there. Then it
+  takes the fit of just its own well-read ones.
+- **Ranking.** Each eligible series is ranked exactly once, and is scored from its own tallies and
+  its own genre's pattern. Each other one is listed once as not ranked. The chart is in order of
+  score, a rank is one more than the number of higher scores, and a series is marked as tied exactly
+  when another has its score.
+- **Drops.** Every series is searched, against its own genre's pattern, and all that's found is on
+  the chart. A drop has its episode's settled and lost readers, and at least ten were lost.
+- **Printing.** The chart that's printed is that of the whole input, with the given `--as-of` and
+  `--wait`. The JSON has each place once, in order, with its rank, tie, title, genre and score. It
+  also has each unranked series and each drop once. The text has a table that was laid out from one
+  row for each place, with those same five things, and another for the unranked series.
 
 ## What's only tested
+- Which input is opened, its header, and turning CSV into rows. Also that a rejection's messages
+  reach standard error, with the right line numbers and, for other kinds of bad row, reasons.
+- Laying out the text's tables and printing each just once, the other columns and fields, the text's
+  drops, the patterns as printed, that `--json` chooses the JSON, and exit codes 2 and 3.
+- Which episodes are in which group, and that ties and drops are listed by title.
 - The statistics: the fit, the scores and which episodes are flagged, against reference values and
-  simulated platforms of 10,000 series. So is the C code, though the size of its answer is checked
-  on every call.
+  simulated platforms of 10,000 series. So is the C code.
+- That up to five lucky readers rank below a large audience that stays as well as any other, and
+  that five unlucky ones among that audience get nothing flagged. These are tried on drawn
+  platforms, with learned patterns. The lucky can pass other large audiences, as the limits above say.
 - That beside a well-read episode, thinner ones in its group change no pattern on the finished
-  chart, and no other series' score or drops, and that they do shape a group with none well read.
+  chart, and no other series' score or drops.
 - That the number of waiting readers, and the order of the rows, change nothing on the chart.
-- Reading the CSV, rejecting the whole file for a bad row, and printing the text and the JSON.
+
+## What's checked as it runs
+The C code has to return one answer for each number, and a belief's weights have to be above zero.
+If one of those fails, or an index or a sum is out of range, the program stops and prints no chart.
