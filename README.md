@@ -113,7 +113,7 @@ the statistics are given, but not the statistics' arithmetic, nor that a run fin
   simulated platforms of 10,000 series. So is the C code.
 - That up to five lucky readers rank below a large audience that stays as well as any other, and
   that five unlucky ones among that audience get nothing flagged. These are tried on drawn
-  platforms, with learned patterns. The lucky can pass other large audiences, as the limits above say.
+  platforms, with learned patterns. The lucky can pass other large audiences, as said above.
 - That beside a well-read episode, thinner ones in its group change no pattern on the finished
   chart, and no other series' score or drops.
 - That the number of waiting readers, and the order of the rows, change nothing on the chart.

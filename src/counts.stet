@@ -130,6 +130,8 @@ fn add_row(edit catalog: Map<Text, Series>, row: Row) {
       and episode == row.episode
   }
 
+  claim if fails BadRow { series, episode, .. } { series == row.series and episode == row.episode }
+
   cohort = row.cohort()
   number = EpisodeNumber.of(row.episode) else fail row.rejected(:bad_episode)
   if row.series.is_empty() or row.genre.is_empty() { fail row.rejected(:blank_name) }
@@ -230,6 +232,7 @@ fn read_rows(edit reader: csv.Reader) -> Map<Text, Series> {
 // as the text can be read as CSV.
 pub fn read(text: Str) -> Map<Text, Series> {
   claim if succeeds { has_decoded_rows(result) and read_rows returned _ }
+  claim fails == (read_header failed _ or read_rows failed _)
 
   // A file with a row in which more continue than started is never accepted.
   claim if succeeds {

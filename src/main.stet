@@ -60,7 +60,8 @@ fn main() -> u8 {
   // With valid options, an exit code of 0 means that it was written.
   claim result != 0 or cli.read<Options> failed _ or io.write_stdout returned _
 
-  // Rejected counts give no chart.
+  // Rejected counts give no chart, and accepted ones do.
+  claim not counts.read returned _ or io.write_stdout called
   claim counts.read never failed or (result == 1 and io.write_stdout never called)
 
   options = cli.read<Options>("fairchart") catch e { return cli.report(e) }
