@@ -282,3 +282,13 @@ test "every drop is listed, by title and then episode, even for a series that is
   expect chart.drops.map(drop => (drop.series, drop.episode))
     == [("a", 10), ("a", 11), ("e", 10), ("e", 11)]
 }
+
+test "a newcomer that keeps all its readers doesn't rank below one that loses a tenth" {
+  var text: Text = header
+  for episode in 1..=9 { text += settled_row("Friends", 0, episode, 30, 30) }
+  text += settled_row("Leaky", 0, 1, 1000, 900) + settled_row("Leaky", 0, 2, 900, 700)
+  text += settled_row("Keeps all", 0, 1, 1000, 1000) + settled_row("Keeps most", 0, 1, 1000, 900)
+
+  chart = chart_of_text(text)
+  expect chart.rank_of("Keeps all") <= chart.rank_of("Keeps most")
+}
