@@ -292,3 +292,21 @@ test "a newcomer that keeps all its readers doesn't rank below one that loses a 
   chart = chart_of_text(text)
   expect chart.rank_of("Keeps all") <= chart.rank_of("Keeps most")
 }
+
+test "of two newcomers in a genre, the one that keeps more never ranks lower" (seed: u16) {
+  set_time_limit(120s)
+  var rng = random.new(seed), text: Text = header
+
+  // A few series that are far apart give weak patterns.
+  for other in 0..1 + rng.below(3) {
+    leakiness = [0, 0, 20, 100][rng.below(4)]
+    text += series_rows("Other {other}", 0, 20 + rng.below(1000), 1 + rng.below(9), leakiness)
+  }
+
+  percents = [60, 85, 90, 95, 100]
+  for percent in percents { text += settled_row("{percent}", 0, 1, 1000, 10 * percent) }
+
+  chart = chart_of_text(text)
+  ranks = percents.reversed().map(percent => chart.rank_of("{percent}"))
+  expect ranks == ranks.sorted()
+}

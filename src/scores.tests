@@ -73,3 +73,62 @@ test "a reader who stays never scores lower than one who leaves" (sample: Sample
   counts[at].1 += 1
   expect cautious(counts) >= if_left
 }
+
+// Draws a pattern whose stages are alike, as they are when each starts from the one before. It's
+// often as weak as a small platform's.
+fn any_pattern(edit rng: random.Rng) -> Pattern {
+  log_odds = 8.0 * rng.float()
+  log_range = F64([1, 3, 500][rng.below(3)]).ln()
+  stages = List.filled_by(7, _ => {
+    mean = 1.0 / (1.0 + (rng.float() * 2.0 - 1.0 - log_odds).exp())
+    Beta.of_mean(mean, 2.0 * (log_range * rng.float()).exp())
+  })
+
+  Pattern { stages }
+}
+
+// Draws a series with up to nine episodes, at which few readers have left.
+fn any_counts(edit rng: random.Rng) -> List<(Int, Int)> {
+  audience = [3, 30, 1000, 100_000][rng.below(4)]
+  most_lost = audience / [3, 100, 100_000][rng.below(3)]
+  List.filled_by([1, 1, 2, 5, 9][rng.below(5)], _ => {
+    (audience, audience - rng.below(most_lost + 1))
+  })
+}
+
+// The scores as one episode goes from worst to best: with ever fewer extra readers who leave, and
+// then with ever more who stay.
+fn ladder_of_scores(take counts: List<(Int, Int)>, at: Int, typical: Pattern) -> List<Int> {
+  (started, continued) = counts[at]
+  crowds = [0, 1, started / 100, started / 10, started, 10 * started].sorted()
+  rungs = crowds.reversed().map(crowd => (started + crowd, continued))
+    + crowds.map(crowd => (started + crowd, continued + crowd))
+  var found = List<Int>()
+  for rung in rungs {
+    counts[at] = rung
+    found.push(score(samples.series("Moth", "comedy", counts), typical).cautious)
+  }
+
+  found
+}
+
+test "under any pattern, staying never lowers a score, and leaving never raises it" (seed: u16) {
+  set_time_limit(120s)
+  var rng = random.new(seed)
+  for _ in 0..10 {
+    typical = any_pattern(edit rng)
+    counts = any_counts(edit rng)
+    found = ladder_of_scores(counts, rng.below(counts.size), typical)
+    expect found == found.sorted()
+  }
+}
+
+test "under any pattern, a score is never above the best guess" (seed: u16) {
+  set_time_limit(120s)
+  var rng = random.new(seed)
+  for _ in 0..50 {
+    typical = any_pattern(edit rng)
+    found = score(samples.series("Moth", "comedy", any_counts(edit rng)), typical)
+    expect F64(found.cautious) / 1000.0 <= found.expected
+  }
+}
