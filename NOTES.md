@@ -24,6 +24,8 @@
    pattern, or another series' score or drops. An episode is well read if the wait has ended for at
    least 20 of its readers, over all its weeks.
 8. Waiting readers never make an episode well read.
+9. Under the same pattern, a reader who stays never lowers a series' score, and one who leaves never
+   raises it. A score is never above its Expected.
 
 ## Other rules
 - A series is eligible if at least one reader's wait has ended on one of episodes 1 to 9.
@@ -39,6 +41,8 @@
 - Those who continue early in a week that's still waiting are set aside with the rest of that week.
 - Scores are rounded down to a tenth of a percent, and tie if they're then equal. Tied series are
   listed by title, in byte order, and the next rank is skipped, as in 1, =2, =2, 4.
+- Where patterns are weak, a score stops rising as its series nears perfect retention. So newcomers
+  that keep 95% and 100% of their readers can tie.
 - A series that ends before episode 10 is given its genre's pattern for the rest.
 - Where no series has any evidence in a group of episodes, the platform's pattern is that of the
   group before, or an even chance if there's none at all.

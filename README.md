@@ -114,6 +114,8 @@ the statistics are given, but not the statistics' arithmetic, nor that a run fin
 - That up to five lucky readers rank below a large audience that stays as well as any other, and
   that five unlucky ones among that audience get nothing flagged. These are tried on drawn
   platforms, with learned patterns. The lucky can pass other large audiences, as said above.
+- That keeping more readers never lowers a score or a rank within a genre, and that a score is never
+  above its Expected. These are tried on drawn patterns and platforms.
 - That beside a well-read episode, thinner ones in its group change no pattern on the finished
   chart, and no other series' score or drops.
 - That the number of waiting readers, and the order of the rows, change nothing on the chart.

@@ -38,6 +38,23 @@ fn through_all(episodes: [Beta]) -> Beta {
   Beta { kept: kept * strength, lost: lost * strength }
 }
 
+// A beta can be so skewed that raising its mean, or narrowing it, lowers its bound. This lowers the
+// mean of such a belief until that can't happen, and keeps its variance relative to that mean. So a
+// series that keeps more readers may tie with another, but never falls behind it.
+fn steadied(belief: Beta) -> Beta {
+  relative_variance = belief.lost / (belief.kept * (belief.strength() + 1.0))
+
+  // Both limits were found numerically, for a confidence of 95%. Above the first, a bound of 0.1%
+  // or more rises with the mean. The second keeps `lost` from going much below 0.1, so that the
+  // bound falls as the variance grows.
+  min_strength = max(4.0 + 2.0 * relative_variance, (0.1 / relative_variance).sqrt())
+  if belief.strength() >= min_strength { return belief }
+
+  odds_of_leaving = (min_strength + 1.0) * relative_variance
+  kept = min_strength / (1.0 + odds_of_leaving)
+  Beta { kept, lost: kept * odds_of_leaving }
+}
+
 // The most thousandths that we're confident the share is above.
 fn lower_bound(belief: Beta) -> Thousandths {
   var sure = 0, unsure = 1000
@@ -74,5 +91,5 @@ pub fn score(series: Evidence, typical: Pattern) -> Score {
   }
 
   reach = through_all(beliefs)
-  Score { cautious: lower_bound(reach), expected: reach.mean() }
+  Score { cautious: lower_bound(steadied(reach)), expected: reach.mean() }
 }
