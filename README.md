@@ -81,9 +81,9 @@ the statistics are given, but not the statistics' arithmetic, nor that a run fin
 
 - **Reading.** Past the header, a file is rejected exactly when a line or a cell can't be read, or a
   row is bad by the rules in NOTES.md. Nothing then goes to standard output, and it exits with 1. A
-  row in which more continue than started is always bad, and each refused row gets a message with
-  its series and episode. Of an accepted file, every row is kept once, under its own series and
-  episode, and no row is added.
+  row in which more continue than started is always bad, and each refused row whose cells could be
+  read gets a message with its series and episode. Of an accepted file, every row is kept once,
+  under its own series and episode, and no row is added.
 - **Waiting.** An episode's settled readers are exactly those from the weeks in which nobody still
   has time, and its lost readers are those of them who didn't continue. Nobody is lost until the
   next episode has been out for the whole wait. The patterns, the scores and the drops are given
@@ -92,12 +92,13 @@ the statistics are given, but not the statistics' arithmetic, nor that a run fin
   thinner one. If there are none, it gets each episode with evidence. A genre takes the platform's
   pattern for that group, unless three of its own series have a well-read episode there. Then it
   takes the fit of just its own well-read ones.
-- **Ranking.** Each eligible series is ranked exactly once, and is scored from its own tallies and
-  its own genre's pattern. Each other one is listed once as not ranked. The chart is in order of
-  score, a rank is one more than the number of higher scores, and a series is marked as tied exactly
-  when another has its score.
-- **Drops.** Every series is searched, against its own genre's pattern, and all that's found is on
-  the chart. A drop has its episode's settled and lost readers, and at least ten were lost.
+- **Ranking.** Each eligible series is ranked exactly once. Each of its first nine episodes is
+  scored from its own tally and its own genre's pattern for that episode. Each other series is
+  listed once as not ranked. The chart is in order of score, a rank is one more than the number of
+  higher scores, and a series is marked as tied exactly when another has its score.
+- **Drops.** Every episode of every series is judged, against its own genre's pattern for that
+  episode, and all that's found is on the chart. A drop has its episode's settled and lost readers,
+  and at least ten were lost.
 - **Printing.** The chart that's printed is that of the whole input, with the given `--as-of` and
   `--wait`. The JSON has each place once, in order, with its rank, tie, title, genre and score. It
   also has each unranked series and each drop once. The text has a table that was laid out from one

@@ -47,6 +47,24 @@ pub fn find(series: Evidence, pattern: Pattern) -> List<Drop> {
   // An episode is never blamed for a handful of readers, or for those who are still waiting.
   claim every drop in result { is_drop_of(drop, series) }
 
+  // Each episode is judged against the pattern for its own number, and is listed if it's a drop.
+  claim every episode in series.episodes {
+    any is_drop(tally, typical) returned flagged {
+      tally == episode.tally
+        and identical(typical, pattern.at_episode(episode.number))
+        and (not flagged or result.any(drop => drop.episode == episode.number))
+    }
+  }
+
+  // No other episode is listed.
+  claim every drop in result {
+    any is_drop(tally, typical) returned true {
+      tally.lost == drop.lost
+        and tally.continued + tally.lost == drop.readers
+        and identical(typical, pattern.at_episode(drop.episode))
+    }
+  }
+
   var found = List<Drop>()
   for episode in series.episodes {
     typical = pattern.at_episode(episode.number)

@@ -70,6 +70,10 @@ fn outcomes_of(tallies: [Tally]) -> List<Outcome> {
 
 // The logarithm of the outcomes' probability under this pattern, less a constant.
 fn log_likelihood(pattern: Beta, outcomes: [Outcome]) -> F64 {
+  claim before Beta.after(_, continued, lost) {
+    outcomes.any(outcome => continued == outcome.continued and lost == outcome.lost)
+  }
+
   before = beta.log_betas([pattern])[0]
   after = beta.log_betas(outcomes.map(outcome => pattern.after(outcome.continued, outcome.lost)))
   var total = 0.0
@@ -108,6 +112,11 @@ fn climb(start: Point, height: fn(Point) -> F64) -> Point {
 // Returns the pattern that best explains these episodes, or the broader one if nobody's wait has
 // ended on any of them.
 pub fn pattern(tallies: [Tally], broader: Beta) -> Beta {
+  // Every candidate is weighed against the outcomes of all these episodes.
+  claim before log_likelihood(_, weighed) {
+    any outcomes_of(given) returned found { given == tallies and weighed == found }
+  }
+
   outcomes = outcomes_of(tallies)
   if outcomes.is_empty() { return broader }
 

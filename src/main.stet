@@ -28,6 +28,14 @@ Options is cli.Cli {
 // Prints the message on standard error, with any control characters escaped.
 fn complain(message: Str) { Log.line("fairchart: {system.unquoted_line(message)}") }
 
+fn complain_of_each(messages: [Text]) {
+  claim every message in messages {
+    any complain(said) returned _ { said == message }
+  }
+
+  for message in messages { complain(message) }
+}
+
 fn main() -> u8 {
   // The chart is built from all of the input, once it's accepted, with the day and the wait that
   // were asked for.
@@ -60,9 +68,21 @@ fn main() -> u8 {
   // With valid options, an exit code of 0 means that it was written.
   claim result != 0 or cli.read<Options> failed _ or io.write_stdout returned _
 
+  // With valid options, any input that could be read as text is given to counts.read.
+  claim cli.read<Options> failed _
+    or io.reader_or_stdin failed _
+    or io.Reader.read_all failed _
+    or (last io.Reader.read_all returned input and input.utf8() is none)
+    or counts.read called
+
   // Rejected counts give no chart, and accepted ones do.
   claim not counts.read returned _ or io.write_stdout called
   claim counts.read never failed or (result == 1 and io.write_stdout never called)
+
+  // Each of a rejection's messages is passed on.
+  claim after counts.read(_) failed rejected {
+    any complain_of_each(messages) returned _ { messages == rejected.messages }
+  }
 
   options = cli.read<Options>("fairchart") catch e { return cli.report(e) }
   input = io.reader_or_stdin(options.file?.path()).read_all() catch e {
@@ -76,7 +96,7 @@ fn main() -> u8 {
   }
 
   catalog = counts.read(text) catch e {
-    for message in e.messages { complain(message) }
+    complain_of_each(e.messages)
     return 1
   }
 

@@ -40,6 +40,17 @@ test "bad counts give no chart, and exit with 1" with scenarios {
   })
 }
 
+test "each impossible episode is named, however long its title" with scenarios {
+  with_tool(() => {
+    titles = ["Moth", "x".repeat(3000)]
+    rows = titles.map(title => "{title},fantasy,2,2026-11-09,7,8,2026-11-16\n")
+    expect run_on(header + rows.join("")).stderr.lines() == [
+      "fairchart: line 2: \"Moth\", episode 2: more readers continued than started",
+      "fairchart: line 3: \"{titles[1]}\", episode 2: more readers continued than started",
+    ]
+  })
+}
+
 test "a missing file exits with 2" with scenarios {
   with_tool(() => {
     expect run_on("", "x")

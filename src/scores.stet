@@ -74,6 +74,24 @@ fn lower_bound(belief: Beta) -> Thousandths {
   sure
 }
 
+// The belief is the pattern for this number, moved by the settled readers of the episode that has
+// it, if there's one. This says nothing of a repeated number, which `waiting.evidence` rules out.
+spec fn is_belief_of(
+  belief: Beta,
+  number: Int,
+  episodes: [TalliedEpisode],
+  typical: Pattern,
+) -> Bool {
+  start = typical.at_episode(number)
+  times = episodes.count(e => e.number == number and e.tally.continued + e.tally.lost > 0)
+  (times != 0 or identical(belief, start))
+    and (times != 1 or every e in episodes {
+      if e.number == number and e.tally.continued + e.tally.lost > 0 {
+        identical(belief, start.after(e.tally.continued, e.tally.lost))
+      }
+    })
+}
+
 // Each episode's counts are pulled toward the genre's pattern. An episode that readers haven't
 // reached keeps that pattern, with all of its uncertainty.
 pub fn score(series: Evidence, typical: Pattern) -> Score {
@@ -84,8 +102,20 @@ pub fn score(series: Evidence, typical: Pattern) -> Score {
     }
   }
 
+  // Each of the nine episodes starts from the pattern for its own number, and none with a settled
+  // reader is passed over.
+  claim before through_all(beliefs) {
+    beliefs.size == 9
+      and every at in 0..9 { is_belief_of(beliefs[at], at + 1, series.episodes, typical) }
+  }
+
   var beliefs = List.filled_by(goal_episode - 1, at => typical.at_episode(at + 1))
-  for episode in series.episodes.filter(is_measured) {
+  for done, episode in series.episodes {
+    invariant every at in 0..9 {
+      is_belief_of(beliefs[at], at + 1, series.episodes[..done], typical)
+    }
+
+    if not is_measured(episode) { continue }
     edit belief = beliefs[episode.number - 1]
     belief = belief.after(episode.tally.continued, episode.tally.lost)
   }
