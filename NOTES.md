@@ -2,15 +2,37 @@
 
 ## Open questions about the spec
 - **How far does rule 5 go?** We take "a handful" as about five readers, and the rule as covering
-  the groups that have a well-read episode. Beside the example's counts, a series whose 12 readers
-  all reach episode 10 comes first, though it shapes no pattern. If the only large series has just
-  one episode, three series with two readers each shape the later groups, and pass it.
+  the groups that have a well-read episode. Beside the example's counts, a series in a new genre
+  whose 12 readers all reach episode 10 comes first, though it shapes no pattern. If the only large
+  series has just one episode, three with two readers each shape the later groups, and pass it.
 - **Which large audiences does rule 5 protect?** The tests take "a large audience that stays" as at
   least 1,000 readers, over nine episodes, who stay as well as any other well-read series' do. If it
   means more, the rule is broken today. Add two comedies to the example, with 20 and 5 readers who
   all reach episode 10. The first shapes the comedy pattern, so the second scores 41.1% and two
   four-reader series 37.5%, above Iron Orchard's 36.2% from 48,000. Closing that means changing
   what's well read, the fit or the score, which the owner has settled, so we've left it.
+- **Should 20 friends weigh as much in a pattern as a large audience?** They nearly do. Add three
+  such romances to the example, and a fourth with one reader of one episode scores 63.3%. Add them
+  as comedies, and the first episodes of Desk Goblins, Pigeon Court and Tea, Again are all flagged.
+  A higher bar for well read would only raise the price.
+- **Should a young platform's chart be one big tie?** A group that nobody has reached takes the
+  pattern before it, so episode 1's losses are repeated nine times. Two series with one settled
+  episode, keeping 70% and 30% of 50,000 readers, tie at 0.0%. The alternatives are finer scores, or
+  scoring only as far as the platform has evidence.
+- **Should a drop count toward the pattern that it's judged by?** It does, so in a small genre drops
+  hide each other. If Iron Orchard and The Salt Road each lose about 41% at episode 3, where the
+  other series lose 5% to 12%, neither is flagged. Judging each by the other series alone would
+  change the Typical column in the owner's cases.
+- **Should one group's pattern pull so hard on the next?** The pull grows as the series are more
+  alike. If 20 series in ten genres all keep 60% and then 82%, episode 2's pattern is 63.3%. A
+  newcomer that keeps the same 60% scores 15.2%, against 31.0% if they share one genre. A limit on
+  the pull would change the fit, which the owner has settled.
+- **Is an approximate 95% enough?** Moth & Mortar scores 28.8%, where the model's exact bound is
+  about 28.2%. Under the weak patterns of a five-series platform we saw 29.8% for an exact 22.7%.
+  The exact bound would change the scores in the owner's cases.
+- **Should weeks that overlap be rejected?** Rows dated a day apart are accepted and added up, which
+  suits counts by day. A rolling seven-day export would count each reader seven times, and three
+  readers would make an episode well read.
 
 ## Rules that must always hold
 1. A reader who still has time to continue is never counted as lost.
@@ -30,11 +52,14 @@
 ## Other rules
 - A series is eligible if at least one reader's wait has ended on one of episodes 1 to 9.
 - One bad row rejects the whole file.
-- Titles and genres are compared exactly, apart from spaces at either end.
-- Columns may come in any order, and extra ones are ignored.
-- Every bad row is reported, as far as the file can be read as CSV. A row is also bad if a count is
-  negative, a name is blank, its episode is below 1, it repeats an episode's week, it contradicts an
-  earlier row's genre or `next_released`, or readers continued though `next_released` is blank.
+- Titles and genres are compared exactly, apart from ASCII spaces and tabs at either end. So titles
+  that differ by an invisible character are different series, though they print alike.
+- Columns may come in any order, and extra ones are ignored. But no two may have the same name.
+- A row is also bad if a count is negative, a name is blank, its episode is below 1, it repeats an
+  episode's week, it contradicts an earlier row's genre or `next_released`, or readers continued
+  though `next_released` is blank.
+- Every bad row is reported, up to the first line that isn't CSV or has the wrong number of cells. A
+  row with a cell that can't be read is named only by its line and column.
 - An episode can have at most ten billion readers.
 - A week or a release that's after `--as-of` isn't an error. Its readers are waiting.
 - More readers may start an episode than continued from the one before, and episodes may be missing.

@@ -52,8 +52,10 @@ A CSV file, with a row for each series, episode and starting week:
 4. The score is the share reaching episode 10 that the model is 95% sure of. The model treats
    episodes as independent. In simulations, 95% of series were at least as good as their score when
    that was so. When a series' episodes were alike, it was 86%, and 99% in the chart's top tenth.
+   The bound is approximate, and on a platform of a few series it can be several points too high.
 5. An episode is flagged if at least ten readers left, and the model is 99% sure that the odds of
-   leaving there are over twice the genre's.
+   leaving there are over twice the genre's. The genre's pattern includes that episode, so in a
+   small genre two drops can hide each other.
 
 ## Which episodes shape a pattern
 An episode is *well read* if the wait has ended for at least 20 of its readers, over all its weeks.
@@ -71,9 +73,12 @@ can still be flagged. The rule has limits:
   group before, so they have some pull on the later ones too.
 - The program can't tell friends from strangers. Twenty friends make an episode well read, and three
   such series give a genre its own pattern. Fewer can still lift their own series: added to the
-  example, one whose 12 readers all reach episode 10 comes first.
+  example in a new genre, one whose 12 readers all reach episode 10 comes first.
 - A well-read series lifts the thin ones that share its pattern. Add a comedy with twenty such
-  friends to the example, and one with five passes Iron Orchard.
+  friends to the example, and one with five passes Iron Orchard. Three such comedies get the first
+  episodes of the ordinary ones flagged.
+- Until some series has evidence past episode 1, its losses are assumed for every episode, so all
+  the series may tie at 0.0%.
 
 ## What's proved
 The proofs run from the rows that the CSV library decodes to what's printed. They cover which counts

@@ -109,8 +109,9 @@ fn climb(start: Point, height: fn(Point) -> F64) -> Point {
   best
 }
 
-// Returns the pattern that best explains these episodes, or the broader one if nobody's wait has
-// ended on any of them.
+// Returns a pattern that explains these episodes better than any near it, or the broader one if
+// nobody's wait has ended on any of them. Episodes that are far from a strong broader pattern can
+// give two such peaks, and this needn't find the higher.
 pub fn pattern(tallies: [Tally], broader: Beta) -> Beta {
   // Every candidate is weighed against the outcomes of all these episodes.
   claim before log_likelihood(_, weighed) {
