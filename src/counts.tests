@@ -188,3 +188,10 @@ test "a header that isn't CSV, or that repeats a column, is rejected" {
   expect rejections("\"" + header) == ["line 1: a quote isn't closed"]
   expect rejections(each("week,", " week ,") + header) == ["line 1: two columns have the same name"]
 }
+
+test "a rolling export doesn't turn three readers into 21" {
+  rows = List.filled_by(7, at => "Moth,fantasy,1,2026-11-0{at + 1},3,3,2026-11-01\n")
+  expect rejections(header + rows.join("")) == List.filled_by(6, at => {
+    "line {at + 3}: \"Moth\", episode 1: an earlier row's week overlaps this one"
+  })
+}

@@ -429,3 +429,18 @@ test "beside twenty friends in their genre, five lucky readers pass a large audi
     ]
   })
 }
+
+test "a week that overlaps an earlier row's is rejected" with scenarios {
+  with_tool(() => {
+    counts = header + """
+      Ash,drama,3,2026-10-11,300,200,2026-10-05
+      Ash,drama,3,2026-11-02,300,200,2026-10-05
+      Ash,drama,3,2026-10-05,300,200,2026-10-05
+
+      """
+    expect run_on(counts) == CommandResult {
+      exit_code: 1,
+      stderr: "fairchart: line 4: \"Ash\", episode 3: an earlier row's week overlaps this one\n",
+    }
+  })
+}
