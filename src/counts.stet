@@ -16,10 +16,22 @@ pub type Cohort {
 }
   claim @continued <= @started
 
-pub data Episode {
-  next_released: Date?,  // This is none until the next episode has a release date.
-  cohorts: List<Cohort> = [],
+// Whether some day is in both of the weeks that begin on these dates.
+spec fn share_a_day(week: Date, other: Date) -> Bool {
+  any day in 0..7 {
+    other.day_number() <= week.day_number() + day < other.day_number() + 7
+  }
 }
+
+pub type Episode {
+  pub readonly next_released: Date?,  // This is none until the next episode has a release date.
+  pub readonly cohorts: List<Cohort> = [],
+}
+  // The cohorts are added up, so a day that was in two of them would have its readers counted
+  // twice.
+  claim every i in 0..@cohorts.size {
+    every j in 0..i { not share_a_day(@cohorts[i].week, @cohorts[j].week) }
+  }
 
 pub data Series { genre: Text, episodes: Map<EpisodeNumber, Episode> = Map() }
 

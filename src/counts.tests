@@ -195,3 +195,42 @@ test "a rolling export doesn't turn three readers into 21" {
     "line {at + 3}: \"Moth\", episode 1: an earlier row's week overlaps this one"
   })
 }
+
+// These weeks begin around New Year, or around a leap day.
+type Offset = Int where 0 <= it < 30
+type Weeks = List<(Title, Few, Offset)> where it.size <= 12
+
+test "a file is accepted exactly when no day is in two weeks of one episode" (
+  weeks: Weeks,
+  is_leap: Bool,
+) {
+  earliest = Date.parse(if is_leap { "2024-02-15" } else { "2026-12-18" }) else panic("it's a date")
+  var rows = List<Text>(), days = Set<(Title, Int, Int)>()
+  for (title, episode, offset) in weeks {
+    week = earliest.plus_days(offset) else panic("it's a date")
+    rows.push("{title.cell},fantasy,{episode},{week},3,2,2026-11-01\n")
+    for day in 0..7 { days.add((title, episode, offset + day)) }
+  }
+
+  for in_order in [rows, rows.reversed(), rows.sorted()] {
+    expect rejections(header + in_order.join("")).is_empty() == (days.size == 7 * weeks.size)
+  }
+}
+
+test "a week is refused within six days of an earlier one, but only for the same episode" {
+  day = each(7..=23)
+  (title, episode) = each(("Moth", 1), ("Moth", 2), ("Gorse", 1))
+  found = rejections(
+    header + """
+      Moth,fantasy,1,2026-11-15,10,7,2026-11-09
+      {title},fantasy,{episode},2026-11-{day.zero_pad(2)},10,7,2026-11-09
+      """
+  )
+  if (title, episode) != ("Moth", 1) or day <= 8 or day >= 22 {
+    expect found == []
+  } else if day == 15 {
+    expect found == [`line 3: "Moth", episode 1: an earlier row has the same week`]
+  } else {
+    expect found == [`line 3: "Moth", episode 1: an earlier row's week overlaps this one`]
+  }
+}
