@@ -30,9 +30,6 @@
 - **Is an approximate 95% enough?** Moth & Mortar scores 28.8%, where the model's exact bound is
   about 28.2%. Under the weak patterns of a five-series platform we saw 29.8% for an exact 22.7%.
   The exact bound would change the scores in the owner's cases.
-- **Should weeks that overlap be rejected?** Rows dated a day apart are accepted and added up, which
-  suits counts by day. A rolling seven-day export would count each reader seven times, and three
-  readers would make an episode well read.
 
 ## Rules that must always hold
 1. A reader who still has time to continue is never counted as lost.
@@ -48,6 +45,7 @@
 8. Waiting readers never make an episode well read.
 9. Under the same pattern, a reader who stays never lowers a series' score, and one who leaves never
    raises it. A score is never above its Expected.
+10. No accepted file has two weeks of one episode that share a day, whatever the order of its rows.
 
 ## Other rules
 - A series is eligible if at least one reader's wait has ended on one of episodes 1 to 9.
@@ -58,6 +56,10 @@
 - A row is also bad if a count is negative, a name is blank, its episode is below 1, it repeats an
   episode's week, it contradicts an earlier row's genre or `next_released`, or readers continued
   though `next_released` is blank.
+- A row is bad if its week begins one to six days before or after that of an earlier row for the
+  same series and episode. Seven days apart is fine, and different episodes may use different
+  weekdays.
+- A row's week is compared only with the earlier rows that weren't bad themselves.
 - Every bad row is reported, up to the first line that isn't CSV or has the wrong number of cells. A
   row with a cell that can't be read is named only by its line and column.
 - An episode can have at most ten billion readers.

@@ -41,6 +41,8 @@ A CSV file, with a row for each series, episode and starting week:
 | `continued` | How many of those went on to the next episode |
 | `next_released` | The day on which the next episode came out, or blank if it hasn't |
 
+An episode's weeks are added up, so they mustn't overlap. A rolling seven-day export is rejected.
+
 ## How it works
 1. A week's readers are set aside until the wait has passed since both the end of that week and the
    next episode's release.
@@ -88,7 +90,7 @@ the statistics are given, but not the statistics' arithmetic, nor that a run fin
   row is bad by the rules in NOTES.md. Nothing then goes to standard output, and it exits with 1. A
   row in which more continue than started is always bad, and each refused row whose cells could be
   read gets a message with its series and episode. Of an accepted file, every row is kept once,
-  under its own series and episode, and no row is added.
+  under its own series and episode, and no row is added. No two weeks of one episode share a day.
 - **Waiting.** An episode's settled readers are exactly those from the weeks in which nobody still
   has time, and its lost readers are those of them who didn't continue. Nobody is lost until the
   next episode has been out for the whole wait. The patterns, the scores and the drops are given

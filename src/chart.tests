@@ -20,10 +20,12 @@ table Number | value: Int | group: Str | next_released: Str {
   tenth      | 10         | "10-19"    | "2026-10-22"
 }
 
-table Week     | date: Str {
-  long_ago     | "2026-10-05"
-  just_ended   | "2026-12-14"
-  nearly_ended | "2026-12-15"
+// An episode's weeks can't overlap, so they begin on Mondays or on Tuesdays. The 14th is the last
+// first day whose wait has ended, and the 15th is the first whose wait hasn't.
+table Week     | monday: Str  | tuesday: Str {
+  long_ago     | "2026-10-05" | "2026-10-06"
+  just_ended   | "2026-12-14" | "2026-12-08"
+  nearly_ended | "2026-12-21" | "2026-12-15"
 }
 
 data Line { title: Title, number: Number, week: Week, continued: u8, stopped: u8 }
@@ -33,6 +35,10 @@ type Lines = List<Line> where it.size <= 20
 fn Line.is_waiting(self) -> Bool { @week is :nearly_ended or @number is :fresh }
 
 fn Line.started(self) -> Int { Int(@continued) + @stopped }
+
+fn Line.date(self) -> Str {
+  if (Int(@title) + Int(@number)) % 2 == 0 { @week.monday } else { @week.tuesday }
+}
 
 // The reader rejects a repeated week, so only the last line for each is kept.
 fn distinct(lines: Lines) -> List<Line> {
@@ -48,7 +54,7 @@ fn chart_of(lines: [Line]) -> Chart {
   var text = "series,genre,episode,next_released,week,started,continued\n"
   for line in lines {
     text += "{line.title.name},{line.title.genre},{line.number.value},{line.number.next_released},"
-    text += "{line.week.date},{line.started()},{line.continued}\n"
+    text += "{line.date()},{line.started()},{line.continued}\n"
   }
 
   chart_of_text(text)

@@ -1,6 +1,6 @@
 // Reads the platform's counts from CSV, and rejects those that can't be true.
 import csv
-import time { Date }
+import time { Date, DayNumber }
 
 // This is more people than there are. Far beyond it, the statistics would lose their precision.
 pub const max_readers = 10_000_000_000
@@ -13,14 +13,22 @@ pub type Cohort {
   pub readonly week: Date,
   pub readonly started: Readers,
   pub readonly continued: Readers,
+  first_day: DayNumber,  // This is worked out once, since each pair of weeks is compared.
 }
   claim @continued <= @started
+  claim @first_day == @week.day_number()
 
 // Whether some day is in both of the weeks that begin on these dates.
 spec fn share_a_day(week: Date, other: Date) -> Bool {
   any day in 0..7 {
     other.day_number() <= week.day_number() + day < other.day_number() + 7
   }
+}
+
+fn Cohort.overlaps(self, other: Cohort) -> Bool {
+  claim result == share_a_day(@week, other.week)
+
+  (@first_day - other.first_day).abs() < 7
 }
 
 pub type Episode {
@@ -58,6 +66,7 @@ pub table Problem   | message: Str {
   different_genre   | "an earlier row gives this series a different genre"
   different_release | "an earlier row gives this episode a different next_released"
   repeated_week     | "an earlier row has the same week"
+  overlapping_week  | "an earlier row's week overlaps this one"
 }
 
 pub data BadRow { series: Text, episode: Int, problem: Problem }
@@ -86,7 +95,7 @@ pub fn Row.cohort(self) -> Cohort {
   if @continued > @started { fail @rejected(:more_continued) }
   if @continued < 0 { fail @rejected(:negative_count) }
   if @started > max_readers { fail @rejected(:too_many_readers) }
-  Cohort { week: @week, started: @started, continued: @continued }
+  Cohort { week: @week, started: @started, continued: @continued, first_day: @week.day_number() }
 }
 
 // Whether the row could be true, taken by itself.
@@ -103,13 +112,13 @@ spec fn episode_in(catalog: Map<Text, Series>, name: Text, number: Int) -> Episo
   series.episodes.get(try EpisodeNumber.of(number))
 }
 
-// Whether the row contradicts or repeats those in the catalog, or overfills its episode.
+// Whether the row contradicts or overlaps those in the catalog, or overfills its episode.
 spec fn conflicts(row: Row, catalog: Map<Text, Series>) -> Bool {
   series = catalog.get(row.series) else return false
   if series.genre != row.genre { return true }
   episode = episode_in(catalog, row.series, row.episode) else return false
   episode.next_released != row.next_released
-    or episode.cohorts.any(cohort => cohort.week == row.week)
+    or episode.cohorts.any(cohort => share_a_day(cohort.week, row.week))
     or episode.cohorts.sum(cohort => cohort.started) + row.started > 10_000_000_000
 }
 
@@ -154,7 +163,10 @@ fn add_row(edit catalog: Map<Text, Series>, row: Row) {
 
   edit episode = series.episodes.get_or_insert(number, Episode { next_released: row.next_released })
   if episode.next_released != row.next_released { fail row.rejected(:different_release) }
-  if episode.cohorts.any(other => other.week == row.week) { fail row.rejected(:repeated_week) }
+  if episode.cohorts.first_where(other => other.overlaps(cohort)) is some(earlier) {
+    fail row.rejected(if earlier.week == row.week { :repeated_week } else { :overlapping_week })
+  }
+
   if episode.cohorts.sum(other => Int(other.started)) > max_readers - cohort.started {
     fail row.rejected(:too_many_readers)
   }

@@ -108,7 +108,7 @@ table Title | text: Str    | cell: Str {
 }
 
 type Few = Int where 1 <= it <= 3
-data Line { title: Title, episode: Few, day: Few, continued: u16, stopped: u16 }
+data Line { title: Title, episode: Few, week: Few, continued: u16, stopped: u16 }
 
 fn Line.started(self) -> Int { Int(@continued) + @stopped }
 
@@ -117,7 +117,7 @@ fn Line.cells(self) -> List<Text> {
     @title.cell,
     "{@title.name} tales",
     "{@episode}",
-    "2026-11-0{@day}",
+    "2026-11-{7 * @week + @episode + 2}",
     "{@started()}",
     "{@continued}",
     "2026-12-0{@episode}",
@@ -126,7 +126,7 @@ fn Line.cells(self) -> List<Text> {
 
 // The reader rejects a repeated week, so only the last line for each is kept.
 fn distinct(lines: [Line]) -> List<Line> {
-  Map.of(lines, line => ((line.title, line.episode, line.day), line)).values()
+  Map.of(lines, line => ((line.title, line.episode, line.week), line)).values()
 }
 
 // Writes a file with its columns in a drawn order, and either kind of line ending.
