@@ -444,3 +444,53 @@ test "a week that overlaps an earlier row's is rejected" with scenarios {
     }
   })
 }
+
+test "a young platform is scored as far as it has evidence" with scenarios {
+  with_tool(() => {
+    counts = header + """
+      Ash,drama,1,2026-12-07,30000,21000,2026-12-07
+      Ash,drama,1,2026-12-14,20000,14000,2026-12-07
+      Ash,drama,2,2026-12-10,35000,9000,2026-12-28
+      Birch,drama,1,2026-12-09,50000,15000,2026-12-07
+      Birch,drama,6,2026-12-28,900,0,
+      Cedar,drama,12,2026-10-05,400,380,2026-10-05
+
+      """
+    expect run_on(counts).stdout == """
+      Fair chart as of 2027-01-04, giving readers 14 days to continue
+
+      Ranked by a cautious estimate of the share who reach episode 2:
+      Rank  Series  Genre  Score  Expected  Episodes  Readers
+         1  Ash     drama  69.6%     70.0%    1 of 1   50,000
+         2  Birch   drama  29.6%     30.0%    1 of 1   50,000
+
+      Not ranked, as no reader's wait has ended on episodes 1 to 9:
+      Series  Genre
+      Cedar   drama
+
+      Episodes after which unusually many readers leave:
+      Series  Episode  Readers   Left  Typical
+      Birch         1   50,000  70.0%    50.0%
+
+      Typical share who continue, by episode:
+      Genre      1      2      3    4-5    6-9  10-19    20+
+      drama  50.0%  50.0%  50.0%  50.0%  50.0%  73.6%  73.6%
+
+      """
+  })
+}
+
+test "with no evidence the goal is episode 10, and the JSON gives it" with scenarios {
+  with_tool(() => {
+    stages = ["1", "2", "3", "4-5", "6-9", "10-19", "20+"].map(episodes => {
+      `{"genre":"drama","episodes":"` + episodes + `","continuing":0.5,"strength":2}`
+    })
+
+    expect run_on(header + "Ash,drama,1,2026-12-28,500,200,2026-12-28\n", "--json").stdout
+      == `{"as_of":"2027-01-04","wait_days":14,"goal_episode":10,"ranked":[],`
+        + `"unranked":[{"series":"Ash","genre":"drama"}],"drops":[],`
+        + `"patterns":[`
+        + stages.join(",")
+        + "]}\n"
+  })
+}
