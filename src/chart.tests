@@ -316,3 +316,32 @@ test "of two newcomers in a genre, the one that keeps more never ranks lower" (s
   ranks = percents.reversed().map(percent => chart.rank_of("{percent}"))
   expect ranks == ranks.sorted()
 }
+
+test "however young the platform, a huge audience scores the share that was seen to stay" (
+  seed: u16,
+) {
+  set_time_limit(120s)
+  var rng = random.new(seed), text: Text = header, seen = List<F64>()
+
+  // The evidence stops at the end of some group. Readers are still waiting on the later episodes.
+  settled = [1, 2, 3, 5, 9][rng.below(5)]
+  for title in 0..1 + rng.below(5) {
+    var share = 1.0
+    for episode in 1..=9 {
+      percent = 30 + rng.below(70)
+      week = if episode <= settled { "2026-10-05" } else { "2026-12-28" }
+      text += settled_row("{title}", title % 2, episode, 100_000_000, 1_000_000 * percent, week)
+      if episode <= settled { share *= F64(percent) / 100.0 }
+    }
+
+    seen.push(share)
+  }
+
+  chart = chart_of_text(text + settled_row("Old", 0, 10 + rng.below(20), 400, 380))
+  expect chart.places.size == seen.size
+  for place in chart.places {
+    share = seen[place.entry.series.to_int() else panic("the titles are numbers")]
+    expect place.entry.score.expected.is_near(share, 0.0001)
+    expect share - 0.0012 < F64(place.entry.score.cautious) / 1000.0 <= share
+  }
+}
