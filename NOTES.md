@@ -15,10 +15,6 @@
   such romances to the example, and a fourth with one reader of one episode scores 63.3%. Add them
   as comedies, and the first episodes of Desk Goblins, Pigeon Court and Tea, Again are all flagged.
   A higher bar for well read would only raise the price.
-- **Should a young platform's chart be one big tie?** A group that nobody has reached takes the
-  pattern before it, so episode 1's losses are repeated nine times. Two series with one settled
-  episode, keeping 70% and 30% of 50,000 readers, tie at 0.0%. The alternatives are finer scores, or
-  scoring only as far as the platform has evidence.
 - **Should a drop count toward the pattern that it's judged by?** It does, so in a small genre drops
   hide each other. If Iron Orchard and The Salt Road each lose about 41% at episode 3, where the
   other series lose 5% to 12%, neither is flagged. Judging each by the other series alone would
@@ -43,12 +39,14 @@
    pattern, or another series' score or drops. An episode is well read if the wait has ended for at
    least 20 of its readers, over all its weeks.
 8. Waiting readers never make an episode well read.
-9. Under the same pattern, a reader who stays never lowers a series' score, and one who leaves never
-   raises it. A score is never above its Expected.
+9. Under the same pattern and goal, a reader who stays never lowers a series' score, and one who
+   leaves never raises it. A score is never above its Expected.
 10. No accepted file has two weeks of one episode that share a day, whatever the order of its rows.
+11. Every series on a chart is scored against the same goal, and waiting readers never move it.
 
 ## Other rules
-- A series is eligible if at least one reader's wait has ended on one of episodes 1 to 9.
+- A series is eligible if at least one reader's wait has ended on one of episodes 1 to 9,
+  whatever the goal. Drops and patterns don't depend on the goal either.
 - One bad row rejects the whole file.
 - Titles and genres are compared exactly, apart from ASCII spaces and tabs at either end. So titles
   that differ by an invisible character are different series, though they print alike.
@@ -70,7 +68,7 @@
   listed by title, in byte order, and the next rank is skipped, as in 1, =2, =2, 4.
 - Where patterns are weak, a score stops rising as its series nears perfect retention. So newcomers
   that keep 95% and 100% of their readers can tie.
-- A series that ends before episode 10 is given its genre's pattern for the rest.
+- A series that ends before the goal is given its genre's pattern for the rest.
 - Where no series has any evidence in a group of episodes, the platform's pattern is that of the
   group before, or an even chance if there's none at all.
 - A pattern counts for between 2 and 1,000 readers.

@@ -22,9 +22,15 @@ continue (14 by default). The first run prints [examples/chart.txt](examples/cha
       =6  Small Talk       comedy   22.8%     31.7%    1 of 9        4
       =6  Two Left Hooves  comedy   22.8%     31.7%    1 of 9        4
 
-**Score** is a cautious estimate of the share of new readers who reach episode 10, and **Expected**
-is the best guess. `=` marks a tie. **Episodes** says how many of episodes 1 to 9 have evidence, and
-**Readers** is the largest number behind any one of them.
+**Score** is a cautious estimate of the share of new readers who reach the *goal*, and **Expected**
+is the best guess. `=` marks a tie. **Episodes** says how many of the episodes before the goal have
+evidence, and **Readers** is the largest number behind any one of them.
+
+The goal is episode 10, unless the platform is young. Of the groups 1, 2, 3, 4-5 and 6-9, take the
+last in which the wait has ended for any reader of any series. The goal is the episode after it: 2,
+3, 4, 6 or 10. If there's no such group, it's 10. The ranking's heading names it, and the JSON has
+it as `goal_episode`. One settled reader in a later group moves the goal for everyone, so scores
+from charts with different goals can't be compared.
 
 It exits with 1 if the counts are rejected, 2 for a wrong option or an unreadable file, and 3 if the
 output couldn't be written.
@@ -51,7 +57,7 @@ An episode's weeks are added up, so they mustn't overlap. A rolling seven-day ex
    `log1p`, which run in a sandbox.
 3. Each episode's counts are pulled toward its genre's pattern, and more so the thinner they are. An
    episode with no evidence keeps the pattern, with all of its uncertainty.
-4. The score is the share reaching episode 10 that the model is 95% sure of. The model treats
+4. The score is the share reaching the goal that the model is 95% sure of. The model treats
    episodes as independent. In simulations, 95% of series were at least as good as their score when
    that was so. When a series' episodes were alike, it was 86%, and 99% in the chart's top tenth.
    The bound is approximate, and on a platform of a few series it can be several points too high.
@@ -79,8 +85,6 @@ can still be flagged. The rule has limits:
 - A well-read series lifts the thin ones that share its pattern. Add a comedy with twenty such
   friends to the example, and one with five passes Iron Orchard. Three such comedies get the first
   episodes of the ordinary ones flagged.
-- Until some series has evidence past episode 1, its losses are assumed for every episode, so all
-  the series may tie at 0.0%.
 
 ## What's proved
 The proofs run from the rows that the CSV library decodes to what's printed. They cover which counts
@@ -99,7 +103,10 @@ the statistics are given, but not the statistics' arithmetic, nor that a run fin
   thinner one. If there are none, it gets each episode with evidence. A genre takes the platform's
   pattern for that group, unless three of its own series have a well-read episode there. Then it
   takes the fit of just its own well-read ones.
-- **Ranking.** Each eligible series is ranked exactly once. Each of its first nine episodes is
+- **The goal.** It's the episode after the last of those five groups that has a settled reader, or
+  10 if none has, so waiting readers never move it. Every series is scored against it, and no settled
+  reader of episodes 1 to 9 lies past it.
+- **Ranking.** Each eligible series is ranked exactly once. Each of its episodes before the goal is
   scored from its own tally and its own genre's pattern for that episode. Each other series is
   listed once as not ranked. The chart is in order of score, a rank is one more than the number of
   higher scores, and a series is marked as tied exactly when another has its score.
@@ -108,14 +115,14 @@ the statistics are given, but not the statistics' arithmetic, nor that a run fin
   and at least ten were lost.
 - **Printing.** The chart that's printed is that of the whole input, with the given `--as-of` and
   `--wait`. The JSON has each place once, in order, with its rank, tie, title, genre and score. It
-  also has each unranked series and each drop once. The text has a table that was laid out from one
-  row for each place, with those same five things, and another for the unranked series.
+  also has the goal, and each unranked series and each drop once. The text has a table that was laid
+  out from one row for each place, with those same five things, and another for the unranked series.
 
 ## What's only tested
 - Which input is opened, its header, and turning CSV into rows. Also that a rejection's messages
   reach standard error, with the right line numbers and, for other kinds of bad row, reasons.
 - Laying out the text's tables and printing each just once, the other columns and fields, the text's
-  drops, the patterns as printed, that `--json` chooses the JSON, and exit codes 2 and 3.
+  goal and drops, the patterns as printed, that `--json` chooses the JSON, and exit codes 2 and 3.
 - Which episodes are in which group, and that ties and drops are listed by title.
 - The statistics: the fit, the scores and which episodes are flagged, against reference values and
   simulated platforms of 10,000 series. So is the C code.

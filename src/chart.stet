@@ -3,7 +3,7 @@ import ./counts { Series }
 import ./drops { Drop }
 import ./genres { Pattern }
 import ./ranking { Entry, Place }
-import ./scores
+import ./scores { Goal }
 import ./waiting { Cutoff, Evidence }
 
 // A series that has no evidence to be ranked on yet.
@@ -11,6 +11,7 @@ pub data Unranked { series: Text, genre: Text }
 
 pub data Chart {
   cutoff: Cutoff,
+  goal: Goal,
   places: List<Place>,
   unranked: List<Unranked>,
   drops: List<Drop>,
@@ -79,18 +80,21 @@ spec fn describes(entry: Entry, series: Evidence) -> Bool {
     }
 }
 
-fn entry_of(series: Evidence, typical: Pattern) -> Entry {
+fn entry_of(series: Evidence, typical: Pattern, goal: Goal) -> Entry {
   claim result.series == series.name
   claim describes(result, series)
-  claim any scores.score(given, pattern) returned score {
-    given == series and identical(pattern, typical) and identical(result.score, score)
+  claim any scores.score(given, pattern, asked) returned score {
+    given == series
+      and identical(pattern, typical)
+      and asked == goal
+      and identical(result.score, score)
   }
 
   measured = series.episodes.filter(scores.is_measured)
   Entry {
     series: series.name,
     genre: series.genre,
-    score: scores.score(series, typical),
+    score: scores.score(series, typical, goal),
     episodes: measured.size,
     readers: measured.map(episode => episode.tally.settled()).max()
       else panic("only a series with evidence is scored"),
@@ -101,6 +105,7 @@ fn entry_of(series: Evidence, typical: Pattern) -> Entry {
 fn score_all(
   all_series: [Evidence],
   patterns: Map<Text, Pattern>,
+  goal: Goal,
 ) -> (List<Entry>, List<Unranked>) {
   claim result.0.size + result.1.size == all_series.size
   claim every name: Text {
@@ -114,8 +119,9 @@ fn score_all(
   }
 
   claim every entry in result.0 {
-    any scores.score(given, typical) returned score {
+    any scores.score(given, typical, asked) returned score {
       all_series.has(given)
+        and asked == goal
         and describes(entry, given)
         and identical(patterns.get(given.genre), some(typical))
         and identical(entry.score, score)
@@ -125,7 +131,7 @@ fn score_all(
   var entries = List<Entry>(), unranked = List<Unranked>()
   for series in all_series {
     if has_evidence(series) {
-      entries.push(entry_of(series, patterns[series.genre]))
+      entries.push(entry_of(series, patterns[series.genre], goal))
     } else {
       unranked.push(Unranked { series: series.name, genre: series.genre })
     }
@@ -179,10 +185,16 @@ pub fn build(catalog: Map<Text, Series>, cutoff: Cutoff) -> Chart {
     is_gathered(given, catalog, cutoff) and identical(result.patterns, learned)
   }
 
-  // Each series is scored from its own tallies and its own genre's pattern.
+  // So is the goal, which waiting readers therefore don't move.
+  claim any scores.goal_of(given) returned goal {
+    is_gathered(given, catalog, cutoff) and result.goal == goal
+  }
+
+  // Each series is scored from its own tallies and its own genre's pattern, for the chart's goal.
   claim every place in result.places {
-    any scores.score(given, typical) returned score {
+    any scores.score(given, typical, goal) returned score {
       is_from(given, catalog, cutoff)
+        and goal == result.goal
         and describes(place.entry, given)
         and identical(result.patterns.get(given.genre), some(typical))
         and identical(place.entry.score, score)
@@ -211,9 +223,11 @@ pub fn build(catalog: Map<Text, Series>, cutoff: Cutoff) -> Chart {
 
   all_series = gather(catalog, cutoff)
   patterns = genres.learn(all_series)
-  (entries, unranked) = score_all(all_series, patterns)
+  goal = scores.goal_of(all_series)
+  (entries, unranked) = score_all(all_series, patterns, goal)
   Chart {
     cutoff,
+    goal,
     places: ranking.rank(entries),
     unranked,
     drops: find_all_drops(all_series, patterns),

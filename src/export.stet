@@ -9,6 +9,7 @@ import ./ranking { Place }
 data Document is Json {
   as_of: Date,
   wait_days: Int,
+  goal_episode: Int,
   ranked: List<RankedSeries>,
   unranked: List<UnrankedSeries>,
   drops: List<EpisodeDrop>,
@@ -80,6 +81,7 @@ spec fn shows_drops(shown: [EpisodeDrop], drops: [Drop]) -> Bool {
 pub fn json_text(chart: Chart) -> Text {
   claim any written: Document {
     json.means(result, written)
+      and written.goal_episode == chart.goal
       and shows_places(written.ranked, chart.places)
       and shows_unranked(written.unranked, chart.unranked)
       and shows_drops(written.drops, chart.drops)
@@ -88,6 +90,7 @@ pub fn json_text(chart: Chart) -> Text {
   document = Document {
     as_of: chart.cutoff.as_of,
     wait_days: chart.cutoff.wait_days,
+    goal_episode: chart.goal,
     ranked: chart.places.map(place => RankedSeries {
       rank: place.rank,
       tied: place.is_tied,

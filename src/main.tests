@@ -111,8 +111,8 @@ test "--json gives the same chart for programs" with scenarios {
         .map(item => (item.at("rank").int(), item.at("tied").bool()))
       == [1, 2, 3, 4, 5, 6, 6, 8, 9].map(rank => (rank, rank == 6))
     for part in [
-      `{"as_of":"2027-01-04","wait_days":14,"ranked":[{"rank":1,"tied":false,"series":"Iron Orchard",`,
-      `"genre":"fantasy","score":0.362,"expected":0.366,"episodes":9,"readers":48000}`,
+      `{"as_of":"2027-01-04","wait_days":14,"goal_episode":10,"ranked":[{"rank":1,"tied":false,`,
+      `"series":"Iron Orchard","genre":"fantasy","score":0.362,"expected":0.366,"episodes":9,"readers":48000}`,
       `"unranked":[{"series":"Cellar Door","genre":"horror"}]`,
       `[{"series":"The Salt Road","episode":6,"readers":4155,"lost":1601,"typical_loss":0.0729}]`,
       `{"genre":"comedy","episodes":"2","continuing":0.8367,"strength":60.5}`,
@@ -285,14 +285,14 @@ test "19 readers and a waiting crowd don't make an episode well read" with scena
     expect run_on(counts).stdout == """
       Fair chart as of 2027-01-04, giving readers 14 days to continue
 
-      Ranked by a cautious estimate of the share who reach episode 10:
+      Ranked by a cautious estimate of the share who reach episode 6:
       Rank  Series  Genre    Score  Expected  Episodes  Readers
-         1  Cedar   drama    35.7%     40.1%    4 of 9      900
-         2  Dew     romance  33.0%     45.0%    1 of 9       20
-         3  Fern    romance  32.8%     44.8%    1 of 9       19
-         4  Elm     romance  31.1%     43.0%    1 of 9       20
-         5  Ash     drama    28.8%     32.5%    4 of 9    1,000
-         6  Birch   drama    21.8%     24.9%    4 of 9      800
+         1  Cedar   drama    48.8%     51.8%    4 of 5      900
+         2  Dew     romance  43.2%     58.2%    1 of 5       20
+         3  Fern    romance  42.9%     58.0%    1 of 5       19
+         4  Elm     romance  40.7%     55.6%    1 of 5       20
+         5  Ash     drama    39.3%     42.0%    4 of 5    1,000
+         6  Birch   drama    29.5%     32.2%    4 of 5      800
 
       Not ranked, as no reader's wait has ended on episodes 1 to 9: none
 
@@ -313,14 +313,14 @@ test "20 readers over two weeks make an episode well read" with scenarios {
     expect run_on(counts).stdout == """
       Fair chart as of 2027-01-04, giving readers 14 days to continue
 
-      Ranked by a cautious estimate of the share who reach episode 10:
+      Ranked by a cautious estimate of the share who reach episode 6:
       Rank  Series  Genre    Score  Expected  Episodes  Readers
-         1  Cedar   drama    35.7%     40.1%    4 of 9      900
-        =2  Dew     romance  34.3%     46.4%    1 of 9       20
-        =2  Fern    romance  34.3%     46.4%    1 of 9       20
-         4  Elm     romance  32.7%     44.6%    1 of 9       20
-         5  Ash     drama    28.8%     32.5%    4 of 9    1,000
-         6  Birch   drama    21.8%     24.9%    4 of 9      800
+         1  Cedar   drama    48.8%     51.8%    4 of 5      900
+        =2  Dew     romance  44.9%     60.0%    1 of 5       20
+        =2  Fern    romance  44.9%     60.0%    1 of 5       20
+         4  Elm     romance  42.7%     57.7%    1 of 5       20
+         5  Ash     drama    39.3%     42.0%    4 of 5    1,000
+         6  Birch   drama    29.5%     32.2%    4 of 5      800
 
       Not ranked, as no reader's wait has ended on episodes 1 to 9: none
 
@@ -389,12 +389,12 @@ test "where nothing is well read, every genre takes the platform's pattern" with
     expect run_on(counts).stdout == """
       Fair chart as of 2027-01-04, giving readers 14 days to continue
 
-      Ranked by a cautious estimate of the share who reach episode 10:
+      Ranked by a cautious estimate of the share who reach episode 6:
       Rank  Series  Genre    Score  Expected  Episodes  Readers
-         1  Cedar   drama    25.0%     40.8%    4 of 9       12
-         2  Ash     drama    24.1%     38.2%    4 of 9       19
-         3  Birch   drama    19.3%     32.9%    4 of 9       15
-         4  Dew     romance  15.4%     27.8%    4 of 9       16
+         1  Cedar   drama    34.7%     51.7%    4 of 5       12
+         2  Ash     drama    33.5%     48.5%    4 of 5       19
+         3  Birch   drama    26.5%     41.7%    4 of 5       15
+         4  Dew     romance  21.1%     35.2%    4 of 5       16
 
       Not ranked, as no reader's wait has ended on episodes 1 to 9: none
 

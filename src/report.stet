@@ -49,7 +49,7 @@ fn section(title: Str, columns: [(Str, Align)], rows: [List<Text>]) -> Text {
 
 fn places_section(chart: Chart) -> Text {
   section(
-    "Ranked by a cautious estimate of the share who reach episode {scores.goal_episode}",
+    "Ranked by a cautious estimate of the share who reach episode {chart.goal}",
     [
       ("Rank", :right),
       ("Series", :left),
@@ -65,7 +65,7 @@ fn places_section(chart: Chart) -> Text {
       place.entry.genre,
       score_text(place.entry.score.cautious),
       percent(place.entry.score.expected),
-      "{place.entry.episodes} of {scores.goal_episode - 1}",
+      "{place.entry.episodes} of {chart.goal - 1}",
       place.entry.readers.with_commas(),
     ]),
   )
@@ -73,7 +73,7 @@ fn places_section(chart: Chart) -> Text {
 
 fn unranked_section(chart: Chart) -> Text {
   section(
-    "Not ranked, as no reader's wait has ended on episodes 1 to {scores.goal_episode - 1}",
+    "Not ranked, as no reader's wait has ended on episodes 1 to {scores.max_goal - 1}",
     [("Series", :left), ("Genre", :left)],
     chart.unranked.map(unranked => [unranked.series, unranked.genre]),
   )

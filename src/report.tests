@@ -25,6 +25,7 @@ fn chart_of(levels: [Level]) -> Chart {
   as_of = Date.of(2027, 1, 4) else panic("that's a date")
   Chart {
     cutoff: Cutoff { as_of, wait_days: 14 },
+    goal: 10,
     places: ranking.rank(entries),
     unranked: [],
     drops: [],

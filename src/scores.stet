@@ -1,10 +1,14 @@
-// Scores a series by the share of new readers who will reach its tenth episode.
+// Scores a series by the share of new readers who will reach the goal, which is episode 10 once the
+// platform has evidence that far.
 import ./beta { Beta }
 import ./genres { Pattern }
 import ./waiting { Evidence, TalliedEpisode }
 
-// Every series is measured over the same stretch, so being short or long is no advantage.
-pub const goal_episode = 10
+pub const max_goal = 10
+
+// The episode that readers have to reach. Every series on a chart has the same one, so being short
+// or long is no advantage.
+pub type Goal = Int where 2 <= it <= max_goal
 
 // How sure we have to be that a series is at least as good as its score.
 const confidence = 0.95
@@ -17,9 +21,48 @@ pub data Score {
   expected: F64,
 }
 
-// Whether this episode is on the way to the goal, and some reader's wait on it has ended.
+// Whether this is one of episodes 1 to 9, and some reader's wait on it has ended.
 pub fn is_measured(episode: TalliedEpisode) -> Bool {
-  episode.number < goal_episode and episode.tally.settled() > 0
+  episode.number < max_goal and episode.tally.settled() > 0
+}
+
+// Some series has a reader whose wait has ended, on an episode from the first to the last.
+spec fn is_reached(all_series: [Evidence], first: Int, last: Int) -> Bool {
+  any series in all_series {
+    any e in series.episodes {
+      first <= e.number <= last and e.tally.continued + e.tally.lost > 0
+    }
+  }
+}
+
+// The episode after the last group that has evidence. A later group would only repeat that one's
+// losses, until every score was near zero.
+pub fn goal_of(all_series: [Evidence]) -> Goal {
+  claim result
+    == if is_reached(all_series, 6, 9) {
+      10
+    } else if is_reached(all_series, 4, 5) {
+      6
+    } else if is_reached(all_series, 3, 3) {
+      4
+    } else if is_reached(all_series, 2, 2) {
+      3
+    } else if is_reached(all_series, 1, 1) {
+      2
+    } else {
+      10
+    }
+
+  // No settled reader of episodes 1 to 9 is left out of a score.
+  claim not is_reached(all_series, result, 9)
+
+  measured = all_series.flat_map(series => series.episodes.filter(is_measured))
+  furthest = measured.map(episode => episode.number).max() else return max_goal
+  match furthest {
+    1..=3 => furthest + 1
+    4..=5 => 6
+    else => max_goal
+  }
 }
 
 // The share who continue past all of these episodes, taken as independent. A product of betas isn't
@@ -94,28 +137,28 @@ spec fn is_belief_of(
 
 // Each episode's counts are pulled toward the genre's pattern. An episode that readers haven't
 // reached keeps that pattern, with all of its uncertainty.
-pub fn score(series: Evidence, typical: Pattern) -> Score {
-  // A belief is only moved by one of the first nine episodes' own settled readers.
+pub fn score(series: Evidence, typical: Pattern, goal: Goal) -> Score {
+  // A belief is only moved by the settled readers of an episode before the goal.
   claim before Beta.after(_, continued, lost) {
     any episode in series.episodes {
-      episode.number < 10 and continued == episode.tally.continued and lost == episode.tally.lost
+      episode.number < goal and continued == episode.tally.continued and lost == episode.tally.lost
     }
   }
 
-  // Each of the nine episodes starts from the pattern for its own number, and none with a settled
-  // reader is passed over.
+  // Each episode before the goal starts from the pattern for its own number, and none with a
+  // settled reader is passed over.
   claim before through_all(beliefs) {
-    beliefs.size == 9
-      and every at in 0..9 { is_belief_of(beliefs[at], at + 1, series.episodes, typical) }
+    beliefs.size == goal - 1
+      and every at in 0..goal - 1 { is_belief_of(beliefs[at], at + 1, series.episodes, typical) }
   }
 
-  var beliefs = List.filled_by(goal_episode - 1, at => typical.at_episode(at + 1))
+  var beliefs = List.filled_by(goal - 1, at => typical.at_episode(at + 1))
   for done, episode in series.episodes {
-    invariant every at in 0..9 {
+    invariant every at in 0..goal - 1 {
       is_belief_of(beliefs[at], at + 1, series.episodes[..done], typical)
     }
 
-    if not is_measured(episode) { continue }
+    if episode.number >= goal or not is_measured(episode) { continue }
     edit belief = beliefs[episode.number - 1]
     belief = belief.after(episode.tally.continued, episode.tally.lost)
   }

@@ -1,8 +1,24 @@
 import random
 import ./samples
 
-fn cautious(counts: [(Int, Int)]) -> Int {
-  score(samples.series("Moth", "comedy", counts), samples.typical()).cautious
+const goals: List<Goal> = [2, 3, 4, 6, 10]
+
+fn cautious(counts: [(Int, Int)], goal: Goal = 10) -> Int {
+  score(samples.series("Moth", "comedy", counts), samples.typical(), goal).cautious
+}
+
+test "the goal is the episode after the last group with a settled reader" {
+  (furthest, goal) =
+    each((1, 2), (2, 3), (3, 4), (4, 6), (5, 6), (6, 10), (9, 10), (10, 2), (25, 2))
+  large = samples.series("Large", "comedy", [(50_000, 35_000)])
+  var lone = samples.series("Lone", "horror", List.filled(30, (0, 0)))
+  for edit episode in lone.episodes { episode.tally.waiting = 1000 }
+  expect goal_of([lone]) == 10
+  expect goal_of([large, lone]) == 2
+
+  lone.episodes[furthest - 1].tally.lost = 1
+  expect goal_of([large, lone]) == goal
+  expect goal_of([lone, large]) == goal
 }
 
 test "a bound is rounded down to a thousandth" {
@@ -38,14 +54,15 @@ test "the true share is above the bound 95 times in 100" {
 
 test "a huge audience is scored by its own counts, up to the goal" {
   counts = List.filled(9, (10_000_000_000, 9_000_000_000))
-  found = score(samples.series("Moth", "comedy", counts + [(5000, 0)]), samples.typical())
+  found = score(samples.series("Moth", "comedy", counts + [(5000, 0)]), samples.typical(), 10)
   expect found.cautious == 387  // 0.9^9 is 0.38742.
   expect found.expected.is_near(0.38742, 1e-5)
 }
 
 test "the best and worst possible counts have scores" {
-  expect cautious(List.filled(9, (10_000_000_000, 10_000_000_000))) == 999
-  expect cautious(List.filled(9, (10_000_000_000, 0))) == 0
+  goal = each(goals)
+  expect cautious(List.filled(9, (10_000_000_000, 10_000_000_000)), goal) == 999
+  expect cautious(List.filled(9, (10_000_000_000, 0)), goal) == 0
 }
 
 test "a handful of lucky readers doesn't beat a large audience that stays" {
@@ -98,7 +115,12 @@ fn any_counts(edit rng: random.Rng) -> List<(Int, Int)> {
 
 // The scores as one episode goes from worst to best: with ever fewer extra readers who leave, and
 // then with ever more who stay.
-fn ladder_of_scores(take counts: List<(Int, Int)>, at: Int, typical: Pattern) -> List<Int> {
+fn ladder_of_scores(
+  take counts: List<(Int, Int)>,
+  at: Int,
+  typical: Pattern,
+  goal: Goal,
+) -> List<Int> {
   (started, continued) = counts[at]
   crowds = [0, 1, started / 100, started / 10, started, 10 * started].sorted()
   rungs = crowds.reversed().map(crowd => (started + crowd, continued))
@@ -106,7 +128,7 @@ fn ladder_of_scores(take counts: List<(Int, Int)>, at: Int, typical: Pattern) ->
   var found = List<Int>()
   for rung in rungs {
     counts[at] = rung
-    found.push(score(samples.series("Moth", "comedy", counts), typical).cautious)
+    found.push(score(samples.series("Moth", "comedy", counts), typical, goal).cautious)
   }
 
   found
@@ -118,8 +140,11 @@ test "under any pattern, staying never lowers a score, and leaving never raises 
   for _ in 0..10 {
     typical = any_pattern(edit rng)
     counts = any_counts(edit rng)
-    found = ladder_of_scores(counts, rng.below(counts.size), typical)
-    expect found == found.sorted()
+    at = rng.below(counts.size)
+    for goal in [10, goals[rng.below(4)]] {
+      found = ladder_of_scores(counts, at % (goal - 1), typical, goal)
+      expect found == found.sorted()
+    }
   }
 }
 
@@ -128,7 +153,10 @@ test "under any pattern, a score is never above the best guess" (seed: u16) {
   var rng = random.new(seed)
   for _ in 0..50 {
     typical = any_pattern(edit rng)
-    found = score(samples.series("Moth", "comedy", any_counts(edit rng)), typical)
-    expect F64(found.cautious) / 1000.0 <= found.expected
+    series = samples.series("Moth", "comedy", any_counts(edit rng))
+    for goal in [10, goals[rng.below(4)]] {
+      found = score(series, typical, goal)
+      expect F64(found.cautious) / 1000.0 <= found.expected
+    }
   }
 }
