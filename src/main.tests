@@ -494,3 +494,61 @@ test "with no evidence the goal is episode 10, and the JSON gives it" with scena
         + "]}\n"
   })
 }
+
+test "one group's pattern doesn't drag the next" with scenarios {
+  with_tool(() => {
+    var counts: Text = header
+    for at in 0..20 {
+      series = "S{(at + 1).zero_pad(2)},g{at % 10}"
+      counts += "{series},1,2026-10-05,5000,3000,2026-10-05\n"
+      counts += "{series},2,2026-10-05,3000,2460,2026-10-05\n"
+    }
+
+    counts += "New,g0,1,2026-10-05,500,300,2026-10-05\n"
+    expect run_on(counts).stdout == """
+      Fair chart as of 2027-01-04, giving readers 14 days to continue
+
+      Ranked by a cautious estimate of the share who reach episode 3:
+      Rank  Series  Genre  Score  Expected  Episodes  Readers
+        =1  S01     g0     48.1%     49.2%    2 of 2    5,000
+        =1  S02     g1     48.1%     49.2%    2 of 2    5,000
+        =1  S03     g2     48.1%     49.2%    2 of 2    5,000
+        =1  S04     g3     48.1%     49.2%    2 of 2    5,000
+        =1  S05     g4     48.1%     49.2%    2 of 2    5,000
+        =1  S06     g5     48.1%     49.2%    2 of 2    5,000
+        =1  S07     g6     48.1%     49.2%    2 of 2    5,000
+        =1  S08     g7     48.1%     49.2%    2 of 2    5,000
+        =1  S09     g8     48.1%     49.2%    2 of 2    5,000
+        =1  S10     g9     48.1%     49.2%    2 of 2    5,000
+        =1  S11     g0     48.1%     49.2%    2 of 2    5,000
+        =1  S12     g1     48.1%     49.2%    2 of 2    5,000
+        =1  S13     g2     48.1%     49.2%    2 of 2    5,000
+        =1  S14     g3     48.1%     49.2%    2 of 2    5,000
+        =1  S15     g4     48.1%     49.2%    2 of 2    5,000
+        =1  S16     g5     48.1%     49.2%    2 of 2    5,000
+        =1  S17     g6     48.1%     49.2%    2 of 2    5,000
+        =1  S18     g7     48.1%     49.2%    2 of 2    5,000
+        =1  S19     g8     48.1%     49.2%    2 of 2    5,000
+        =1  S20     g9     48.1%     49.2%    2 of 2    5,000
+        21  New     g0     47.0%     49.2%    1 of 2      500
+
+      Not ranked, as no reader's wait has ended on episodes 1 to 9: none
+
+      Episodes after which unusually many readers leave: none
+
+      Typical share who continue, by episode:
+      Genre      1      2      3    4-5    6-9  10-19    20+
+      g0     60.0%  82.0%  82.0%  82.0%  82.0%  82.0%  82.0%
+      g1     60.0%  82.0%  82.0%  82.0%  82.0%  82.0%  82.0%
+      g2     60.0%  82.0%  82.0%  82.0%  82.0%  82.0%  82.0%
+      g3     60.0%  82.0%  82.0%  82.0%  82.0%  82.0%  82.0%
+      g4     60.0%  82.0%  82.0%  82.0%  82.0%  82.0%  82.0%
+      g5     60.0%  82.0%  82.0%  82.0%  82.0%  82.0%  82.0%
+      g6     60.0%  82.0%  82.0%  82.0%  82.0%  82.0%  82.0%
+      g7     60.0%  82.0%  82.0%  82.0%  82.0%  82.0%  82.0%
+      g8     60.0%  82.0%  82.0%  82.0%  82.0%  82.0%  82.0%
+      g9     60.0%  82.0%  82.0%  82.0%  82.0%  82.0%  82.0%
+
+      """
+  })
+}
