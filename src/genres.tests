@@ -1,3 +1,4 @@
+import random
 import ./samples
 
 test stage_of {
@@ -45,4 +46,22 @@ test "one series with three well-read episodes in a stage doesn't give its genre
   lucky = samples.series("Lucky", "western", List.filled(9, (50, 50)))
   all_series = two_genres() + [lucky]
   expect learn(all_series)["western"] == learn_platform(all_series)
+}
+
+test "however alike the series, each group's pattern is what their readers did" (seed: u16) {
+  set_time_limit(120s)
+  var rng = random.new(seed)
+  percents = List.filled_by(3, _ => 30 + rng.below(66))
+
+  // The series are spread evenly around each share, by up to this many readers in a thousand.
+  spread = [0, 2, 10, 20][rng.below(4)]
+  all_series = List.filled_by(5 * (2 + rng.below(5)), at => {
+    counts = percents.map(percent => (10_000, 100 * percent + 5 * spread * (at % 5 - 2)))
+    samples.series("{at}", "genre {at}", counts)
+  })
+
+  platform = learn_platform(all_series)
+  for at, percent in percents {
+    expect platform.at_episode(at + 1).mean().is_near(F64(percent) / 100.0, 0.005)
+  }
 }
