@@ -19,10 +19,6 @@
   hide each other. If Iron Orchard and The Salt Road each lose about 41% at episode 3, where the
   other series lose 5% to 12%, neither is flagged. Judging each by the other series alone would
   change the Typical column in the owner's cases.
-- **Should one group's pattern pull so hard on the next?** The pull grows as the series are more
-  alike. If 20 series in ten genres all keep 60% and then 82%, episode 2's pattern is 63.3%. A
-  newcomer that keeps the same 60% scores 15.2%, against 31.0% if they share one genre. A limit on
-  the pull would change the fit, which the owner has settled.
 - **Is an approximate 95% enough?** Moth & Mortar scores 28.8%, where the model's exact bound is
   about 28.2%. Under the weak patterns of a five-series platform we saw 29.8% for an exact 22.7%.
   The exact bound would change the scores in the owner's cases.
@@ -71,5 +67,7 @@
 - A series that ends before the goal is given its genre's pattern for the rest.
 - Where no series has any evidence in a group of episodes, the platform's pattern is that of the
   group before, or an even chance if there's none at all.
+- In the platform's fit, the group before pulls on the typical share with the weight of at most 10
+  readers. Its pull on strength has no such limit, and nor has the platform's on a genre.
 - A pattern counts for between 2 and 1,000 readers.
 - Drops are looked for in every episode, and are listed by title and then episode.

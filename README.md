@@ -16,11 +16,11 @@ continue (14 by default). The first run prints [examples/chart.txt](examples/cha
     Rank  Series           Genre    Score  Expected  Episodes  Readers
        1  Iron Orchard     fantasy  36.2%     36.6%    9 of 9   48,000
        2  Desk Goblins     comedy   32.5%     33.0%    9 of 9   31,000
-       3  Tea, Again       comedy   30.6%     35.8%    6 of 9    1,400
+       3  Tea, Again       comedy   30.6%     35.7%    6 of 9    1,400
        4  Moth & Mortar    fantasy  28.8%     37.9%    2 of 9      180
        5  The Salt Road    fantasy  24.8%     25.6%    9 of 9    9,000
-      =6  Small Talk       comedy   22.8%     31.7%    1 of 9        4
-      =6  Two Left Hooves  comedy   22.8%     31.7%    1 of 9        4
+      =6  Small Talk       comedy   22.9%     31.8%    1 of 9        4
+      =6  Two Left Hooves  comedy   22.9%     31.8%    1 of 9        4
 
 **Score** is a cautious estimate of the share of new readers who reach the *goal*, and **Expected**
 is the best guess. `=` marks a tie. **Episodes** says how many of the episodes before the goal have
@@ -78,7 +78,8 @@ A thinner episode still counts toward its own series' eligibility, score, Episod
 can still be flagged. The rule has limits:
 
 - Thin episodes still shape a group in which nothing is well read. Each group's fit starts from the
-  group before, so they have some pull on the later ones too.
+  group before, which pulls on its share with the weight of at most 10 readers, so they have some
+  say in the later ones too.
 - The program can't tell friends from strangers. Twenty friends make an episode well read, and three
   such series give a genre its own pattern. Fewer can still lift their own series: added to the
   example in a new genre, one whose 12 readers all reach episode 10 comes first.

@@ -82,9 +82,10 @@ fn log_likelihood(pattern: Beta, outcomes: [Outcome]) -> F64 {
 }
 
 // Before any evidence, a group's mean is thought to be like one episode of the broader pattern, and
-// its strength to be within about a factor of e of that pattern's.
-fn log_prior(point: Point, broader: Beta) -> F64 {
-  broader.log_weight(point.pattern().mean())
+// its strength to be within about a factor of e of that pattern's. The pull on the mean has the
+// weight of at most `max_pull` readers.
+fn log_prior(point: Point, broader: Beta, max_pull: F64) -> F64 {
+  min(1.0, max_pull / broader.strength()) * broader.log_weight(point.pattern().mean())
     - (point.log_strength - broader.strength().ln()).powi(2) / 2.0
 }
 
@@ -112,7 +113,7 @@ fn climb(start: Point, height: fn(Point) -> F64) -> Point {
 // Returns a pattern that explains these episodes better than any near it, or the broader one if
 // nobody's wait has ended on any of them. Episodes that are far from a strong broader pattern can
 // give two such peaks, and this needn't find the higher.
-pub fn pattern(tallies: [Tally], broader: Beta) -> Beta {
+pub fn pattern(tallies: [Tally], broader: Beta, max_pull: F64 = F64.infinity()) -> Beta {
   // Every candidate is weighed against the outcomes of all these episodes.
   claim before log_likelihood(_, weighed) {
     any outcomes_of(given) returned found { given == tallies and weighed == found }
@@ -122,7 +123,7 @@ pub fn pattern(tallies: [Tally], broader: Beta) -> Beta {
   if outcomes.is_empty() { return broader }
 
   best = climb(Point.of(broader), point => {
-    log_likelihood(point.pattern(), outcomes) + log_prior(point, broader)
+    log_likelihood(point.pattern(), outcomes) + log_prior(point, broader, max_pull)
   })
 
   best.pattern()

@@ -41,6 +41,10 @@ const min_series_for_genre = 3
 // kept out of the patterns, or a few series read by friends would set their own standard.
 const min_well_read = 20
 
+// However alike the series are in one stage, that says little about where the next one lies. So it
+// pulls on the next one's typical share with the weight of at most this many readers.
+const max_pull_of_previous = 10.0
+
 spec fn is_well_read(tally: Tally) -> Bool { tally.continued + tally.lost >= 20 }
 
 spec fn has_well_read(series: Evidence, stage: Stage) -> Bool {
@@ -117,7 +121,7 @@ fn learn_platform_stage(all_series: [Evidence], stage: Stage, previous: Beta) ->
 
   well_read = pool_of(all_series, stage, min_well_read)
   pool = if well_read.series > 0 { well_read } else { pool_of(all_series, stage, min_settled: 1) }
-  fit.pattern(pool.tallies, previous)
+  fit.pattern(pool.tallies, previous, max_pull_of_previous)
 }
 
 // Each stage starts from the one before it, and keeps that one's pattern if no series has got this

@@ -114,8 +114,8 @@ test "--json gives the same chart for programs" with scenarios {
       `{"as_of":"2027-01-04","wait_days":14,"goal_episode":10,"ranked":[{"rank":1,"tied":false,`,
       `"series":"Iron Orchard","genre":"fantasy","score":0.362,"expected":0.366,"episodes":9,"readers":48000}`,
       `"unranked":[{"series":"Cellar Door","genre":"horror"}]`,
-      `[{"series":"The Salt Road","episode":6,"readers":4155,"lost":1601,"typical_loss":0.0729}]`,
-      `{"genre":"comedy","episodes":"2","continuing":0.8367,"strength":60.5}`,
+      `[{"series":"The Salt Road","episode":6,"readers":4155,"lost":1601,"typical_loss":0.073}]`,
+      `{"genre":"comedy","episodes":"2","continuing":0.8372,"strength":61.6}`,
     ] {
       expect printed.contains(part)
     }
@@ -144,16 +144,16 @@ test "three comics with two readers each don't top the chart" with scenarios {
       Rank  Series           Genre    Score  Expected  Episodes  Readers
          1  Iron Orchard     fantasy  36.2%     36.6%    9 of 9   48,000
          2  Desk Goblins     comedy   32.5%     33.0%    9 of 9   31,000
-         3  Tea, Again       comedy   30.6%     35.8%    6 of 9    1,400
+         3  Tea, Again       comedy   30.6%     35.7%    6 of 9    1,400
          4  Moth & Mortar    fantasy  28.8%     37.9%    2 of 9      180
          5  The Salt Road    fantasy  24.8%     25.6%    9 of 9    9,000
-        =6  Small Talk       comedy   22.8%     31.7%    1 of 9        4
-        =6  Two Left Hooves  comedy   22.8%     31.7%    1 of 9        4
-        =8  A                romance  22.5%     34.6%    9 of 9        2
-        =8  B                romance  22.5%     34.6%    9 of 9        2
-        =8  C                romance  22.5%     34.6%    9 of 9        2
+        =6  Small Talk       comedy   22.9%     31.8%    1 of 9        4
+        =6  Two Left Hooves  comedy   22.9%     31.8%    1 of 9        4
+        =8  A                romance  22.8%     35.0%    9 of 9        2
+        =8  B                romance  22.8%     35.0%    9 of 9        2
+        =8  C                romance  22.8%     35.0%    9 of 9        2
         11  Ninth Lantern    fantasy  21.0%     25.2%    7 of 9    2,200
-        12  Pigeon Court     comedy   19.8%     23.9%    4 of 9      800
+        12  Pigeon Court     comedy   19.8%     24.0%    4 of 9      800
 
       Not ranked, as no reader's wait has ended on episodes 1 to 9:
       Series       Genre
@@ -165,10 +165,10 @@ test "three comics with two readers each don't top the chart" with scenarios {
 
       Typical share who continue, by episode:
       Genre        1      2      3    4-5    6-9  10-19    20+
-      comedy   52.2%  83.7%  92.6%  95.7%  94.2%  96.8%  96.8%
-      fantasy  64.0%  83.1%  90.4%  93.6%  92.7%  96.8%  96.8%
-      horror   58.7%  82.4%  90.9%  94.3%  94.2%  96.8%  96.8%
-      romance  58.7%  82.4%  90.9%  94.3%  94.2%  96.8%  96.8%
+      comedy   52.2%  83.7%  92.7%  95.8%  94.2%  97.0%  97.0%
+      fantasy  64.0%  83.2%  90.5%  93.7%  92.7%  97.0%  97.0%
+      horror   58.7%  82.7%  91.3%  94.5%  94.2%  97.0%  97.0%
+      romance  58.7%  82.7%  91.3%  94.5%  94.2%  97.0%  97.0%
 
       """
   })
@@ -184,16 +184,16 @@ test "thin series don't shape a genre that has its own pattern" with scenarios {
       Rank  Series           Genre    Score  Expected  Episodes  Readers
          1  Iron Orchard     fantasy  36.2%     36.6%    9 of 9   48,000
          2  Desk Goblins     comedy   32.5%     33.0%    9 of 9   31,000
-         3  Tea, Again       comedy   30.6%     35.8%    6 of 9    1,400
+         3  Tea, Again       comedy   30.6%     35.7%    6 of 9    1,400
          4  Moth & Mortar    fantasy  28.8%     37.9%    2 of 9      180
         =5  A                comedy   25.3%     34.2%    9 of 9        5
         =5  B                comedy   25.3%     34.2%    9 of 9        5
         =5  C                comedy   25.3%     34.2%    9 of 9        5
          8  The Salt Road    fantasy  24.8%     25.6%    9 of 9    9,000
-        =9  Small Talk       comedy   22.8%     31.7%    1 of 9        4
-        =9  Two Left Hooves  comedy   22.8%     31.7%    1 of 9        4
+        =9  Small Talk       comedy   22.9%     31.8%    1 of 9        4
+        =9  Two Left Hooves  comedy   22.9%     31.8%    1 of 9        4
         11  Ninth Lantern    fantasy  21.0%     25.2%    7 of 9    2,200
-        12  Pigeon Court     comedy   19.8%     23.9%    4 of 9      800
+        12  Pigeon Court     comedy   19.8%     24.0%    4 of 9      800
 
       Not ranked, as no reader's wait has ended on episodes 1 to 9:
       Series       Genre
@@ -205,9 +205,9 @@ test "thin series don't shape a genre that has its own pattern" with scenarios {
 
       Typical share who continue, by episode:
       Genre        1      2      3    4-5    6-9  10-19    20+
-      comedy   52.2%  83.7%  92.6%  95.7%  94.2%  96.8%  96.8%
-      fantasy  64.0%  83.1%  90.4%  93.6%  92.7%  96.8%  96.8%
-      horror   58.7%  82.4%  90.9%  94.3%  94.2%  96.8%  96.8%
+      comedy   52.2%  83.7%  92.7%  95.8%  94.2%  97.0%  97.0%
+      fantasy  64.0%  83.2%  90.5%  93.7%  92.7%  97.0%  97.0%
+      horror   58.7%  82.7%  91.3%  94.5%  94.2%  97.0%  97.0%
 
       """
   })
@@ -223,14 +223,14 @@ test "a thin episode can still be flagged" with scenarios {
       Rank  Series           Genre    Score  Expected  Episodes  Readers
          1  Iron Orchard     fantasy  36.2%     36.6%    9 of 9   48,000
          2  Desk Goblins     comedy   32.5%     33.0%    9 of 9   31,000
-         3  Tea, Again       comedy   30.6%     35.8%    6 of 9    1,400
+         3  Tea, Again       comedy   30.6%     35.7%    6 of 9    1,400
          4  Moth & Mortar    fantasy  28.8%     37.9%    2 of 9      180
          5  The Salt Road    fantasy  24.8%     25.6%    9 of 9    9,000
-        =6  Small Talk       comedy   22.8%     31.7%    1 of 9        4
-        =6  Two Left Hooves  comedy   22.8%     31.7%    1 of 9        4
+        =6  Small Talk       comedy   22.9%     31.8%    1 of 9        4
+        =6  Two Left Hooves  comedy   22.9%     31.8%    1 of 9        4
          8  Ninth Lantern    fantasy  21.0%     25.2%    7 of 9    2,200
-         9  Pigeon Court     comedy   19.8%     23.9%    4 of 9      800
-        10  Gorse            fantasy  10.6%     17.8%    1 of 9       12
+         9  Pigeon Court     comedy   19.8%     24.0%    4 of 9      800
+        10  Gorse            fantasy  10.7%     17.8%    1 of 9       12
 
       Not ranked, as no reader's wait has ended on episodes 1 to 9:
       Series       Genre
@@ -243,9 +243,9 @@ test "a thin episode can still be flagged" with scenarios {
 
       Typical share who continue, by episode:
       Genre        1      2      3    4-5    6-9  10-19    20+
-      comedy   52.2%  83.7%  92.6%  95.7%  94.2%  96.8%  96.8%
-      fantasy  64.0%  83.1%  90.4%  93.6%  92.7%  96.8%  96.8%
-      horror   58.7%  82.4%  90.9%  94.3%  94.2%  96.8%  96.8%
+      comedy   52.2%  83.7%  92.7%  95.8%  94.2%  97.0%  97.0%
+      fantasy  64.0%  83.2%  90.5%  93.7%  92.7%  97.0%  97.0%
+      horror   58.7%  82.7%  91.3%  94.5%  94.2%  97.0%  97.0%
 
       """
   })
@@ -287,12 +287,12 @@ test "19 readers and a waiting crowd don't make an episode well read" with scena
 
       Ranked by a cautious estimate of the share who reach episode 6:
       Rank  Series  Genre    Score  Expected  Episodes  Readers
-         1  Cedar   drama    48.8%     51.8%    4 of 5      900
-         2  Dew     romance  43.2%     58.2%    1 of 5       20
-         3  Fern    romance  42.9%     58.0%    1 of 5       19
-         4  Elm     romance  40.7%     55.6%    1 of 5       20
-         5  Ash     drama    39.3%     42.0%    4 of 5    1,000
-         6  Birch   drama    29.5%     32.2%    4 of 5      800
+         1  Cedar   drama    48.9%     51.9%    4 of 5      900
+         2  Dew     romance  44.1%     59.1%    1 of 5       20
+         3  Fern    romance  43.8%     58.9%    1 of 5       19
+         4  Elm     romance  41.5%     56.5%    1 of 5       20
+         5  Ash     drama    39.4%     42.0%    4 of 5    1,000
+         6  Birch   drama    29.6%     32.2%    4 of 5      800
 
       Not ranked, as no reader's wait has ended on episodes 1 to 9: none
 
@@ -300,8 +300,8 @@ test "19 readers and a waiting crowd don't make an episode well read" with scena
 
       Typical share who continue, by episode:
       Genre        1      2      3    4-5    6-9  10-19    20+
-      drama    60.4%  83.5%  91.5%  94.5%  93.8%  93.8%  93.8%
-      romance  69.2%  81.3%  90.1%  93.8%  93.8%  93.8%  93.8%
+      drama    60.4%  83.5%  91.6%  94.6%  94.3%  94.3%  94.3%
+      romance  69.2%  81.3%  90.5%  94.3%  94.3%  94.3%  94.3%
 
       """
   })
@@ -315,12 +315,12 @@ test "20 readers over two weeks make an episode well read" with scenarios {
 
       Ranked by a cautious estimate of the share who reach episode 6:
       Rank  Series  Genre    Score  Expected  Episodes  Readers
-         1  Cedar   drama    48.8%     51.8%    4 of 5      900
-        =2  Dew     romance  44.9%     60.0%    1 of 5       20
-        =2  Fern    romance  44.9%     60.0%    1 of 5       20
-         4  Elm     romance  42.7%     57.7%    1 of 5       20
-         5  Ash     drama    39.3%     42.0%    4 of 5    1,000
-         6  Birch   drama    29.5%     32.2%    4 of 5      800
+         1  Cedar   drama    49.0%     51.9%    4 of 5      900
+        =2  Dew     romance  45.7%     60.8%    1 of 5       20
+        =2  Fern    romance  45.7%     60.8%    1 of 5       20
+         4  Elm     romance  43.5%     58.5%    1 of 5       20
+         5  Ash     drama    39.4%     42.1%    4 of 5    1,000
+         6  Birch   drama    29.6%     32.2%    4 of 5      800
 
       Not ranked, as no reader's wait has ended on episodes 1 to 9: none
 
@@ -328,8 +328,8 @@ test "20 readers over two weeks make an episode well read" with scenarios {
 
       Typical share who continue, by episode:
       Genre        1      2      3    4-5    6-9  10-19    20+
-      drama    60.7%  83.5%  91.5%  94.5%  93.8%  93.8%  93.8%
-      romance  87.2%  81.6%  90.1%  93.8%  93.8%  93.8%  93.8%
+      drama    60.7%  83.5%  91.6%  94.6%  94.3%  94.3%  94.3%
+      romance  87.2%  81.6%  90.5%  94.3%  94.3%  94.3%  94.3%
 
       """
   })
@@ -347,10 +347,10 @@ test "thin episodes shape only the groups in which nothing is well read" with sc
 
       Ranked by a cautious estimate of the share who reach episode 10:
       Rank  Series  Genre  Score  Expected  Episodes  Readers
-         1  Cedar   drama  35.7%     39.8%    4 of 9      900
-         2  Ash     drama  28.8%     32.3%    4 of 9    1,000
-         3  Birch   drama  21.8%     24.8%    4 of 9      800
-         4  Holly   drama  20.4%     31.2%    1 of 9       15
+         1  Cedar   drama  35.9%     39.7%    4 of 9      900
+         2  Ash     drama  29.0%     32.2%    4 of 9    1,000
+         3  Birch   drama  22.0%     24.8%    4 of 9      800
+         4  Holly   drama  20.5%     31.2%    1 of 9       15
          5  Gorse   drama   8.3%     14.5%    1 of 9       19
 
       Not ranked, as no reader's wait has ended on episodes 1 to 9: none
@@ -359,7 +359,7 @@ test "thin episodes shape only the groups in which nothing is well read" with sc
 
       Typical share who continue, by episode:
       Genre      1      2      3    4-5    6-9  10-19    20+
-      drama  59.5%  83.4%  91.5%  94.5%  93.6%  93.6%  93.6%
+      drama  59.5%  83.4%  91.6%  94.6%  93.6%  93.6%  93.6%
 
       """
   })
@@ -391,10 +391,10 @@ test "where nothing is well read, every genre takes the platform's pattern" with
 
       Ranked by a cautious estimate of the share who reach episode 6:
       Rank  Series  Genre    Score  Expected  Episodes  Readers
-         1  Cedar   drama    34.7%     51.7%    4 of 5       12
-         2  Ash     drama    33.5%     48.5%    4 of 5       19
-         3  Birch   drama    26.5%     41.7%    4 of 5       15
-         4  Dew     romance  21.1%     35.2%    4 of 5       16
+         1  Cedar   drama    34.9%     51.9%    4 of 5       12
+         2  Ash     drama    33.7%     48.6%    4 of 5       19
+         3  Birch   drama    26.7%     41.9%    4 of 5       15
+         4  Dew     romance  21.2%     35.4%    4 of 5       16
 
       Not ranked, as no reader's wait has ended on episodes 1 to 9: none
 
@@ -402,8 +402,8 @@ test "where nothing is well read, every genre takes the platform's pattern" with
 
       Typical share who continue, by episode:
       Genre        1      2      3    4-5    6-9  10-19    20+
-      drama    60.8%  81.5%  90.0%  94.2%  94.2%  94.2%  94.2%
-      romance  60.8%  81.5%  90.0%  94.2%  94.2%  94.2%  94.2%
+      drama    60.8%  81.5%  90.0%  94.5%  94.5%  94.5%  94.5%
+      romance  60.8%  81.5%  90.0%  94.5%  94.5%  94.5%  94.5%
 
       """
   })
@@ -420,10 +420,10 @@ test "beside twenty friends in their genre, five lucky readers pass a large audi
     }
 
     expect run_on(counts).stdout.lines()[4..10] == [
-      "   1  Twenty           comedy   57.2%     65.3%    9 of 9       20",
-      "   2  Five             comedy   41.1%     55.3%    9 of 9        5",
-      "  =3  Small Talk       comedy   37.5%     52.6%    1 of 9        4",
-      "  =3  Two Left Hooves  comedy   37.5%     52.6%    1 of 9        4",
+      "   1  Twenty           comedy   57.2%     65.4%    9 of 9       20",
+      "   2  Five             comedy   41.2%     55.4%    9 of 9        5",
+      "  =3  Small Talk       comedy   37.6%     52.7%    1 of 9        4",
+      "  =3  Two Left Hooves  comedy   37.6%     52.7%    1 of 9        4",
       "   5  Tea, Again       comedy   36.9%     39.2%    6 of 9    1,400",
       "   6  Iron Orchard     fantasy  36.2%     36.6%    9 of 9   48,000",
     ]
