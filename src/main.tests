@@ -552,3 +552,150 @@ test "one group's pattern doesn't drag the next" with scenarios {
       """
   })
 }
+
+test "two drops in a small genre don't hide each other" with scenarios {
+  with_tool(() => {
+    counts = header + """
+      Ash,fantasy,1,2026-10-05,20000,12400,2026-10-05
+      Ash,fantasy,2,2026-10-05,12400,10416,2026-10-05
+      Ash,fantasy,3,2026-10-05,10416,6145,2026-10-05
+      Birch,fantasy,1,2026-10-05,9000,5940,2026-10-05
+      Birch,fantasy,2,2026-10-05,5940,5049,2026-10-05
+      Birch,fantasy,3,2026-10-05,5049,2979,2026-10-05
+      Cedar,fantasy,1,2026-10-05,2200,1210,2026-10-05
+      Cedar,fantasy,2,2026-10-05,1210,944,2026-10-05
+      Cedar,fantasy,3,2026-10-05,944,831,2026-10-05
+      Dew,comedy,1,2026-10-05,12000,6240,2026-10-05
+      Dew,comedy,2,2026-10-05,6240,5242,2026-10-05
+      Dew,comedy,3,2026-10-05,5242,4875,2026-10-05
+      Elm,comedy,1,2026-10-05,1400,798,2026-10-05
+      Elm,comedy,2,2026-10-05,798,710,2026-10-05
+      Elm,comedy,3,2026-10-05,710,674,2026-10-05
+      Fern,comedy,1,2026-10-05,800,368,2026-10-05
+      Fern,comedy,2,2026-10-05,368,291,2026-10-05
+      Fern,comedy,3,2026-10-05,291,265,2026-10-05
+
+      """
+    expect run_on(counts).stdout == """
+      Fair chart as of 2027-01-04, giving readers 14 days to continue
+
+      Ranked by a cautious estimate of the share who reach episode 4:
+      Rank  Series  Genre    Score  Expected  Episodes  Readers
+         1  Elm     comedy   45.5%     47.7%    3 of 3    1,400
+         2  Dew     comedy   39.8%     40.6%    3 of 3   12,000
+         3  Cedar   fantasy  36.2%     37.9%    3 of 3    2,200
+         4  Birch   fantasy  32.2%     33.1%    3 of 3    9,000
+         5  Fern    comedy   31.0%     33.7%    3 of 3      800
+         6  Ash     fantasy  30.1%     30.7%    3 of 3   20,000
+
+      Not ranked, as no reader's wait has ended on episodes 1 to 9: none
+
+      Episodes after which unusually many readers leave:
+      Series  Episode  Readers   Left  Typical
+      Ash           3   10,416  41.0%    17.9%
+      Birch         3    5,049  41.0%    17.9%
+
+      Typical share who continue, by episode:
+      Genre        1      2      3    4-5    6-9  10-19    20+
+      comedy   52.2%  83.7%  91.0%  82.1%  82.1%  82.1%  82.1%
+      fantasy  60.3%  82.3%  72.3%  82.1%  82.1%  82.1%  82.1%
+
+      """
+  })
+}
+
+// Ten dramas and five horrors are well read. A sixth horror has these settled readers, and 300 who
+// are waiting.
+fn leaky_horrors(settled: Int) -> Text {
+  var rows: Text = header
+  for at in 0..10 {
+    rows += "D{at + 1},drama,1,2026-10-05,2000,{1400 + 40 * at},2026-10-05\n"
+  }
+
+  for at in 0..5 {
+    rows += "H{at + 1},horror,1,2026-10-05,2000,{800 + 80 * at},2026-10-05\n"
+  }
+
+  rows += "H6,horror,1,2026-10-05,{settled},10,2026-10-05\n"
+  rows + "H6,horror,1,2026-12-21,300,100,2026-10-05\n"
+}
+
+test "with five well-read series, a genre's drops are judged by the platform" with scenarios {
+  with_tool(() => {
+    counts = leaky_horrors(settled: 19)
+    expect run_on(counts).stdout == """
+      Fair chart as of 2027-01-04, giving readers 14 days to continue
+
+      Ranked by a cautious estimate of the share who reach episode 2:
+      Rank  Series  Genre   Score  Expected  Episodes  Readers
+         1  D10     drama   86.6%     87.8%    1 of 1    2,000
+         2  D9      drama   84.5%     85.9%    1 of 1    2,000
+         3  D8      drama   82.5%     83.9%    1 of 1    2,000
+         4  D7      drama   80.5%     81.9%    1 of 1    2,000
+         5  D6      drama   78.4%     80.0%    1 of 1    2,000
+         6  D5      drama   76.4%     78.0%    1 of 1    2,000
+         7  D4      drama   74.4%     76.0%    1 of 1    2,000
+         8  D3      drama   72.4%     74.1%    1 of 1    2,000
+         9  D2      drama   70.4%     72.1%    1 of 1    2,000
+        10  D1      drama   68.4%     70.1%    1 of 1    2,000
+        11  H5      horror  54.0%     55.9%    1 of 1    2,000
+        12  H4      horror  50.1%     52.0%    1 of 1    2,000
+        13  H3      horror  46.1%     48.0%    1 of 1    2,000
+        14  H2      horror  42.2%     44.1%    1 of 1    2,000
+        15  H6      horror  38.8%     50.3%    1 of 1       19
+        16  H1      horror  38.3%     40.1%    1 of 1    2,000
+
+      Not ranked, as no reader's wait has ended on episodes 1 to 9: none
+
+      Episodes after which unusually many readers leave:
+      Series  Episode  Readers   Left  Typical
+      H1            1    2,000  60.0%    32.2%
+      H2            1    2,000  56.0%    32.2%
+      H3            1    2,000  52.0%    32.2%
+
+      Typical share who continue, by episode:
+      Genre       1      2      3    4-5    6-9  10-19    20+
+      drama   78.5%  67.8%  67.8%  67.8%  67.8%  67.8%  67.8%
+      horror  48.9%  67.8%  67.8%  67.8%  67.8%  67.8%  67.8%
+
+      """
+  })
+}
+
+test "with six well-read series, a genre's drops are judged by its own pattern" with scenarios {
+  with_tool(() => {
+    counts = leaky_horrors(settled: 20)
+    expect run_on(counts).stdout == """
+      Fair chart as of 2027-01-04, giving readers 14 days to continue
+
+      Ranked by a cautious estimate of the share who reach episode 2:
+      Rank  Series  Genre   Score  Expected  Episodes  Readers
+         1  D10     drama   86.6%     87.8%    1 of 1    2,000
+         2  D9      drama   84.5%     85.9%    1 of 1    2,000
+         3  D8      drama   82.5%     83.9%    1 of 1    2,000
+         4  D7      drama   80.5%     81.9%    1 of 1    2,000
+         5  D6      drama   78.4%     80.0%    1 of 1    2,000
+         6  D5      drama   76.4%     78.0%    1 of 1    2,000
+         7  D4      drama   74.4%     76.0%    1 of 1    2,000
+         8  D3      drama   72.4%     74.1%    1 of 1    2,000
+         9  D2      drama   70.4%     72.1%    1 of 1    2,000
+        10  D1      drama   68.4%     70.1%    1 of 1    2,000
+        11  H5      horror  54.0%     55.9%    1 of 1    2,000
+        12  H4      horror  50.1%     51.9%    1 of 1    2,000
+        13  H3      horror  46.1%     48.0%    1 of 1    2,000
+        14  H2      horror  42.2%     44.1%    1 of 1    2,000
+       =15  H1      horror  38.3%     40.2%    1 of 1    2,000
+       =15  H6      horror  38.3%     49.3%    1 of 1       20
+
+      Not ranked, as no reader's wait has ended on episodes 1 to 9: none
+
+      Episodes after which unusually many readers leave: none
+
+      Typical share who continue, by episode:
+      Genre       1      2      3    4-5    6-9  10-19    20+
+      drama   78.5%  67.1%  67.1%  67.1%  67.1%  67.1%  67.1%
+      horror  48.9%  67.1%  67.1%  67.1%  67.1%  67.1%  67.1%
+
+      """
+  })
+}
