@@ -345,3 +345,23 @@ test "however young the platform, a huge audience scores the share that was seen
     expect share - 0.0012 < F64(place.entry.score.cautious) / 1000.0 <= share
   }
 }
+
+test "a small genre's drops are all flagged, however many of its series have one" (seed: u16) {
+  set_time_limit(120s)
+  var rng = random.new(seed), text: Text = header, planted = List<Text>()
+  episode = 1 + rng.below(25)
+  for other in 0..15 + rng.below(10) {
+    text += settled_row("Other {other}", 1 + rng.below(3), episode, 5000, 4400 + rng.below(350))
+  }
+
+  // Thin series don't make the genre large enough to set its own standard.
+  for thin in 0..rng.below(8) { text += settled_row("Thin {thin}", 0, episode, 19, 17) }
+  for member in 0..1 + rng.below(5) {
+    has_drop = rng.below(4) > 0
+    continued = if has_drop { 2000 + rng.below(750) } else { 4400 + rng.below(350) }
+    text += settled_row("Member {member}", 0, episode, 5000, continued)
+    if has_drop { planted.push("Member {member}") }
+  }
+
+  expect chart_of_text(text).drops.map(drop => drop.series) == planted
+}
