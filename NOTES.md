@@ -15,10 +15,6 @@
   such romances to the example, and a fourth with one reader of one episode scores 63.3%. Add them
   as comedies, and the first episodes of Desk Goblins, Pigeon Court and Tea, Again are all flagged.
   A higher bar for well read would only raise the price.
-- **Should a drop count toward the pattern that it's judged by?** It does, so in a small genre drops
-  hide each other. If Iron Orchard and The Salt Road each lose about 41% at episode 3, where the
-  other series lose 5% to 12%, neither is flagged. Judging each by the other series alone would
-  change the Typical column in the owner's cases.
 - **Is an approximate 95% enough?** Moth & Mortar scores 28.8%, where the model's exact bound is
   about 28.2%. Under the weak patterns of a five-series platform we saw 29.8% for an exact 22.7%.
   The exact bound would change the scores in the owner's cases.

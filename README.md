@@ -62,8 +62,10 @@ An episode's weeks are added up, so they mustn't overlap. A rolling seven-day ex
    that was so. When a series' episodes were alike, it was 86%, and 99% in the chart's top tenth.
    The bound is approximate, and on a platform of a few series it can be several points too high.
 5. An episode is flagged if at least ten readers left, and the model is 99% sure that the odds of
-   leaving there are over twice the genre's. The genre's pattern includes that episode, so in a
-   small genre two drops can hide each other.
+   leaving there are over twice what's typical. That's the genre's own pattern where at least six of
+   its series have a well-read episode in the group, and otherwise the platform's. **Typical** shows
+   the one that was used. So a small genre's habit can be flagged as a drop. Either pattern includes
+   the episode itself, so on a platform of very few series, drops can still hide each other.
 
 ## Which episodes shape a pattern
 An episode is *well read* if the wait has ended for at least 20 of its readers, over all its weeks.
@@ -72,7 +74,8 @@ Episodes share a pattern in groups: 1, 2, 3, 4-5, 6-9, 10-19 and 20 on. For each
 - The platform's pattern is learned from the well-read episodes alone. Only where the group has none
   is it learned from all the episodes with evidence.
 - A genre has its own pattern only where at least three of its series have a well-read episode in
-  the group, and learns it from well-read episodes alone. Otherwise it takes the platform's.
+  the group, and learns it from well-read episodes alone. Otherwise it takes the platform's. Scores
+  and the table of patterns go by this rule, and drops by the rule of six above.
 
 A thinner episode still counts toward its own series' eligibility, score, Episodes and Readers, and
 can still be flagged. The rule has limits:
@@ -111,9 +114,10 @@ the statistics are given, but not the statistics' arithmetic, nor that a run fin
   scored from its own tally and its own genre's pattern for that episode. Each other series is
   listed once as not ranked. The chart is in order of score, a rank is one more than the number of
   higher scores, and a series is marked as tied exactly when another has its score.
-- **Drops.** Every episode of every series is judged, against its own genre's pattern for that
-  episode, and all that's found is on the chart. A drop has its episode's settled and lost readers,
-  and at least ten were lost.
+- **Drops.** Every episode of every series is judged, and all that's found is on the chart. It's
+  judged against its own genre's pattern for that episode if six of the genre's series have a
+  well-read episode in the group, and otherwise against the platform's. A drop has its episode's
+  settled and lost readers, and at least ten were lost.
 - **Printing.** The chart that's printed is that of the whole input, with the given `--as-of` and
   `--wait`. The JSON has each place once, in order, with its rank, tie, title, genre and score. It
   also has the goal, and each unranked series and each drop once. The text has a table that was laid

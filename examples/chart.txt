@@ -18,7 +18,7 @@ Cellar Door  horror
 
 Episodes after which unusually many readers leave:
 Series         Episode  Readers   Left  Typical
-The Salt Road        6    4,155  38.5%     7.3%
+The Salt Road        6    4,155  38.5%     5.8%
 
 Typical share who continue, by episode:
 Genre        1      2      3    4-5    6-9  10-19    20+

@@ -1,7 +1,7 @@
 // Makes the whole chart from the counts.
 import ./counts { Series }
 import ./drops { Drop }
-import ./genres { Pattern }
+import ./genres { Pattern, Standards }
 import ./ranking { Entry, Place }
 import ./scores { Goal }
 import ./waiting { Cutoff, Evidence }
@@ -15,7 +15,7 @@ pub data Chart {
   places: List<Place>,
   unranked: List<Unranked>,
   drops: List<Drop>,
-  patterns: Map<Text, Pattern>,
+  patterns: Map<Text, Standards>,
 }
 
 // Some reader's wait has ended on one of the episodes before the tenth.
@@ -104,7 +104,7 @@ fn entry_of(series: Evidence, typical: Pattern, goal: Goal) -> Entry {
 // Scores the series that have evidence, and sets the others aside.
 fn score_all(
   all_series: [Evidence],
-  patterns: Map<Text, Pattern>,
+  patterns: Map<Text, Standards>,
   goal: Goal,
 ) -> (List<Entry>, List<Unranked>) {
   claim result.0.size + result.1.size == all_series.size
@@ -123,7 +123,8 @@ fn score_all(
       all_series.has(given)
         and asked == goal
         and describes(entry, given)
-        and identical(patterns.get(given.genre), some(typical))
+        and patterns.get(given.genre) is some(standards)
+        and identical(typical, standards.for_scores)
         and identical(entry.score, score)
     }
   }
@@ -131,7 +132,7 @@ fn score_all(
   var entries = List<Entry>(), unranked = List<Unranked>()
   for series in all_series {
     if has_evidence(series) {
-      entries.push(entry_of(series, patterns[series.genre], goal))
+      entries.push(entry_of(series, patterns[series.genre].for_scores, goal))
     } else {
       unranked.push(Unranked { series: series.name, genre: series.genre })
     }
@@ -140,7 +141,7 @@ fn score_all(
   (entries, unranked)
 }
 
-fn find_all_drops(all_series: [Evidence], patterns: Map<Text, Pattern>) -> List<Drop> {
+fn find_all_drops(all_series: [Evidence], patterns: Map<Text, Standards>) -> List<Drop> {
   claim every drop in result {
     any series in all_series { drops.is_drop_of(drop, series) }
   }
@@ -155,7 +156,10 @@ fn find_all_drops(all_series: [Evidence], patterns: Map<Text, Pattern>) -> List<
   }
 
   var found = List<Drop>()
-  for series in all_series { found.append(drops.find(series, patterns[series.genre])) }
+  for series in all_series {
+    found.append(drops.find(series, patterns[series.genre].for_drops))
+  }
+
   found
 }
 
@@ -196,7 +200,8 @@ pub fn build(catalog: Map<Text, Series>, cutoff: Cutoff) -> Chart {
       is_from(given, catalog, cutoff)
         and goal == result.goal
         and describes(place.entry, given)
-        and identical(result.patterns.get(given.genre), some(typical))
+        and result.patterns.get(given.genre) is some(standards)
+        and identical(typical, standards.for_scores)
         and identical(place.entry.score, score)
     }
   }
@@ -214,11 +219,12 @@ pub fn build(catalog: Map<Text, Series>, cutoff: Cutoff) -> Chart {
     is_gathered(given, catalog, cutoff) and identical(result.drops, found)
   }
 
-  // No series is blamed for falling short of another genre's pattern.
+  // Each series is judged by the pattern that was chosen for its own genre's drops.
   claim before drops.find(given, typical) {
     is_from(given, catalog, cutoff)
       and last genres.learn returned learned
-      and identical(learned.get(given.genre), some(typical))
+      and learned.get(given.genre) is some(standards)
+      and identical(typical, standards.for_drops)
   }
 
   all_series = gather(catalog, cutoff)

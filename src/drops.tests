@@ -69,6 +69,6 @@ test "a drop stands out in a small genre, though it helped to shape the pattern"
     samples.series("{continued}", "comedy", [(1000, continued)])
   })
 
-  pattern = genres.learn(all_series)["comedy"]
+  pattern = genres.learn(all_series)["comedy"].for_drops
   expect all_series.flat_map(series => find(series, pattern)).map(drop => drop.series) == ["400"]
 }

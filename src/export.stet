@@ -38,7 +38,7 @@ fn typical_stages(chart: Chart) -> List<TypicalStage> {
   var stages = List<TypicalStage>()
   for genre in chart.patterns.keys().sorted() {
     for stage in Stage.all {
-      typical = chart.patterns[genre].at_stage(stage)
+      typical = chart.patterns[genre].for_scores.at_stage(stage)
       stages.push(TypicalStage {
         genre,
         episodes: stage.episodes,

@@ -33,9 +33,16 @@ pub fn Pattern.at_stage(self, stage: Stage) -> Beta { @stages[Int(stage)] }
 
 pub fn Pattern.at_episode(self, number: EpisodeNumber) -> Beta { @at_stage(stage_of(number)) }
 
+// What one genre's series are held to. The chart's table of patterns shows those for scores.
+pub data Standards { for_scores: Pattern, for_drops: Pattern }
+
 // With fewer series than this, a genre's pattern would mostly be each one's own counts, and a lucky
 // series would be pulled toward its own luck.
 const min_series_for_genre = 3
+
+// A drop helps to shape the pattern that it's judged by. With fewer series than this, two drops
+// could make leaving look typical of their genre, and hide each other.
+const min_series_for_drops = 6
 
 // An episode is well read once the wait has ended for this many of its readers. Thinner ones are
 // kept out of the patterns, or a few series read by friends would set their own standard.
@@ -178,8 +185,26 @@ fn learn_genre(members: [Evidence], platform: Pattern) -> Pattern {
   Pattern { stages }
 }
 
-// Returns a pattern for every genre that these series have.
-pub fn learn(all_series: [Evidence]) -> Map<Text, Pattern> {
+fn pattern_for_drops(members: [Evidence], own: Pattern, platform: Pattern) -> Pattern {
+  // A genre sets the standard for its own drops only where six of its series are well read.
+  claim every stage: Stage {
+    if members.count(series => has_well_read(series, stage)) >= 6 {
+      identical(result.at_stage(stage), own.at_stage(stage))
+    } else {
+      identical(result.at_stage(stage), platform.at_stage(stage))
+    }
+  }
+
+  stages = Stage.all.map(stage => {
+    is_small = pool_of(members, stage, min_well_read).series < min_series_for_drops
+    if is_small { platform.at_stage(stage) } else { own.at_stage(stage) }
+  })
+
+  Pattern { stages }
+}
+
+// Returns the patterns of every genre that these series have.
+pub fn learn(all_series: [Evidence]) -> Map<Text, Standards> {
   claim every genre: Text {
     result.has(genre) == all_series.any(series => series.genre == genre)
   }
@@ -191,16 +216,36 @@ pub fn learn(all_series: [Evidence]) -> Map<Text, Pattern> {
     }
   }
 
-  claim every genre, pattern in result {
+  claim every genre, standards in result {
     any learn_genre(given, _) returned learned {
-      given == all_series.filter(series => series.genre == genre) and identical(pattern, learned)
+      given == all_series.filter(series => series.genre == genre)
+        and identical(standards.for_scores, learned)
+    }
+  }
+
+  // The pattern for a genre's drops is chosen from those two, by counting just its own series.
+  claim before pattern_for_drops(_, _, broader) {
+    any learn_platform(given) returned learned {
+      given == all_series and identical(broader, learned)
+    }
+  }
+
+  claim every genre, standards in result {
+    any pattern_for_drops(given, own, _) returned chosen {
+      given == all_series.filter(series => series.genre == genre)
+        and identical(own, standards.for_scores)
+        and identical(standards.for_drops, chosen)
     }
   }
 
   platform = learn_platform(all_series)
-  var patterns = Map<Text, Pattern>()
+  var patterns = Map<Text, Standards>()
   for genre, members in all_series.group_by(series => series.genre) {
-    patterns[genre] = learn_genre(members, platform)
+    own = learn_genre(members, platform)
+    patterns[genre] = Standards {
+      for_scores: own,
+      for_drops: pattern_for_drops(members, own, platform),
+    }
   }
 
   patterns

@@ -23,7 +23,7 @@ test "each genre gets its own pattern" {
   patterns = learn(two_genres())
   for (genre, shares) in [("comedy", [0.5, 0.8, 0.9]), ("mystery", [0.7, 0.75, 0.95])] {
     for at, share in shares {
-      expect patterns[genre].at_episode(at + 1).mean().is_near(share, 0.01)
+      expect patterns[genre].for_scores.at_episode(at + 1).mean().is_near(share, 0.01)
     }
   }
 }
@@ -32,8 +32,8 @@ test "a genre uses the platform's pattern until three of its series are well rea
   lucky = samples.series("Lucky", "western", [(50, 50)])
   unread = samples.series("Unread", "western", [(0, 0)])
   too_few = two_genres() + [lucky, lucky, unread]
-  expect learn(too_few)["western"] == learn_platform(too_few)
-  expect learn(too_few + [lucky])["western"].at_episode(1).mean() > 0.8
+  expect learn(too_few)["western"].for_scores == learn_platform(too_few)
+  expect learn(too_few + [lucky])["western"].for_scores.at_episode(1).mean() > 0.8
 }
 
 test "episodes that no series has reached take the last pattern that was learned" {
@@ -45,7 +45,7 @@ test "episodes that no series has reached take the last pattern that was learned
 test "one series with three well-read episodes in a stage doesn't give its genre a pattern" {
   lucky = samples.series("Lucky", "western", List.filled(9, (50, 50)))
   all_series = two_genres() + [lucky]
-  expect learn(all_series)["western"] == learn_platform(all_series)
+  expect learn(all_series)["western"].for_scores == learn_platform(all_series)
 }
 
 test "however alike the series, each group's pattern is what their readers did" (seed: u16) {
@@ -63,5 +63,20 @@ test "however alike the series, each group's pattern is what their readers did" 
   platform = learn_platform(all_series)
   for at, percent in percents {
     expect platform.at_episode(at + 1).mean().is_near(F64(percent) / 100.0, 0.005)
+  }
+}
+
+test "each group counts its own well-read series before it sets the standard for drops" {
+  // Six westerns are well read in episode 1, but only five in episode 2, and in episodes 4 and 5.
+  long = samples.series("Long", "western", [(50, 20), (20, 10), (0, 0), (20, 10), (20, 10)])
+  short = samples.series("Short", "western", [(20, 8), (19, 9)])
+  all_series = two_genres() + List.filled(5, long) + [short]
+  western = learn(all_series)["western"]
+  platform = learn_platform(all_series)
+  for number in [1, 2, 4] {
+    own = western.for_scores.at_episode(number)
+    expect own != platform.at_episode(number)
+    expect western.for_drops.at_episode(number)
+      == if number == 1 { own } else { platform.at_episode(number) }
   }
 }

@@ -114,7 +114,7 @@ test "--json gives the same chart for programs" with scenarios {
       `{"as_of":"2027-01-04","wait_days":14,"goal_episode":10,"ranked":[{"rank":1,"tied":false,`,
       `"series":"Iron Orchard","genre":"fantasy","score":0.362,"expected":0.366,"episodes":9,"readers":48000}`,
       `"unranked":[{"series":"Cellar Door","genre":"horror"}]`,
-      `[{"series":"The Salt Road","episode":6,"readers":4155,"lost":1601,"typical_loss":0.073}]`,
+      `[{"series":"The Salt Road","episode":6,"readers":4155,"lost":1601,"typical_loss":0.058}]`,
       `{"genre":"comedy","episodes":"2","continuing":0.8372,"strength":61.6}`,
     ] {
       expect printed.contains(part)
@@ -161,7 +161,7 @@ test "three comics with two readers each don't top the chart" with scenarios {
 
       Episodes after which unusually many readers leave:
       Series         Episode  Readers   Left  Typical
-      The Salt Road        6    4,155  38.5%     7.3%
+      The Salt Road        6    4,155  38.5%     5.8%
 
       Typical share who continue, by episode:
       Genre        1      2      3    4-5    6-9  10-19    20+
@@ -201,7 +201,7 @@ test "thin series don't shape a genre that has its own pattern" with scenarios {
 
       Episodes after which unusually many readers leave:
       Series         Episode  Readers   Left  Typical
-      The Salt Road        6    4,155  38.5%     7.3%
+      The Salt Road        6    4,155  38.5%     5.8%
 
       Typical share who continue, by episode:
       Genre        1      2      3    4-5    6-9  10-19    20+
@@ -238,8 +238,8 @@ test "a thin episode can still be flagged" with scenarios {
 
       Episodes after which unusually many readers leave:
       Series         Episode  Readers    Left  Typical
-      Gorse                7       12  100.0%     7.3%
-      The Salt Road        6    4,155   38.5%     7.3%
+      Gorse                7       12  100.0%     5.8%
+      The Salt Road        6    4,155   38.5%     5.8%
 
       Typical share who continue, by episode:
       Genre        1      2      3    4-5    6-9  10-19    20+
@@ -324,7 +324,9 @@ test "20 readers over two weeks make an episode well read" with scenarios {
 
       Not ranked, as no reader's wait has ended on episodes 1 to 9: none
 
-      Episodes after which unusually many readers leave: none
+      Episodes after which unusually many readers leave:
+      Series  Episode  Readers   Left  Typical
+      Birch         1      800  50.0%    27.3%
 
       Typical share who continue, by episode:
       Genre        1      2      3    4-5    6-9  10-19    20+
@@ -355,7 +357,9 @@ test "thin episodes shape only the groups in which nothing is well read" with sc
 
       Not ranked, as no reader's wait has ended on episodes 1 to 9: none
 
-      Episodes after which unusually many readers leave: none
+      Episodes after which unusually many readers leave:
+      Series  Episode  Readers    Left  Typical
+      Gorse         1       19  100.0%    41.7%
 
       Typical share who continue, by episode:
       Genre      1      2      3    4-5    6-9  10-19    20+

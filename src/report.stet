@@ -103,7 +103,8 @@ fn patterns_section(chart: Chart) -> Text {
   var columns: List<(Str, Align)> = [("Genre", :left)], rows = List<List<Text>>()
   for stage in Stage.all { columns.push((stage.episodes, :right)) }
   for genre in chart.patterns.keys().sorted() {
-    rows.push([genre] + chart.patterns[genre].stages.map(typical => percent(typical.mean())))
+    pattern = chart.patterns[genre].for_scores
+    rows.push([genre] + pattern.stages.map(typical => percent(typical.mean())))
   }
 
   section("Typical share who continue, by episode", columns, rows)
