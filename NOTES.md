@@ -1,23 +1,7 @@
 # Notes
 
 ## Open questions about the spec
-- **How far does rule 5 go?** We take "a handful" as about five readers, and the rule as covering
-  the groups that have a well-read episode. Beside the example's counts, a series in a new genre
-  whose 12 readers all reach episode 10 comes first, though it shapes no pattern. If the only large
-  series has just one episode, three with two readers each shape the later groups, and pass it.
-- **Which large audiences does rule 5 protect?** The tests take "a large audience that stays" as at
-  least 1,000 readers, over nine episodes, who stay as well as any other well-read series' do. If it
-  means more, the rule is broken today. Add two comedies to the example, with 20 and 5 readers who
-  all reach episode 10. The first shapes the comedy pattern, so the second scores 41.1% and two
-  four-reader series 37.5%, above Iron Orchard's 36.2% from 48,000. Closing that means changing
-  what's well read, the fit or the score, which the owner has settled, so we've left it.
-- **Should 20 friends weigh as much in a pattern as a large audience?** They nearly do. Add three
-  such romances to the example, and a fourth with one reader of one episode scores 63.3%. Add them
-  as comedies, and the first episodes of Desk Goblins, Pigeon Court and Tea, Again are all flagged.
-  A higher bar for well read would only raise the price.
-- **Is an approximate 95% enough?** Moth & Mortar scores 28.8%, where the model's exact bound is
-  about 28.2%. Under the weak patterns of a five-series platform we saw 29.8% for an exact 22.7%.
-  The exact bound would change the scores in the owner's cases.
+None.
 
 ## Rules that must always hold
 1. A reader who still has time to continue is never counted as lost.
@@ -25,7 +9,9 @@
 3. Series with the same score share a rank and are shown as tied, and a higher score ranks higher.
 4. Counts in which more people continue than started are rejected, with the episode named.
 5. A handful of lucky readers doesn't beat a large audience that stays, and a handful of unlucky
-   ones doesn't get an episode flagged.
+   ones doesn't get an episode flagged. A handful is up to five readers, and the rule covers the
+   groups that have a well-read episode. A large audience that stays is at least 1,000 readers, over
+   nine episodes, who stay as well as any other well-read series' do.
 6. The order of the rows makes no difference to the chart.
 7. Where the platform has a well-read episode in a group, no thinner episode in that group changes a
    pattern, or another series' score or drops. An episode is well read if the wait has ended for at
@@ -48,14 +34,15 @@
   though `next_released` is blank.
 - A row is bad if its week begins one to six days before or after that of an earlier row for the
   same series and episode. Seven days apart is fine, and different episodes may use different
-  weekdays.
-- A row's week is compared only with the earlier rows that weren't bad themselves.
+  weekdays. As with a repeated week, an earlier row that was itself bad doesn't count.
 - Every bad row is reported, up to the first line that isn't CSV or has the wrong number of cells. A
   row with a cell that can't be read is named only by its line and column.
 - An episode can have at most ten billion readers.
 - A week or a release that's after `--as-of` isn't an error. Its readers are waiting.
 - More readers may start an episode than continued from the one before, and episodes may be missing.
 - Those who continue early in a week that's still waiting are set aside with the rest of that week.
+- Twenty settled readers make an episode well read, even if they're all the author's friends.
+- A score's 95% is approximate. It needn't be the model's exact bound.
 - Scores are rounded down to a tenth of a percent, and tie if they're then equal. Tied series are
   listed by title, in byte order, and the next rank is skipped, as in 1, =2, =2, 4.
 - Where patterns are weak, a score stops rising as its series nears perfect retention. So newcomers

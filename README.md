@@ -82,13 +82,15 @@ can still be flagged. The rule has limits:
 
 - Thin episodes still shape a group in which nothing is well read. Each group's fit starts from the
   group before, which pulls on its share with the weight of at most 10 readers, so they have some
-  say in the later ones too.
+  say in the later ones too. If the only large series has just one episode, three with two readers
+  each can shape the later groups, and pass it.
 - The program can't tell friends from strangers. Twenty friends make an episode well read, and three
   such series give a genre its own pattern. Fewer can still lift their own series: added to the
   example in a new genre, one whose 12 readers all reach episode 10 comes first.
 - A well-read series lifts the thin ones that share its pattern. Add a comedy with twenty such
   friends to the example, and one with five passes Iron Orchard. Three such comedies get the first
-  episodes of the ordinary ones flagged.
+  episodes of the ordinary ones flagged. Three such romances lift the platform's pattern, and get
+  two of those flagged.
 
 ## What's proved
 The proofs run from the rows that the CSV library decodes to what's printed. They cover which counts
@@ -107,9 +109,9 @@ the statistics are given, but not the statistics' arithmetic, nor that a run fin
   thinner one. If there are none, it gets each episode with evidence. A genre takes the platform's
   pattern for that group, unless three of its own series have a well-read episode there. Then it
   takes the fit of just its own well-read ones.
-- **The goal.** It's the episode after the last of those five groups that has a settled reader, or
-  10 if none has, so waiting readers never move it. Every series is scored against it, and no settled
-  reader of episodes 1 to 9 lies past it.
+- **The goal.** It's the episode after the last of the groups up to 6-9 that has a settled reader,
+  or 10 if none has, so waiting readers never move it. Every series is scored against it, and each
+  of episodes 1 to 9 that has a settled reader comes before it.
 - **Ranking.** Each eligible series is ranked exactly once. Each of its episodes before the goal is
   scored from its own tally and its own genre's pattern for that episode. Each other series is
   listed once as not ranked. The chart is in order of score, a rank is one more than the number of
@@ -131,9 +133,13 @@ the statistics are given, but not the statistics' arithmetic, nor that a run fin
 - Which episodes are in which group, and that ties and drops are listed by title.
 - The statistics: the fit, the scores and which episodes are flagged, against reference values and
   simulated platforms of 10,000 series. So is the C code.
-- That up to five lucky readers rank below a large audience that stays as well as any other, and
-  that five unlucky ones among that audience get nothing flagged. These are tried on drawn
-  platforms, with learned patterns. The lucky can pass other large audiences, as said above.
+- That on a young platform a huge audience scores what was seen, that a group's pattern isn't
+  dragged by the one before, and that a small genre's drops are all flagged. These are tried on
+  drawn platforms.
+- That up to five lucky readers rank below an audience of at least 1,000 that stays as well as any
+  other over nine episodes, and that five unlucky ones among that audience get nothing flagged.
+  These are tried on drawn platforms, with learned patterns. The lucky can pass other large
+  audiences, as said above.
 - That keeping more readers never lowers a score or a rank within a genre, and that a score is never
   above its Expected. These are tried on drawn patterns and platforms.
 - That beside a well-read episode, thinner ones in its group change no pattern on the finished

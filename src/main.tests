@@ -413,7 +413,7 @@ test "where nothing is well read, every genre takes the platform's pattern" with
   })
 }
 
-// This records a limit that README.md gives, and NOTES.md asks the owner about. It isn't a goal.
+// This records a limit that README.md gives, and that the owner has accepted. It isn't an aim.
 test "beside twenty friends in their genre, five lucky readers pass a large audience"
     with scenarios {
   with_tool(() => {
