@@ -140,5 +140,10 @@ pub fn evidence(name: Str, series: Series, cutoff: Cutoff) -> Evidence {
     tally: tally(episode, cutoff),
   })
 
+  // Counting before the sort keeps the proof quick and steady.
+  prove every number, _ in series.episodes {
+    episodes.count(tallied => tallied.number == number) == 1
+  }
+
   Evidence { name, genre: series.genre, episodes: episodes.sorted_by(episode => episode.number) }
 }
