@@ -21,6 +21,12 @@ None.
    leaves never raises it. A score is never above its Expected.
 10. No accepted file has two weeks of one episode that share a day, whatever the order of its rows.
 11. Every series on a chart is scored against the same goal, and waiting readers never move it.
+12. Newcomers get all their kept seats on the front page whenever enough qualify. No series is
+    seated twice, and no stalled or unranked one at all.
+13. A ranked series that hasn't stalled is never left off the front page while one with the same or
+    a lower score is on, unless that one has a kept seat for which it doesn't qualify.
+14. Asking for a front page changes nothing else on the chart. Stalled series keep their ranks, and
+    still shape the patterns.
 
 ## Other rules
 - A series is eligible if at least one reader's wait has ended on one of episodes 1 to 9,
@@ -54,3 +60,17 @@ None.
   readers. Its pull on strength has no such limit, and nor has the platform's on a genre.
 - A pattern counts for between 2 and 1,000 readers.
 - Drops are looked for in every episode, and are listed by title and then episode.
+- `--front` is at least 1, `--new-seats` is from 0 to that, and `--new-days` and `--stall-days` are
+  at least 0. Anything else is a wrong option, and so is one of those three without `--front`, even
+  with its default value. The message names the option.
+- A row's `next_released` is a release of the episode after that row's, unless it's later than
+  `--as-of`. It counts even if nobody started in that row, or all who did are waiting.
+- A series whose first release is exactly `--new-days` old is still new, and one whose last is
+  exactly `--stall-days` old hasn't stalled. First and last go by the day, and not by the episode.
+- A newcomer can stall. One that has, or that has no well-read episode among episodes 1 to 9,
+  doesn't qualify for a kept seat. One that does qualify uses a kept seat even if it ranks first.
+- Whoever qualifies and ties with the last one seated in a step is seated too. Running over the kept
+  seats takes no open seat away. With too few series, the page is short.
+- The front page and the list of stalled series are in the chart's order, with the chart's own ranks
+  and tie marks. The heading gives the seats that were asked for, and not those that were filled.
+- Newcomer says yes for any newcomer on the page, whichever kind of seat it has.
