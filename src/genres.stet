@@ -46,7 +46,7 @@ const min_series_for_drops = 6
 
 // An episode is well read once the wait has ended for this many of its readers. Thinner ones are
 // kept out of the patterns, or a few series read by friends would set their own standard.
-const min_well_read = 20
+pub const min_well_read = 20
 
 // However alike the series are in one stage, that says little about where the next one lies. So it
 // pulls on the next one's typical share with the weight of at most this many readers.
