@@ -1,0 +1,114 @@
+import random
+import ./chart as charts
+import ./counts
+import ./waiting { Cutoff }
+
+fn today() -> Date { Date.of(2027, 1, 4) else panic("that's a date") }
+
+fn days_ago(days: Int) -> Date { today().plus_days(-days) else panic("that's a date") }
+
+// A row's `age` is how many days ago the next episode came out. Its week is long past.
+data Line { title: Int, episode: Int, started: Int, continued: Int, age: Int }
+
+fn chart_and_page(lines: [Line], request: Request) -> (Chart, Page) {
+  var text = "series,genre,episode,week,started,continued,next_released\n"
+  for line in lines {
+    text += "{line.title},comedy,{line.episode},2026-01-05,{line.started},{line.continued},"
+    text += "{days_ago(line.age)}\n"
+  }
+
+  catalog = counts.read(text)
+  chart = charts.build(catalog, Cutoff { as_of: today(), wait_days: 14 })
+  made = page(chart, catalog, request)
+  (chart, made)
+}
+
+// Few counts make for many ties, and the ages lie on both sides of the wait and of each limit.
+fn drawn_lines(edit rng: random.Rng) -> List<Line> {
+  var lines = List<Line>()
+  furthest = [1, 3, 10][rng.below(3)]
+  for title in 0..rng.below(14) {
+    for episode in [1, 2, 3, 9, 10] {
+      if episode > furthest or rng.below(10) < min(episode, 7) { continue }
+      (started, continued) = [(19, 15), (20, 10), (20, 15)][rng.below(3)]
+      age = [-1, 0, 15, 15, 60, 60, 61, 90, 91][rng.below(9)]
+      lines.push(Line { title, episode, started, continued, age })
+    }
+  }
+
+  lines
+}
+
+fn drawn_request(edit rng: random.Rng) -> Request {
+  seats = 1 + rng.below(6)
+  Request { seats, new_seats: rng.below(seats + 1), new_days: 90, stall_days: 60 }
+}
+
+// What the ticket says of a ranked series, worked out from the rows alone.
+data Standing { place: Place, is_new: Bool, has_stalled: Bool, qualifies: Bool, last_age: Int }
+
+fn standing_of(place: Place, lines: [Line], goal: Int) -> Standing {
+  out = lines.filter(line => "{line.title}" == place.entry.series and line.age >= 0)
+  is_new = out.any(line => line.episode + 1 == 2) and out.all(line => line.age <= 90)
+  has_stalled = out.all(line => line.episode + 1 < goal and line.age > 60)
+  is_well_read = out.any(line => line.episode <= 9 and line.age > 14 and line.started >= 20)
+  Standing {
+    place,
+    is_new,
+    has_stalled,
+    qualifies: is_new and is_well_read and not has_stalled,
+    last_age: out.map(line => line.age).min() else panic("a ranked series has a release"),
+  }
+}
+
+fn Standing.score(self) -> Int { @place.entry.score.cautious }
+
+test "on drawn platforms, the stalled are listed and the others are seated fairly" (seed: u16) {
+  set_time_limit(120s)
+  var rng = random.new(seed)
+  lines = drawn_lines(edit rng)
+  request = drawn_request(edit rng)
+  (chart, made) = chart_and_page(lines, request)
+  ranked = chart.places.map(place => standing_of(place, lines, chart.goal))
+  expect made.stalled == ranked
+    .filter(each => each.has_stalled)
+    .map(each => Stalled { place: each.place, last_release: days_ago(each.last_age) })
+
+  // The page has series that haven't stalled, once each and in the chart's order.
+  active = ranked.filter(each => not each.has_stalled)
+  on = active.filter(each => made.seated.any(seat => seat.place == each.place))
+  expect made.seated == on.map(each => Candidate { place: each.place, is_newcomer: each.is_new })
+
+  expect on.size >= min(request.seats, active.size)
+  expect on.count(each => each.qualifies)
+    >= min(request.new_seats, active.count(each => each.qualifies))
+  for off in active.filter(each => not on.has(each)) {
+    for other in on.filter(each => each.score() <= off.score()) {
+      expect other.qualifies and not off.qualifies
+      expect active.count(each => each.qualifies and each.score() > other.score())
+        < request.new_seats
+    }
+  }
+}
+
+test "the order of the rows makes no difference to the page" (seed: u16) {
+  set_time_limit(120s)
+  var rng = random.new(seed)
+  lines = drawn_lines(edit rng)
+  request = drawn_request(edit rng)
+  var shuffled = copy lines
+  rng.shuffle(edit shuffled)
+  expect chart_and_page(shuffled, request) == chart_and_page(lines, request)
+}
+
+test "a well-read episode past the ninth doesn't earn a kept seat" {
+  line = Line { title: 1, episode: 1, started: 19, continued: 5, age: 30 }
+  lines = [
+    line,
+    Line { ..line, episode: 10, started: 500, continued: 490 },
+    Line { ..line, title: 2, started: 500, continued: 400 },
+    Line { ..line, title: 2, episode: 2, age: 100 },
+  ]
+  request = Request { seats: 1, new_seats: 1, new_days: 90, stall_days: 60 }
+  expect chart_and_page(lines, request).1.seated.map(seat => seat.place.entry.series) == ["2"]
+}
