@@ -1,4 +1,4 @@
-// fairchart --as-of DATE [--wait DAYS] [--json] [FILE]
+// fairchart --as-of DATE [--wait DAYS] [--front SEATS] [--json] [FILE]
 //
 // Ranks webcomics by how well they keep their readers.
 import cli
@@ -8,21 +8,49 @@ import time { Date }
 import ./chart
 import ./counts
 import ./export
+import ./front
 import ./report
+import ./seating { Seats }
 import ./waiting { Cutoff, Days }
+
+type PageSeats = Int where it >= 1
 
 // Ranks webcomics by how well they keep their readers.
 data Options {
   file: cli.File?,       // the counts, as CSV (default: standard input)
   as_of: Date,           // the day on which the counts were taken, such as 2027-01-04
   wait_days: Days = 14,  // how long a reader has to continue
+  seats: PageSeats?,     // add a front page with this many seats
+  new_seats: Seats?,     // how many of them are kept for newcomers (default: half, rounded down)
+  new_days: Days?,       // how old a newcomer's releases may be (default: 90)
+  stall_days: Days?,     // how long a series may go without a release (default: 60)
   json: Bool,            // print JSON in place of tables
 }
+  where new_seats is none or seats is not none, "--new-seats needs --front",
+    new_days is none or seats is not none, "--new-days needs --front",
+    stall_days is none or seats is not none, "--stall-days needs --front",
+    (new_seats else 0) <= (seats else 0), "--new-seats can't be more than --front"
 
 // --as-of doesn't default to today, since with an old file that would count waiting readers as
 // lost.
 Options is cli.Cli {
-  file as "FILE", as_of as "--as-of DATE", wait_days as "--wait DAYS"
+  file as "FILE",
+  as_of as "--as-of DATE",
+  wait_days as "--wait DAYS",
+  seats as "--front SEATS",
+  new_seats as "--new-seats N",
+  new_days as "--new-days DAYS",
+  stall_days as "--stall-days DAYS"
+}
+
+fn Options.front_request(self) -> front.Request? {
+  seats = try @seats
+  front.Request {
+    seats,
+    new_seats: @new_seats else (seats / 2),
+    new_days: @new_days else 90,
+    stall_days: @stall_days else 60,
+  }
 }
 
 // Prints the message on standard error, with any control characters escaped.
@@ -52,7 +80,7 @@ fn main() -> u8 {
   }
 
   // Nothing is printed but that chart, whole and at most once.
-  claim before report.text(shown) { last chart.build returned built and identical(shown, built) }
+  claim before report.text(shown, _) { last chart.build returned built and identical(shown, built) }
   claim before export.json_text(shown) {
     last chart.build returned built and identical(shown, built)
   }
@@ -101,7 +129,8 @@ fn main() -> u8 {
   }
 
   built = chart.build(catalog, Cutoff { as_of: options.as_of, wait_days: options.wait_days })
-  output = if options.json { export.json_text(built) } else { report.text(built) }
+  page = options.front_request().map(request => front.page(built, catalog, request))
+  output = if options.json { export.json_text(built) } else { report.text(built, page) }
   io.write_stdout(output) catch e {
     complain("the output is incomplete: {e}")
     return 3

@@ -703,3 +703,189 @@ test "with six well-read series, a genre's drops are judged by its own pattern" 
       """
   })
 }
+
+test "a newcomer takes the kept seat, and stalled series are listed" with scenarios {
+  with_tool(() => {
+    expect run_on(example_counts, "--front 2").stdout == """
+      Fair chart as of 2027-01-04, giving readers 14 days to continue
+
+      Front page, with 1 of 2 seats kept for newcomers:
+      Rank  Series        Genre    Score  Newcomer
+         1  Iron Orchard  fantasy  36.2%  no
+         3  Tea, Again    comedy   30.6%  yes
+
+      Ranked by a cautious estimate of the share who reach episode 10:
+      Rank  Series           Genre    Score  Expected  Episodes  Readers
+         1  Iron Orchard     fantasy  36.2%     36.6%    9 of 9   48,000
+         2  Desk Goblins     comedy   32.5%     33.0%    9 of 9   31,000
+         3  Tea, Again       comedy   30.6%     35.7%    6 of 9    1,400
+         4  Moth & Mortar    fantasy  28.8%     37.9%    2 of 9      180
+         5  The Salt Road    fantasy  24.8%     25.6%    9 of 9    9,000
+        =6  Small Talk       comedy   22.9%     31.8%    1 of 9        4
+        =6  Two Left Hooves  comedy   22.9%     31.8%    1 of 9        4
+         8  Ninth Lantern    fantasy  21.0%     25.2%    7 of 9    2,200
+         9  Pigeon Court     comedy   19.8%     24.0%    4 of 9      800
+
+      Not ranked, as no reader's wait has ended on episodes 1 to 9:
+      Series       Genre
+      Cellar Door  horror
+
+      Stalled before episode 10, so given no seat:
+      Rank  Series         Last release
+         8  Ninth Lantern  2026-10-26
+         9  Pigeon Court   2026-10-12
+
+      Episodes after which unusually many readers leave:
+      Series         Episode  Readers   Left  Typical
+      The Salt Road        6    4,155  38.5%     5.8%
+
+      Typical share who continue, by episode:
+      Genre        1      2      3    4-5    6-9  10-19    20+
+      comedy   52.2%  83.7%  92.7%  95.8%  94.2%  97.0%  97.0%
+      fantasy  64.0%  83.2%  90.5%  93.7%  92.7%  97.0%  97.0%
+      horror   58.7%  82.7%  91.3%  94.5%  94.2%  97.0%  97.0%
+
+      """
+  })
+}
+
+test "a kept seat that nobody takes is open, and a tie runs over" with scenarios {
+  with_tool(() => {
+    expect run_on(example_counts, "--front 6").stdout == """
+      Fair chart as of 2027-01-04, giving readers 14 days to continue
+
+      Front page, with 3 of 6 seats kept for newcomers:
+      Rank  Series           Genre    Score  Newcomer
+         1  Iron Orchard     fantasy  36.2%  no
+         2  Desk Goblins     comedy   32.5%  no
+         3  Tea, Again       comedy   30.6%  yes
+         4  Moth & Mortar    fantasy  28.8%  yes
+         5  The Salt Road    fantasy  24.8%  no
+        =6  Small Talk       comedy   22.9%  yes
+        =6  Two Left Hooves  comedy   22.9%  yes
+
+      Ranked by a cautious estimate of the share who reach episode 10:
+      Rank  Series           Genre    Score  Expected  Episodes  Readers
+         1  Iron Orchard     fantasy  36.2%     36.6%    9 of 9   48,000
+         2  Desk Goblins     comedy   32.5%     33.0%    9 of 9   31,000
+         3  Tea, Again       comedy   30.6%     35.7%    6 of 9    1,400
+         4  Moth & Mortar    fantasy  28.8%     37.9%    2 of 9      180
+         5  The Salt Road    fantasy  24.8%     25.6%    9 of 9    9,000
+        =6  Small Talk       comedy   22.9%     31.8%    1 of 9        4
+        =6  Two Left Hooves  comedy   22.9%     31.8%    1 of 9        4
+         8  Ninth Lantern    fantasy  21.0%     25.2%    7 of 9    2,200
+         9  Pigeon Court     comedy   19.8%     24.0%    4 of 9      800
+
+      Not ranked, as no reader's wait has ended on episodes 1 to 9:
+      Series       Genre
+      Cellar Door  horror
+
+      Stalled before episode 10, so given no seat:
+      Rank  Series         Last release
+         8  Ninth Lantern  2026-10-26
+         9  Pigeon Court   2026-10-12
+
+      Episodes after which unusually many readers leave:
+      Series         Episode  Readers   Left  Typical
+      The Salt Road        6    4,155  38.5%     5.8%
+
+      Typical share who continue, by episode:
+      Genre        1      2      3    4-5    6-9  10-19    20+
+      comedy   52.2%  83.7%  92.7%  95.8%  94.2%  97.0%  97.0%
+      fantasy  64.0%  83.2%  90.5%  93.7%  92.7%  97.0%  97.0%
+      horror   58.7%  82.7%  91.3%  94.5%  94.2%  97.0%  97.0%
+
+      """
+  })
+}
+
+const young_platform = header + """
+  Ash,drama,1,2026-08-24,1000,620,2026-09-06
+  Ash,drama,2,2026-09-07,620,521,2026-09-16
+  Ash,drama,3,2026-09-14,521,469,2026-09-26
+  Birch,drama,1,2026-08-24,1000,750,2026-09-06
+  Birch,drama,2,2026-09-07,750,675,2026-09-16
+  Cedar,drama,1,2026-11-16,400,220,2026-11-25
+  Cedar,drama,2,2026-11-23,220,176,2026-12-05
+
+  """
+
+test "one seat keeps none for newcomers, and stalling goes by the chart's goal" with scenarios {
+  with_tool(() => {
+    expect run_on(young_platform, "--front 1").stdout == """
+      Fair chart as of 2027-01-04, giving readers 14 days to continue
+
+      Front page, with 0 of 1 seat kept for newcomers:
+      Rank  Series  Genre  Score  Newcomer
+         2  Ash     drama  44.2%  no
+
+      Ranked by a cautious estimate of the share who reach episode 4:
+      Rank  Series  Genre  Score  Expected  Episodes  Readers
+         1  Birch   drama  50.0%     58.0%    2 of 3    1,000
+         2  Ash     drama  44.2%     46.8%    3 of 3    1,000
+         3  Cedar   drama  32.4%     38.5%    2 of 3      400
+
+      Not ranked, as no reader's wait has ended on episodes 1 to 9: none
+
+      Stalled before episode 4, so given no seat:
+      Rank  Series  Last release
+         1  Birch   2026-09-16
+
+      Episodes after which unusually many readers leave: none
+
+      Typical share who continue, by episode:
+      Genre      1      2      3    4-5    6-9  10-19    20+
+      drama  63.4%  83.8%  86.4%  86.4%  86.4%  86.4%  86.4%
+
+      """
+  })
+}
+
+test "with no series, the front page and the stalled say none" with scenarios {
+  with_tool(() => {
+    lines = run_on(header, "--front 2001").stdout.lines()
+    expect lines[2] == "Front page, with 1,000 of 2,001 seats kept for newcomers: none"
+    expect lines[8] == "Stalled before episode 10, so given no seat: none"
+  })
+}
+
+test "a wrong option for the front page is named, and exits with 2" with scenarios {
+  with_tool(() => {
+    for (options, message) in [
+      ("--front 2 --new-seats 3", "--new-seats can't be more than --front"),
+      ("--new-seats 0", "--new-seats needs --front"),
+      ("--new-seats 3", "--new-seats needs --front"),
+      ("--new-days 90", "--new-days needs --front"),
+      ("--stall-days 60", "--stall-days needs --front"),
+      ("--front 0", "--front must be at least 1"),
+      ("--front two", "--front has to be an integer"),
+      ("--front 2 --new-seats -1", "--new-seats must be at least 0"),
+      ("--front 2 --new-days -1", "--new-days must be at least 0"),
+      ("--front 2 --stall-days -1", "--stall-days must be at least 0"),
+    ] {
+      expect run_on(young_platform, options)
+        == CommandResult { exit_code: 2, stderr: "fairchart: {message} (see --help)\n" }
+    }
+  })
+}
+
+test "the front page's options can be at their limits" with scenarios {
+  with_tool(() => {
+    most = Int.max_value()
+    least = run_on(young_platform, "--front 1 --new-seats 0 --new-days 0 --stall-days 0")
+    expect least.stdout.lines()[2..6] == [
+      "Front page, with 0 of 1 seat kept for newcomers:",
+      "Rank  Series  Genre  Score  Newcomer",
+      "   2  Ash     drama  44.2%  no",
+      "",
+    ]
+
+    options = "--front {most} --new-seats {most} --new-days {most} --stall-days {most}"
+    expect run_on(young_platform, options).stdout.lines()[4..8] == [
+      "   1  Birch   drama  50.0%  yes",
+      "   2  Ash     drama  44.2%  yes",
+      "   3  Cedar   drama  32.4%  yes",
+      "",
+    ]
+  })
+}

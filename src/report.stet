@@ -1,9 +1,10 @@
 // Lays the chart out as text, for people.
 import unicode { Align }
 import ./chart { Chart, Unranked }
+import ./front { Page }
 import ./genres { Stage }
 import ./ranking { Place }
-import ./scores { Thousandths }
+import ./scores { Goal, Thousandths }
 
 fn percent(share: F64) -> Text { "{(100.0 * share).to_fixed(1)}%" }
 
@@ -47,6 +48,21 @@ fn section(title: Str, columns: [(Str, Align)], rows: [List<Text>]) -> Text {
   "{title}:\n" + unicode.format_table(lines, columns.map(((_, align)) => align))
 }
 
+fn front_section(page: Page) -> Text {
+  seats = page.request.seats.with_noun("seat", "seats")
+  section(
+    "Front page, with {page.request.new_seats.with_commas()} of {seats} kept for newcomers",
+    [("Rank", :right), ("Series", :left), ("Genre", :left), ("Score", :right), ("Newcomer", :left)],
+    page.seated.map(seat => [
+      rank_text(seat.place),
+      seat.place.entry.series,
+      seat.place.entry.genre,
+      score_text(seat.place.entry.score.cautious),
+      if seat.is_newcomer { "yes" } else { "no" },
+    ]),
+  )
+}
+
 fn places_section(chart: Chart) -> Text {
   section(
     "Ranked by a cautious estimate of the share who reach episode {chart.goal}",
@@ -76,6 +92,18 @@ fn unranked_section(chart: Chart) -> Text {
     "Not ranked, as no reader's wait has ended on episodes 1 to {scores.max_goal - 1}",
     [("Series", :left), ("Genre", :left)],
     chart.unranked.map(unranked => [unranked.series, unranked.genre]),
+  )
+}
+
+fn stalled_section(page: Page, goal: Goal) -> Text {
+  section(
+    "Stalled before episode {goal}, so given no seat",
+    [("Rank", :right), ("Series", :left), ("Last release", :left)],
+    page.stalled.map(stalled => [
+      rank_text(stalled.place),
+      stalled.place.entry.series,
+      "{stalled.last_release}",
+    ]),
   )
 }
 
@@ -110,7 +138,7 @@ fn patterns_section(chart: Chart) -> Text {
   section("Typical share who continue, by episode", columns, rows)
 }
 
-pub fn text(chart: Chart) -> Text {
+pub fn text(chart: Chart, front_page: Page?) -> Text {
   // Below its headings, one table has just the places, and another just the series that aren't
   // ranked.
   claim chart.places.is_empty() or any unicode.format_table(lines, _) returned laid_out {
@@ -122,12 +150,13 @@ pub fn text(chart: Chart) -> Text {
   }
 
   wait = chart.cutoff.wait_days.with_noun("day", "days")
-  sections = [
-    "Fair chart as of {chart.cutoff.as_of}, giving readers {wait} to continue\n",
-    places_section(chart),
-    unranked_section(chart),
-    drops_section(chart),
-    patterns_section(chart),
-  ]
+  var sections = List<Text>()
+  sections.push("Fair chart as of {chart.cutoff.as_of}, giving readers {wait} to continue\n")
+  if front_page is some(page) { sections.push(front_section(page)) }
+  sections.push(places_section(chart))
+  sections.push(unranked_section(chart))
+  if front_page is some(page) { sections.push(stalled_section(page, chart.goal)) }
+  sections.push(drops_section(chart))
+  sections.push(patterns_section(chart))
   sections.join("\n")
 }

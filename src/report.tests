@@ -37,7 +37,7 @@ test "the text and the JSON show each series once, with its rank and its tie" (
   levels: List<Level>,
 ) {
   drawn = chart_of(levels)
-  lines = text(drawn).lines().map(line => line.words().list().join(" "))
+  lines = text(drawn, none).lines().map(line => line.words().list().join(" "))
   document = json.parse(export.json_text(drawn))
   items = document.at("ranked").items().list()
   expect lines.count(line => line.contains("comedy")) == levels.size
