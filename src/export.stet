@@ -3,6 +3,7 @@ import json { Json }
 import time { Date }
 import ./chart { Chart, Unranked }
 import ./drops { Drop }
+import ./front { Page }
 import ./genres { Stage }
 import ./ranking { Place }
 
@@ -10,11 +11,22 @@ data Document is Json {
   as_of: Date,
   wait_days: Int,
   goal_episode: Int,
+  front_page: FrontPage?,  // This is left out unless it was asked for.
   ranked: List<RankedSeries>,
   unranked: List<UnrankedSeries>,
   drops: List<EpisodeDrop>,
   patterns: List<TypicalStage>,
 }
+
+data FrontPage {
+  seats: Int,
+  new_seats: Int,
+  seated: List<SeatedSeries>,
+  stalled: List<StalledSeries>,
+}
+
+data SeatedSeries { rank: Int, tied: Bool, series: Text, genre: Text, score: F64, newcomer: Bool }
+data StalledSeries { rank: Int, tied: Bool, series: Text, last_release: Date }
 
 data RankedSeries {
   rank: Int,
@@ -51,6 +63,27 @@ fn typical_stages(chart: Chart) -> List<TypicalStage> {
   stages
 }
 
+fn front_page_of(page: Page) -> FrontPage {
+  FrontPage {
+    seats: page.request.seats,
+    new_seats: page.request.new_seats,
+    seated: page.seated.map(seat => SeatedSeries {
+      rank: seat.place.rank,
+      tied: seat.place.is_tied,
+      series: seat.place.entry.series,
+      genre: seat.place.entry.genre,
+      score: F64(seat.place.entry.score.cautious) / 1000.0,
+      newcomer: seat.is_newcomer,
+    }),
+    stalled: page.stalled.map(stalled => StalledSeries {
+      rank: stalled.place.rank,
+      tied: stalled.place.is_tied,
+      series: stalled.place.entry.series,
+      last_release: stalled.last_release,
+    }),
+  }
+}
+
 // Each place is there once, in order, with its rank, its tie and its score.
 spec fn shows_places(ranked: [RankedSeries], places: [Place]) -> Bool {
   ranked.size == places.size and every at, place in places {
@@ -78,7 +111,7 @@ spec fn shows_drops(shown: [EpisodeDrop], drops: [Drop]) -> Bool {
   }
 }
 
-pub fn json_text(chart: Chart) -> Text {
+pub fn json_text(chart: Chart, front_page: Page?) -> Text {
   claim any written: Document {
     json.means(result, written)
       and written.goal_episode == chart.goal
@@ -91,6 +124,7 @@ pub fn json_text(chart: Chart) -> Text {
     as_of: chart.cutoff.as_of,
     wait_days: chart.cutoff.wait_days,
     goal_episode: chart.goal,
+    front_page: front_page.map(page => front_page_of(page)),
     ranked: chart.places.map(place => RankedSeries {
       rank: place.rank,
       tied: place.is_tied,

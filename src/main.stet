@@ -81,7 +81,7 @@ fn main() -> u8 {
 
   // Nothing is printed but that chart, whole and at most once.
   claim before report.text(shown, _) { last chart.build returned built and identical(shown, built) }
-  claim before export.json_text(shown) {
+  claim before export.json_text(shown, _) {
     last chart.build returned built and identical(shown, built)
   }
 
@@ -130,7 +130,7 @@ fn main() -> u8 {
 
   built = chart.build(catalog, Cutoff { as_of: options.as_of, wait_days: options.wait_days })
   page = options.front_request().map(request => front.page(built, catalog, request))
-  output = if options.json { export.json_text(built) } else { report.text(built, page) }
+  output = if options.json { export.json_text(built, page) } else { report.text(built, page) }
   io.write_stdout(output) catch e {
     complain("the output is incomplete: {e}")
     return 3

@@ -38,7 +38,7 @@ test "the text and the JSON show each series once, with its rank and its tie" (
 ) {
   drawn = chart_of(levels)
   lines = text(drawn, none).lines().map(line => line.words().list().join(" "))
-  document = json.parse(export.json_text(drawn))
+  document = json.parse(export.json_text(drawn, none))
   items = document.at("ranked").items().list()
   expect lines.count(line => line.contains("comedy")) == levels.size
   expect items.size == levels.size
