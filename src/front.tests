@@ -1,6 +1,8 @@
 import random
 import ./chart as charts
 import ./counts
+import ./export
+import ./report
 import ./waiting { Cutoff }
 
 fn today() -> Date { Date.of(2027, 1, 4) else panic("that's a date") }
@@ -111,4 +113,21 @@ test "a well-read episode past the ninth doesn't earn a kept seat" {
   ]
   request = Request { seats: 1, new_seats: 1, new_days: 90, stall_days: 60 }
   expect chart_and_page(lines, request).1.seated.map(seat => seat.place.entry.series) == ["2"]
+}
+
+test "a front page changes nothing else in the text or the JSON" (seed: u16) {
+  set_time_limit(120s)
+  var rng = random.new(seed)
+  lines = drawn_lines(edit rng)
+  (chart, made) = chart_and_page(lines, drawn_request(edit rng))
+
+  var sections = report.text(chart, made).split_text("\n\n").map(section => "{section}")
+  expect sections.remove(4).starts_with("Stalled before")
+  expect sections.remove(1).starts_with("Front page")
+  expect sections.join("\n\n") == report.text(chart, none)
+
+  document = export.json_text(chart, made)
+  (before, some(rest)) = document.cut_text(`"front_page":`) else panic("it was asked for")
+  (_, some(after)) = rest.cut_text(`"ranked":`) else panic("the ranking comes next")
+  expect before + `"ranked":` + after == export.json_text(chart, none)
 }

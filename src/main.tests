@@ -939,3 +939,235 @@ test "a tied series that has stalled keeps its mark, in the text and the JSON" w
     )
   })
 }
+
+test "newcomers who tie for a kept seat take no open one" with scenarios {
+  with_tool(() => {
+    counts = header + """
+      Ash,drama,1,2026-03-02,2000,1400,2026-03-10
+      Ash,drama,2,2026-03-09,1400,1232,2026-03-17
+      Ash,drama,3,2026-03-16,1232,1133,2026-03-24
+      Ash,drama,4,2026-03-23,1133,1076,2026-03-31
+      Ash,drama,5,2026-03-30,1076,1022,2026-04-07
+      Ash,drama,6,2026-04-06,1022,971,2026-04-14
+      Ash,drama,7,2026-04-13,971,922,2026-04-21
+      Ash,drama,8,2026-04-20,922,876,2026-04-28
+      Ash,drama,9,2026-04-27,876,832,2026-05-05
+      Birch,drama,1,2026-03-02,1500,990,2026-03-10
+      Birch,drama,2,2026-03-09,990,842,2026-03-17
+      Birch,drama,3,2026-03-16,842,775,2026-03-24
+      Birch,drama,4,2026-03-23,775,736,2026-03-31
+      Birch,drama,5,2026-03-30,736,699,2026-04-07
+      Birch,drama,6,2026-04-06,699,664,2026-04-14
+      Birch,drama,7,2026-04-13,664,631,2026-04-21
+      Birch,drama,8,2026-04-20,631,599,2026-04-28
+      Birch,drama,9,2026-04-27,599,569,2026-05-05
+      Cedar,drama,1,2026-03-02,1800,1116,2026-03-10
+      Cedar,drama,2,2026-03-09,1116,937,2026-03-17
+      Cedar,drama,3,2026-03-16,937,862,2026-03-24
+      Cedar,drama,4,2026-03-23,862,819,2026-03-31
+      Cedar,drama,5,2026-03-30,819,778,2026-04-07
+      Cedar,drama,6,2026-04-06,778,739,2026-04-14
+      Cedar,drama,7,2026-04-13,739,702,2026-04-21
+      Cedar,drama,8,2026-04-20,702,667,2026-04-28
+      Cedar,drama,9,2026-04-27,667,634,2026-05-05
+      Dawn,drama,1,2026-11-09,900,738,2026-11-16
+      Dawn,drama,2,2026-11-16,738,686,2026-11-23
+      Dawn,drama,3,2026-11-23,686,659,2026-11-30
+      Echo,drama,1,2026-11-16,60,36,2026-11-23
+      Echo,drama,2,2026-11-23,36,30,2026-11-30
+      Fable,drama,1,2026-11-16,60,36,2026-11-23
+      Fable,drama,2,2026-11-23,36,30,2026-11-30
+      Gorse,drama,1,2026-08-10,60,36,2026-08-17
+      Gorse,drama,2,2026-11-23,36,30,2026-11-30
+      Haze,drama,1,2026-11-16,50,25,2026-11-23
+      Haze,drama,2,2026-11-23,25,20,2026-11-30
+
+      """
+    expect run_on(counts, "--front 4").stdout == """
+      Fair chart as of 2027-01-04, giving readers 14 days to continue
+
+      Front page, with 2 of 4 seats kept for newcomers:
+      Rank  Series  Genre  Score  Newcomer
+         1  Dawn    drama  50.3%  yes
+         2  Ash     drama  39.9%  no
+         3  Birch   drama  36.2%  no
+        =5  Echo    drama  29.8%  yes
+        =5  Fable   drama  29.8%  yes
+
+      Ranked by a cautious estimate of the share who reach episode 10:
+      Rank  Series  Genre  Score  Expected  Episodes  Readers
+         1  Dawn    drama  50.3%     52.6%    3 of 9      900
+         2  Ash     drama  39.9%     41.5%    9 of 9    2,000
+         3  Birch   drama  36.2%     37.9%    9 of 9    1,500
+         4  Cedar   drama  33.6%     35.3%    9 of 9    1,800
+        =5  Echo    drama  29.8%     35.5%    2 of 9       60
+        =5  Fable   drama  29.8%     35.5%    2 of 9       60
+        =5  Gorse   drama  29.8%     35.5%    2 of 9       60
+         8  Haze    drama  25.6%     31.6%    2 of 9       50
+
+      Not ranked, as no reader's wait has ended on episodes 1 to 9: none
+
+      Stalled before episode 10, so given no seat: none
+
+      Episodes after which unusually many readers leave: none
+
+      Typical share who continue, by episode:
+      Genre      1      2      3    4-5    6-9  10-19    20+
+      drama  64.7%  86.0%  92.9%  94.9%  94.9%  94.9%  94.9%
+
+      """
+  })
+}
+
+test "only releases decide who is new and who has stalled" with scenarios {
+  with_tool(() => {
+    counts = header + """
+      Ash,drama,1,2026-03-02,2000,1240,2026-03-10
+      Ash,drama,2,2026-03-09,1240,1042,2026-03-17
+      Ash,drama,3,2026-03-16,1042,959,2026-03-24
+      Ash,drama,4,2026-03-23,959,911,2026-03-31
+      Ash,drama,5,2026-03-30,911,865,2026-04-07
+      Ash,drama,6,2026-04-06,865,822,2026-04-14
+      Ash,drama,7,2026-04-13,822,781,2026-04-21
+      Ash,drama,8,2026-04-20,781,742,2026-04-28
+      Ash,drama,9,2026-04-27,742,705,2026-05-05
+      Ninety,drama,1,2026-09-28,300,210,2026-10-06
+      Ninety,drama,2,2026-11-23,210,181,2026-12-05
+      Ninety-One,drama,1,2026-09-28,300,216,2026-10-05
+      Ninety-One,drama,2,2026-11-23,216,186,2026-12-05
+      Sixty,drama,1,2026-10-05,300,198,2026-10-16
+      Sixty,drama,2,2026-10-26,198,168,2026-11-05
+      Sixty-One,drama,1,2026-10-05,300,204,2026-10-16
+      Sixty-One,drama,2,2026-10-26,204,173,2026-11-04
+      Promised,drama,1,2026-10-05,300,222,2026-10-16
+      Promised,drama,2,2026-10-19,222,195,2026-10-26
+      Promised,drama,3,2026-12-28,195,0,2027-01-05
+      Back Today,drama,1,2026-06-08,300,192,2026-06-18
+      Back Today,drama,2,2026-06-15,192,161,2026-06-28
+      Back Today,drama,3,2026-12-28,161,0,2027-01-04
+      Reposted,drama,1,2026-11-23,300,180,2026-12-05
+      Reposted,drama,2,2026-06-08,180,149,2026-06-18
+      No First,drama,2,2026-11-16,300,246,2026-11-25
+      No First,drama,3,2026-11-23,246,221,2026-12-02
+      Nine Out,drama,1,2026-03-02,500,380,2026-03-10
+      Nine Out,drama,2,2026-03-09,380,342,2026-03-17
+      Nine Out,drama,3,2026-03-16,342,315,2026-03-24
+      Nine Out,drama,4,2026-03-23,315,299,2026-03-31
+      Nine Out,drama,5,2026-03-30,299,284,2026-04-07
+      Nine Out,drama,6,2026-04-06,284,270,2026-04-14
+      Nine Out,drama,7,2026-04-13,270,256,2026-04-21
+      Nine Out,drama,8,2026-04-20,256,243,2026-04-28
+
+      """
+    expect run_on(counts, "--front 20").stdout == """
+      Fair chart as of 2027-01-04, giving readers 14 days to continue
+
+      Front page, with 10 of 20 seats kept for newcomers:
+      Rank  Series      Genre  Score  Newcomer
+         3  Ninety-One  drama  37.8%  no
+         4  Ninety      drama  36.8%  yes
+         6  Sixty       drama  34.8%  yes
+         7  Ash         drama  33.8%  no
+         8  Back Today  drama  33.7%  no
+         9  No First    drama  32.4%  no
+        10  Reposted    drama  31.7%  no
+
+      Ranked by a cautious estimate of the share who reach episode 10:
+      Rank  Series      Genre  Score  Expected  Episodes  Readers
+         1  Nine Out    drama  41.7%     44.2%    8 of 9      500
+         2  Promised    drama  39.0%     42.0%    2 of 9      300
+         3  Ninety-One  drama  37.8%     40.8%    2 of 9      300
+         4  Ninety      drama  36.8%     39.8%    2 of 9      300
+         5  Sixty-One   drama  35.7%     38.7%    2 of 9      300
+         6  Sixty       drama  34.8%     37.8%    2 of 9      300
+         7  Ash         drama  33.8%     35.3%    9 of 9    2,000
+         8  Back Today  drama  33.7%     36.7%    2 of 9      300
+         9  No First    drama  32.4%     37.7%    2 of 9      300
+        10  Reposted    drama  31.7%     34.7%    2 of 9      300
+
+      Not ranked, as no reader's wait has ended on episodes 1 to 9: none
+
+      Stalled before episode 10, so given no seat:
+      Rank  Series     Last release
+         1  Nine Out   2026-04-28
+         2  Promised   2026-10-26
+         5  Sixty-One  2026-11-04
+
+      Episodes after which unusually many readers leave: none
+
+      Typical share who continue, by episode:
+      Genre      1      2      3    4-5    6-9  10-19    20+
+      drama  67.9%  85.2%  91.4%  94.9%  94.9%  94.9%  94.9%
+
+      """
+  })
+}
+
+test "the kept seats and both limits can be changed, and 19 readers don't qualify" with scenarios {
+  with_tool(() => {
+    counts = header + """
+      Ash,drama,1,2026-03-02,2000,1400,2026-03-10
+      Ash,drama,2,2026-03-09,1400,1232,2026-03-17
+      Ash,drama,3,2026-03-16,1232,1133,2026-03-24
+      Ash,drama,4,2026-03-23,1133,1076,2026-03-31
+      Ash,drama,5,2026-03-30,1076,1022,2026-04-07
+      Ash,drama,6,2026-04-06,1022,971,2026-04-14
+      Ash,drama,7,2026-04-13,971,922,2026-04-21
+      Ash,drama,8,2026-04-20,922,876,2026-04-28
+      Ash,drama,9,2026-04-27,876,832,2026-05-05
+      Birch,drama,1,2026-03-02,1500,990,2026-03-10
+      Birch,drama,2,2026-03-09,990,842,2026-03-17
+      Birch,drama,3,2026-03-16,842,775,2026-03-24
+      Birch,drama,4,2026-03-23,775,736,2026-03-31
+      Birch,drama,5,2026-03-30,736,699,2026-04-07
+      Birch,drama,6,2026-04-06,699,664,2026-04-14
+      Birch,drama,7,2026-04-13,664,631,2026-04-21
+      Birch,drama,8,2026-04-20,631,599,2026-04-28
+      Birch,drama,9,2026-04-27,599,569,2026-05-05
+      Cedar,drama,1,2026-03-02,1800,1224,2026-03-10
+      Cedar,drama,2,2026-03-09,1224,1028,2026-03-17
+      Cedar,drama,3,2026-03-16,1028,946,2026-03-24
+      Cedar,drama,4,2026-03-23,946,899,2026-03-31
+      Cedar,drama,5,2026-03-30,899,854,2026-04-07
+      Cedar,drama,6,2026-04-06,854,811,2026-04-14
+      Cedar,drama,7,2026-04-13,811,770,2026-04-21
+      Cedar,drama,8,2026-04-20,770,732,2026-04-28
+      Cedar,drama,9,2026-04-27,732,695,2026-05-05
+      Nineteen,drama,1,2026-11-23,19,16,2026-11-30
+      Nineteen,drama,1,2026-12-28,40,30,2026-11-30
+      Twenty,drama,1,2026-09-14,20,11,2026-09-26
+      Resting,drama,1,2026-11-02,200,120,2026-11-15
+      Resting,drama,2,2026-11-23,120,96,2026-12-04
+
+      """
+    expect run_on(counts, "--front 3 --new-seats 2 --new-days 100 --stall-days 100").stdout == """
+      Fair chart as of 2027-01-04, giving readers 14 days to continue
+
+      Front page, with 2 of 3 seats kept for newcomers:
+      Rank  Series   Genre  Score  Newcomer
+         1  Ash      drama  39.7%  no
+         5  Resting  drama  30.3%  yes
+         6  Twenty   drama  29.8%  yes
+
+      Ranked by a cautious estimate of the share who reach episode 10:
+      Rank  Series    Genre  Score  Expected  Episodes  Readers
+         1  Ash       drama  39.7%     41.3%    9 of 9    2,000
+         2  Cedar     drama  36.9%     38.5%    9 of 9    1,800
+         3  Birch     drama  36.1%     37.8%    9 of 9    1,500
+         4  Nineteen  drama  34.1%     39.8%    1 of 9       19
+         5  Resting   drama  30.3%     33.8%    2 of 9      200
+         6  Twenty    drama  29.8%     35.5%    1 of 9       20
+
+      Not ranked, as no reader's wait has ended on episodes 1 to 9: none
+
+      Stalled before episode 10, so given no seat: none
+
+      Episodes after which unusually many readers leave: none
+
+      Typical share who continue, by episode:
+      Genre      1      2      3    4-5    6-9  10-19    20+
+      drama  65.2%  84.5%  91.9%  94.9%  94.9%  94.9%  94.9%
+
+      """
+  })
+}
