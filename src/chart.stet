@@ -80,6 +80,22 @@ spec fn describes(entry: Entry, series: Evidence) -> Bool {
     }
 }
 
+// Readers is 20 or more exactly if one of episodes 1 to 9 is well read, which is what a kept seat
+// on the front page goes by. `build` claims both conditions of each place on the chart.
+pub proof fn readers_tell_well_read(entry: Entry, found: Evidence, series: Series, cutoff: Cutoff) {
+  require describes(entry, found), waiting.is_evidence_of(found, series, cutoff)
+
+  claim (entry.readers >= 20) == any number, episode in series.episodes {
+    number < 10 and waiting.settled_readers(episode, cutoff) >= 20
+  }
+
+  prove every number, episode in series.episodes {
+    any e in found.episodes {
+      e.number == number and waiting.is_tally_of(e.tally, episode, cutoff)
+    }
+  }
+}
+
 fn entry_of(series: Evidence, typical: Pattern, goal: Goal) -> Entry {
   claim result.series == series.name
   claim describes(result, series)
@@ -175,6 +191,7 @@ pub fn build(catalog: Map<Text, Series>, cutoff: Cutoff) -> Chart {
 
   claim result.places.size + result.unranked.size == catalog.size
 
+  claim result.cutoff == cutoff
   claim ranking.is_ranked(result.places)
 
   // No series is ranked behind one that it equals or beats.

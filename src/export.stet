@@ -111,6 +111,29 @@ spec fn shows_drops(shown: [EpisodeDrop], drops: [Drop]) -> Bool {
   }
 }
 
+spec fn shows_page(shown: FrontPage, page: Page) -> Bool {
+  shown.seats == page.request.seats
+    and shown.new_seats == page.request.new_seats
+    and shown.seated.size == page.seated.size
+    and every at, seat in page.seated {
+      item = shown.seated[at]
+      item.rank == seat.place.rank
+        and item.tied == seat.place.is_tied
+        and item.series == seat.place.entry.series
+        and item.genre == seat.place.entry.genre
+        and identical(item.score, F64(seat.place.entry.score.cautious) / 1000.0)
+        and item.newcomer == seat.is_newcomer
+    }
+    and shown.stalled.size == page.stalled.size
+    and every at, stalled in page.stalled {
+      item = shown.stalled[at]
+      item.rank == stalled.place.rank
+        and item.tied == stalled.place.is_tied
+        and item.series == stalled.place.entry.series
+        and item.last_release == stalled.last_release
+    }
+}
+
 pub fn json_text(chart: Chart, front_page: Page?) -> Text {
   claim any written: Document {
     json.means(result, written)
@@ -118,6 +141,10 @@ pub fn json_text(chart: Chart, front_page: Page?) -> Text {
       and shows_places(written.ranked, chart.places)
       and shows_unranked(written.unranked, chart.unranked)
       and shows_drops(written.drops, chart.drops)
+      and match front_page {
+        some(page) => written.front_page is some(shown) and shows_page(shown, page)
+        none => written.front_page is none
+      }
   }
 
   document = Document {

@@ -64,6 +64,13 @@ fn complain_of_each(messages: [Text]) {
   for message in messages { complain(message) }
 }
 
+spec fn is_page_asked_for(page: front.Page?) -> Bool {
+  last cli.read<Options> returned asked and match page {
+    some(shown) => last front.page returned made and identical(shown, made)
+    none => asked.seats is none
+  }
+}
+
 fn main() -> u8 {
   // The chart is built from all of the input, once it's accepted, with the day and the wait that
   // were asked for.
@@ -79,7 +86,24 @@ fn main() -> u8 {
       and cutoff.wait_days == asked.wait_days
   }
 
-  // Nothing is printed but that chart, whole and at most once.
+  // A front page is made from that chart and those counts, with the numbers that were asked for.
+  claim before front.page(shown, catalog, request) {
+    last chart.build returned built
+      and identical(shown, built)
+      and last counts.read returned accepted
+      and identical(catalog, accepted)
+      and last cli.read<Options> returned asked
+      and asked.seats == request.seats
+      and request.new_seats == (asked.new_seats else request.seats.floor_div(2))
+      and request.new_days == (asked.new_days else 90)
+      and request.stall_days == (asked.stall_days else 60)
+  }
+
+  // That page is shown exactly if one was asked for.
+  claim before report.text(_, page) { is_page_asked_for(page) }
+  claim before export.json_text(_, page) { is_page_asked_for(page) }
+
+  // Nothing is printed but that chart and that page, whole and at most once.
   claim before report.text(shown, _) { last chart.build returned built and identical(shown, built) }
   claim before export.json_text(shown, _) {
     last chart.build returned built and identical(shown, built)

@@ -1,10 +1,11 @@
 // Lays the chart out as text, for people.
 import unicode { Align }
 import ./chart { Chart, Unranked }
-import ./front { Page }
+import ./front { Page, Stalled }
 import ./genres { Stage }
 import ./ranking { Place }
 import ./scores { Goal, Thousandths }
+import ./seating { Candidate }
 
 fn percent(share: F64) -> Text { "{(100.0 * share).to_fixed(1)}%" }
 
@@ -14,13 +15,17 @@ fn rank_text(place: Place) -> Text {
   if place.is_tied { "={place.rank}" } else { "{place.rank}" }
 }
 
-// The row has the place's rank, with = in front exactly if it's tied, and its title, genre and
-// score.
+// The cell has the place's rank, with = in front exactly if it's tied.
+spec fn shows_rank(cell: Text, place: Place) -> Bool {
+  cell.bytes == (if place.is_tied { "=" } else { "" }).bytes + signed_decimal(place.rank)
+}
+
+// The row begins with the place's rank, title, genre and score.
 spec fn shows_place(row: [Text], place: Place) -> Bool {
   opaque
   score = place.entry.score.cautious
-  row.size == 7
-    and row[0].bytes == (if place.is_tied { "=" } else { "" }).bytes + signed_decimal(place.rank)
+  row.size >= 4
+    and shows_rank(row[0], place)
     and row[1] == place.entry.series
     and row[2] == place.entry.genre
     and row[3] == "{score / 10}.{score % 10}%"
@@ -28,7 +33,25 @@ spec fn shows_place(row: [Text], place: Place) -> Bool {
 
 // There's one row for each place, in order.
 spec fn shows_places(rows: [List<Text>], places: [Place]) -> Bool {
-  rows.size == places.size and every at, place in places { shows_place(rows[at], place) }
+  rows.size == places.size
+    and every at, place in places { rows[at].size == 7 and shows_place(rows[at], place) }
+}
+
+spec fn shows_seated(rows: [List<Text>], seated: [Candidate]) -> Bool {
+  rows.size == seated.size and every at, seat in seated {
+    rows[at].size == 5
+      and shows_place(rows[at], seat.place)
+      and rows[at][4] == if seat.is_newcomer { "yes" } else { "no" }
+  }
+}
+
+spec fn shows_stalled(rows: [List<Text>], stalled: [Stalled]) -> Bool {
+  rows.size == stalled.size and every at, each in stalled {
+    rows[at].size == 3
+      and shows_rank(rows[at][0], each.place)
+      and rows[at][1] == each.place.entry.series
+      and rows[at][2] == "{each.last_release}"
+  }
 }
 
 spec fn shows_unranked(rows: [List<Text>], unranked: [Unranked]) -> Bool {
@@ -49,6 +72,10 @@ fn section(title: Str, columns: [(Str, Align)], rows: [List<Text>]) -> Text {
 }
 
 fn front_section(page: Page) -> Text {
+  claim page.seated.is_empty() or any unicode.format_table(lines, _) returned laid_out {
+    lines.size > 0 and shows_seated(lines[1..], page.seated) and result.ends_with(laid_out)
+  }
+
   seats = page.request.seats.with_noun("seat", "seats")
   section(
     "Front page, with {page.request.new_seats.with_commas()} of {seats} kept for newcomers",
@@ -64,6 +91,10 @@ fn front_section(page: Page) -> Text {
 }
 
 fn places_section(chart: Chart) -> Text {
+  claim chart.places.is_empty() or any unicode.format_table(lines, _) returned laid_out {
+    lines.size > 0 and shows_places(lines[1..], chart.places) and result.ends_with(laid_out)
+  }
+
   section(
     "Ranked by a cautious estimate of the share who reach episode {chart.goal}",
     [
@@ -88,6 +119,10 @@ fn places_section(chart: Chart) -> Text {
 }
 
 fn unranked_section(chart: Chart) -> Text {
+  claim chart.unranked.is_empty() or any unicode.format_table(lines, _) returned laid_out {
+    lines.size > 0 and shows_unranked(lines[1..], chart.unranked) and result.ends_with(laid_out)
+  }
+
   section(
     "Not ranked, as no reader's wait has ended on episodes 1 to {scores.max_goal - 1}",
     [("Series", :left), ("Genre", :left)],
@@ -96,6 +131,10 @@ fn unranked_section(chart: Chart) -> Text {
 }
 
 fn stalled_section(page: Page, goal: Goal) -> Text {
+  claim page.stalled.is_empty() or any unicode.format_table(lines, _) returned laid_out {
+    lines.size > 0 and shows_stalled(lines[1..], page.stalled) and result.ends_with(laid_out)
+  }
+
   section(
     "Stalled before episode {goal}, so given no seat",
     [("Rank", :right), ("Series", :left), ("Last release", :left)],
@@ -138,6 +177,15 @@ fn patterns_section(chart: Chart) -> Text {
   section("Typical share who continue, by episode", columns, rows)
 }
 
+// Adds a section after a blank line.
+fn add_section(edit output: Text, added: Text) {
+  claim every part: Text {
+    if (old output).contains(part) or added.ends_with(part) { output.contains(part) }
+  }
+
+  output += "\n" + added
+}
+
 pub fn text(chart: Chart, front_page: Page?) -> Text {
   // Below its headings, one table has just the places, and another just the series that aren't
   // ranked.
@@ -149,14 +197,26 @@ pub fn text(chart: Chart, front_page: Page?) -> Text {
     lines.size > 0 and shows_unranked(lines[1..], chart.unranked) and result.contains(laid_out)
   }
 
+  // With a front page, one has just the seated, and another just the stalled.
+  claim if front_page is some(page) and not page.seated.is_empty() {
+    any unicode.format_table(lines, _) returned laid_out {
+      lines.size > 0 and shows_seated(lines[1..], page.seated) and result.contains(laid_out)
+    }
+  }
+
+  claim if front_page is some(page) and not page.stalled.is_empty() {
+    any unicode.format_table(lines, _) returned laid_out {
+      lines.size > 0 and shows_stalled(lines[1..], page.stalled) and result.contains(laid_out)
+    }
+  }
+
   wait = chart.cutoff.wait_days.with_noun("day", "days")
-  var sections = List<Text>()
-  sections.push("Fair chart as of {chart.cutoff.as_of}, giving readers {wait} to continue\n")
-  if front_page is some(page) { sections.push(front_section(page)) }
-  sections.push(places_section(chart))
-  sections.push(unranked_section(chart))
-  if front_page is some(page) { sections.push(stalled_section(page, chart.goal)) }
-  sections.push(drops_section(chart))
-  sections.push(patterns_section(chart))
-  sections.join("\n")
+  var output = "Fair chart as of {chart.cutoff.as_of}, giving readers {wait} to continue\n"
+  if front_page is some(page) { add_section(edit output, front_section(page)) }
+  add_section(edit output, places_section(chart))
+  add_section(edit output, unranked_section(chart))
+  if front_page is some(page) { add_section(edit output, stalled_section(page, chart.goal)) }
+  add_section(edit output, drops_section(chart))
+  add_section(edit output, patterns_section(chart))
+  output
 }
