@@ -73,4 +73,5 @@ None.
   seats takes no open seat away. With too few series, the page is short.
 - The front page and the list of stalled series are in the chart's order, with the chart's own ranks
   and tie marks. The heading gives the seats that were asked for, and not those that were filled.
+  Its numbers have commas, as in "500 of 1,000 seats".
 - Newcomer says yes for any newcomer on the page, whichever kind of seat it has.

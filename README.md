@@ -35,6 +35,44 @@ from charts with different goals can't be compared.
 It exits with 1 if the counts are rejected, 2 for a wrong option or an unreadable file, and 3 if the
 output couldn't be written.
 
+## A front page
+Newcomers hardly reach the top of the chart, so `--front SEATS` adds a front page that keeps seats
+for them. With `--front 2`, the example gains a section before the ranking, and one after the
+unranked series:
+
+    Front page, with 1 of 2 seats kept for newcomers:
+    Rank  Series        Genre    Score  Newcomer
+       1  Iron Orchard  fantasy  36.2%  no
+       3  Tea, Again    comedy   30.6%  yes
+
+    Stalled before episode 10, so given no seat:
+    Rank  Series         Last release
+       8  Ninth Lantern  2026-10-26
+       9  Pigeon Court   2026-10-12
+
+| With `--front` | Default | Meaning |
+|-|-|-|
+| `--new-seats N` | half, rounded down | How many of the seats are kept for newcomers |
+| `--new-days DAYS` | 90 | A *newcomer* has released episode 2, and has no release older than this |
+| `--stall-days DAYS` | 60 | A series has *stalled* if it has released neither the goal nor a later episode, and all its releases are older than this |
+
+A release is a `next_released` that isn't after `--as-of`. Stalled and unranked series get no seat.
+The kept seats go, by Score, to the best newcomers with a well-read episode among episodes 1 to 9.
+The other seats, and kept ones that nobody took, go to the best of the rest. Ties are seated
+together, so the page can run over. The rest of the chart is the same with or without a front page.
+
+The JSON has it as `front_page`, with `seats`, `new_seats`, `seated` (each with `rank`, `tied`,
+`series`, `genre`, `score` and `newcomer`) and `stalled` (`rank`, `tied`, `series` and
+`last_release`).
+
+The front page has limits:
+- The counts can't tell a short, finished story from an abandoned one. Both stall.
+- Nor can they tell a relaunch under a new title from a newcomer.
+- A series that has released the goal never stalls, however long ago it was abandoned. When a young
+  platform's goal moves on, a series that had reached the old one can stall.
+- A series with no row for episode 1 is never a newcomer.
+- Twenty friends are enough to qualify a newcomer for a kept seat.
+
 ## The counts
 A CSV file, with a row for each series, episode and starting week:
 
@@ -120,16 +158,26 @@ the statistics are given, but not the statistics' arithmetic, nor that a run fin
   judged against its own genre's pattern for that episode if six of the genre's series have a
   well-read episode in the group, and otherwise against the platform's. A drop has its episode's
   settled and lost readers, and at least ten were lost.
+- **The front page.** Newcomers and stalled series are exactly those defined above. Each ranked
+  series that has stalled is listed with its last release, and isn't seated. The others are seated
+  by exactly the two steps above, in the chart's order, and none twice. Newcomers get all their kept
+  seats if enough qualify, and no seat is empty while one of those others is left off. None is left
+  off for a series with the same or a lower score, unless that has a kept seat for which it doesn't
+  qualify. The page is made from the finished chart, with the options given or their defaults.
 - **Printing.** The chart that's printed is that of the whole input, with the given `--as-of` and
   `--wait`. The JSON has each place once, in order, with its rank, tie, title, genre and score. It
   also has the goal, and each unranked series and each drop once. The text has a table that was laid
   out from one row for each place, with those same five things, and another for the unranked series.
+  If a front page was asked for, both forms also have each seated and each stalled series, in order,
+  with all of its columns. If none was, the JSON has none.
 
 ## What's only tested
 - Which input is opened, its header, and turning CSV into rows. Also that a rejection's messages
   reach standard error, with the right line numbers and, for other kinds of bad row, reasons.
 - Laying out the text's tables and printing each just once, the other columns and fields, the text's
   goal and drops, the patterns as printed, that `--json` chooses the JSON, and exit codes 2 and 3.
+- Which front-page options are refused, and the messages. The headings of its two sections, where
+  they and `front_page` stand, and that the text has neither section without `--front`.
 - Which episodes are in which group, and that ties and drops are listed by title.
 - The statistics: the fit, the scores and which episodes are flagged, against reference values and
   simulated platforms of 10,000 series. So is the C code.
@@ -147,5 +195,6 @@ the statistics are given, but not the statistics' arithmetic, nor that a run fin
 - That the number of waiting readers, and the order of the rows, change nothing on the chart.
 
 ## What's checked as it runs
-The C code has to return one answer for each number, and a belief's weights have to be above zero.
-If one of those fails, or an index or a sum is out of range, the program stops and prints no chart.
+The C code has to return one answer for each number, and a belief's weights have to be above zero. A
+stalled series has to have a release. If one of those fails, or an index or a sum is out of range,
+the program stops and prints no chart.
