@@ -1,7 +1,13 @@
 # Notes
 
 ## Open questions about the spec
-None.
+1. Should `--per-genre` be able to cost newcomers their kept seats? With two seats kept, a limit of
+   1 and just two newcomers, both fantasy, its ticket passes over the second, which may then win no
+   open seat. That breaks rule 12, which the ticket doesn't name. So on just such pages the limit
+   gives way, as "Other rules" says, and one genre can have all the kept seats.
+2. Should it also give way when too few qualify to fill the kept seats? Rule 12 doesn't ask for
+   that, so it doesn't. Keeping three seats in that example can therefore seat one newcomer, where
+   keeping two seats both.
 
 ## Rules that must always hold
 1. A reader who still has time to continue is never counted as lost.
@@ -24,9 +30,10 @@ None.
 12. Newcomers get all their kept seats on the front page whenever enough qualify. No series is
     seated twice, and no stalled or unranked one at all.
 13. A ranked series that hasn't stalled is never left off the front page while one with the same or
-    a lower score is on, unless that one has a kept seat for which it doesn't qualify.
+    a lower score is on, unless that one has a kept seat for which it doesn't qualify, or the genre
+    limit is N and at least N of its own genre with higher scores are on the page.
 14. Asking for a front page changes nothing else on the chart. Stalled series keep their ranks, and
-    still shape the patterns.
+    still shape the patterns. The genre limit changes nothing outside the front page.
 
 ## Other rules
 - A series is eligible if at least one reader's wait has ended on one of episodes 1 to 9,
@@ -60,18 +67,27 @@ None.
   readers. Its pull on strength has no such limit, and nor has the platform's on a genre.
 - A pattern counts for between 2 and 1,000 readers.
 - Drops are looked for in every episode, and are listed by title and then episode.
-- `--front` is at least 1, `--new-seats` is from 0 to that, and `--new-days` and `--stall-days` are
-  at least 0. Anything else is a wrong option, and so is one of those three without `--front`, even
-  with its default value. The message names the option.
+- `--front` is at least 1, `--new-seats` is from 0 to that, `--new-days` and `--stall-days` are at
+  least 0, and `--per-genre` is at least 1. Anything else is a wrong option, and so is one of those
+  four without `--front`, even with its default value. The message names the option.
 - A row's `next_released` is a release of the episode after that row's, unless it's later than
   `--as-of`. It counts even if nobody started in that row, or all who did are waiting.
 - A series whose first release is exactly `--new-days` old is still new, and one whose last is
   exactly `--stall-days` old hasn't stalled. First and last go by the day, and not by the episode.
 - A newcomer can stall. One that has, or that has no well-read episode among episodes 1 to 9,
   doesn't qualify for a kept seat. One that does qualify uses a kept seat even if it ranks first.
-- Whoever qualifies and ties with the last one seated in a step is seated too. Running over the kept
-  seats takes no open seat away. With too few series, the page is short.
+- Whoever qualifies and ties with the last one seated in a step is seated too, unless it's passed
+  over. Running over the kept seats takes no open seat away. With too few series left for the open
+  seats, the page is short.
+- With `--per-genre N`, each step passes over a series if that step has seated N of its genre with
+  higher scores. So a genre's tied series are never split, and stalled ones use none of its room. A
+  newcomer that's passed over for a kept seat still competes for an open one, and if it wins, uses
+  the second step's room.
+- The limit gives way only if enough newcomers qualify to fill the kept seats, and the page would
+  have fewer of them than that, counting those in open seats. The kept seats that were left then go
+  by Score to the newcomers that were passed over, ties together. The second step follows as usual.
 - The front page and the list of stalled series are in the chart's order, with the chart's own ranks
   and tie marks. The heading gives the seats that were asked for, and not those that were filled.
-  Its numbers have commas, as in "500 of 1,000 seats".
+  It gives the genre limit that was asked for too, even if a genre ran over. Its numbers have
+  commas, as in "500 of 1,000 seats".
 - Newcomer says yes for any newcomer on the page, whichever kind of seat it has.
