@@ -4,11 +4,16 @@ import ./chart { Chart }
 import ./counts { Series }
 import ./ranking { Place }
 import ./releases
-import ./seating { Candidate, Seats }
+import ./seating { Candidate, GenreLimit, Plan, Seats }
 import ./waiting { Days }
 
-pub data Request { seats: Seats, new_seats: Seats, new_days: Days, stall_days: Days }
-  where new_seats <= seats
+pub data Request {
+  seats: Seats,
+  new_seats: Seats,
+  per_genre: GenreLimit? = none,
+  new_days: Days,
+  stall_days: Days,
+} where new_seats <= seats
 
 pub data Stalled { place: Place, last_release: Date }
 
@@ -41,10 +46,11 @@ pub fn page(chart: Chart, catalog: Map<Text, Series>, request: Request) -> Page 
   }
 
   // All the others compete for the seats that were asked for.
-  claim any seating.seat(given, seats, new_seats) returned seated {
+  claim any seating.seat(given, plan) returned seated {
     identical(result.seated, seated)
-      and seats == request.seats
-      and new_seats == request.new_seats
+      and plan.seats == request.seats
+      and plan.new_seats == request.new_seats
+      and plan.per_genre == request.per_genre
       and identical(
         given.map(one => one.place),
         chart.places.filter(place => not is_stalled(place, chart, catalog, request.stall_days)),
@@ -92,5 +98,6 @@ pub fn page(chart: Chart, catalog: Map<Text, Series>, request: Request) -> Page 
     }
   }
 
-  Page { request, seated: seating.seat(candidates, request.seats, request.new_seats), stalled }
+  plan = Plan { seats: request.seats, new_seats: request.new_seats, per_genre: request.per_genre }
+  Page { request, seated: seating.seat(candidates, plan), stalled }
 }

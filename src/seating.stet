@@ -4,6 +4,11 @@ import ./ranking { Place }
 
 pub type Seats = Int where it >= 0
 
+// How many seats a genre may have in each step.
+pub type GenreLimit = Int where it >= 1
+
+pub data Plan { seats: Seats, new_seats: Seats, per_genre: GenreLimit? } where new_seats <= seats
+
 // A ranked series that hasn't stalled.
 pub data Candidate { place: Place, is_newcomer: Bool }
 
@@ -15,16 +20,32 @@ pub spec fn is_qualified(one: Candidate) -> Bool {
   one.is_newcomer and one.place.entry.readers >= 20
 }
 
-// It qualifies, and those who qualify and beat it don't fill the kept seats.
-pub spec fn wins_kept(one: Candidate, all: [Candidate], new_seats: Int) -> Bool {
-  is_qualified(one) and all.count(other => is_qualified(other) and beats(other, one)) < new_seats
+// There's a limit, and at least that many of the others have its genre and beat it.
+pub spec fn is_genre_full(one: Candidate, others: [Candidate], per_genre: GenreLimit?) -> Bool {
+  per_genre is some(limit)
+    and limit <= others.count(
+      other => other.place.entry.genre == one.place.entry.genre and beats(other, one)
+    )
 }
 
-// Those who beat it and have no kept seat don't fill the open seats and the untaken ones.
-pub spec fn wins_open(one: Candidate, all: [Candidate], seats: Int, new_seats: Int) -> Bool {
-  untaken = max(new_seats - all.count(other => is_qualified(other)), 0)
-  all.count(other => not wins_kept(other, all, new_seats) and beats(other, one))
-    < seats - new_seats + untaken
+// One step of seating. Its genre has room, and those who have room and beat it don't fill the
+// seats.
+pub spec fn wins(one: Candidate, rivals: [Candidate], seats: Int, per_genre: GenreLimit?) -> Bool {
+  with_room = rivals.filter(other => not is_genre_full(other, rivals, per_genre))
+  not is_genre_full(one, rivals, per_genre) and with_room.count(other => beats(other, one)) < seats
+}
+
+// It wins among those who qualify.
+pub spec fn wins_kept(one: Candidate, all: [Candidate], plan: Plan) -> Bool {
+  qualified = all.filter(other => is_qualified(other))
+  is_qualified(one) and wins(one, qualified, plan.new_seats, plan.per_genre)
+}
+
+// Among those with no kept seat, it wins one of the open seats or the untaken ones.
+pub spec fn wins_open(one: Candidate, all: [Candidate], plan: Plan) -> Bool {
+  untaken = max(plan.new_seats - all.count(other => wins_kept(other, all, plan)), 0)
+  remaining = all.filter(other => not wins_kept(other, all, plan))
+  wins(one, remaining, plan.seats - plan.new_seats + untaken, plan.per_genre)
 }
 
 fn Candidate.score(self) -> Int { @place.entry.score.cautious }
@@ -34,7 +55,16 @@ fn Candidate.qualifies(self) -> Bool {
   @is_newcomer and @place.entry.readers >= genres.min_well_read
 }
 
-fn Candidate.has_kept_seat(self, for_kept: Int) -> Bool { @qualifies() and @score() >= for_kept }
+fn Candidate.has_kept_seat(self, for_kept: Bar) -> Bool { @qualifies() and @clears(for_kept) }
+
+// The scores that win a seat in one step. With no limit, no genre has one of its own.
+data Bar { overall: Int, by_genre: Map<Text, Int> }
+
+fn Candidate.has_room(self, by_genre: Map<Text, Int>) -> Bool {
+  by_genre.get(@place.entry.genre) is not some(lowest) or @score() >= lowest
+}
+
+fn Candidate.clears(self, bar: Bar) -> Bool { @has_room(bar.by_genre) and @score() >= bar.overall }
 
 // The lowest score that wins one of these seats. All who have it are seated, so ties can run over.
 fn passing_score(rivals: [Candidate], seats: Seats) -> Int {
@@ -50,50 +80,54 @@ fn passing_score(rivals: [Candidate], seats: Seats) -> Int {
   best_first[seats - 1].score()
 }
 
-// Returns those who are seated, in the order in which they were given.
-pub fn seat(candidates: [Candidate], seats: Seats, new_seats: Seats) -> List<Candidate> {
-  require new_seats <= seats
+// The lowest score at which each genre still has room.
+fn genre_scores(rivals: [Candidate], per_genre: GenreLimit?) -> Map<Text, Int> {
+  var scores = Map<Text, Int>()
+  limit = per_genre else return scores
+  for genre, group in rivals.group_by(rival => rival.place.entry.genre) {
+    scores[genre] = passing_score(group, limit)
+  }
 
+  scores
+}
+
+// A step seats a genre's best first, so it's known beforehand who would be passed over.
+fn bar_for(rivals: [Candidate], seats: Seats, per_genre: GenreLimit?) -> Bar {
+  by_genre = genre_scores(rivals, per_genre)
+  with_room = rivals.filter(rival => rival.has_room(by_genre))
+  Bar { overall: passing_score(with_room, seats), by_genre }
+}
+
+// Returns those who are seated, in the order in which they were given.
+pub fn seat(candidates: [Candidate], plan: Plan) -> List<Candidate> {
   claim identical(result, candidates.filter(one => {
-    wins_kept(one, candidates, new_seats) or wins_open(one, candidates, seats, new_seats)
+    wins_kept(one, candidates, plan) or wins_open(one, candidates, plan)
   }))
 
   // Newcomers get all their kept seats if enough qualify, and no seat is empty while anyone waits.
   claim result.count(one => is_qualified(one))
-    >= min(new_seats, candidates.count(one => is_qualified(one)))
-  claim result.size >= min(seats, candidates.size)
+    >= min(plan.new_seats, candidates.count(one => is_qualified(one)))
+  claim result.size >= plan.seats or every one in candidates {
+    is_genre_full(one, result, plan.per_genre) or any other in result { identical(other, one) }
+  }
 
-  // Nobody is passed over for an equal or a worse series, except for a seat that they can't have.
+  claim if plan.per_genre is none { result.size >= min(plan.seats, candidates.size) }
+
+  // Nobody is left off for an equal or a worse series, except for a seat that they can't have, or
+  // because the page has enough better ones of their genre.
   claim every one in candidates {
     every seated in result {
       beats(seated, one)
-        or (wins_kept(seated, candidates, new_seats) and not is_qualified(one))
+        or (wins_kept(seated, candidates, plan) and not is_qualified(one))
+        or is_genre_full(one, result, plan.per_genre)
         or any other in result { identical(other, one) }
     }
   }
 
   qualified = candidates.filter(candidate => candidate.qualifies())
-  for_kept = passing_score(qualified, new_seats)
-  prove every one in candidates {
-    one.has_kept_seat(for_kept) == wins_kept(one, candidates, new_seats)
-  }
-
+  for_kept = bar_for(qualified, plan.new_seats, plan.per_genre)
   remaining = candidates.filter(candidate => not candidate.has_kept_seat(for_kept))
-  for_open = passing_score(remaining, seats - min(new_seats, qualified.size))
-  prove every one in candidates {
-    remaining.count(other => beats(other, one)) == candidates.count(
-      other => not wins_kept(other, candidates, new_seats) and beats(other, one)
-    )
-  }
-
-  prove every one in candidates {
-    one.has_kept_seat(for_kept)
-      or (one.score() >= for_open) == wins_open(one, candidates, seats, new_seats)
-  }
-
-  prove candidates.count(one => one.has_kept_seat(for_kept) or one.score() >= for_open)
-    == qualified.count(one => one.score() >= for_kept)
-      + remaining.count(one => one.score() >= for_open)
-  prove remaining.size + qualified.count(one => one.score() >= for_kept) == candidates.size
-  candidates.filter(candidate => candidate.has_kept_seat(for_kept) or candidate.score() >= for_open)
+  taken = min(plan.new_seats, candidates.size - remaining.size)
+  for_open = bar_for(remaining, plan.seats - taken, plan.per_genre)
+  candidates.filter(candidate => candidate.has_kept_seat(for_kept) or candidate.clears(for_open))
 }

@@ -7,13 +7,15 @@ table Kind | is_newcomer: Bool | readers: Int {
   thin     | true              | 19
 }
 
+type Genre = comedy | fantasy | horror
+
 // Names the candidates a, b, c and so on.
-fn candidates_of(given: [(Kind, Int)]) -> List<Candidate> {
+fn candidates_of(given: [(Kind, Int, Genre)]) -> List<Candidate> {
   List.filled_by(given.size, at => {
-    (kind, cautious) = given[at]
+    (kind, cautious, genre) = given[at]
     entry = Entry {
       series: "{Char(u8(97 + at))}",
-      genre: "comedy",
+      genre: genre.name,
       score: Score { cautious, expected: 0.5 },
       episodes: 1,
       readers: kind.readers,
@@ -23,8 +25,14 @@ fn candidates_of(given: [(Kind, Int)]) -> List<Candidate> {
   })
 }
 
+fn seated_by(given: [(Kind, Int, Genre)], plan: Plan) -> Text {
+  seat(candidates_of(given), plan).map(each => each.place.entry.series).join("")
+}
+
+// With one genre, and no limit.
 fn seated(given: [(Kind, Int)], seats: Seats, new_seats: Seats) -> Text {
-  seat(candidates_of(given), seats, new_seats).map(each => each.place.entry.series).join("")
+  comedies = given.map(((kind, score)) => (kind, score, Genre.comedy))
+  seated_by(comedies, Plan { seats, new_seats, per_genre: none })
 }
 
 test "kept seats go to the best well-read newcomers, wherever they rank" {
@@ -49,12 +57,54 @@ test "with too few series, the page is short" {
   expect seated([(:veteran, 999), (:thin, 0)], Int.max_value(), Int.max_value()) == "ab"
 }
 
-// One of the ticket's two steps. It goes down the rivals, and seats each while there's room or it
-// ties with the last one seated.
-fn model_step(given: [(Kind, Int)], rivals: [Int], room: Int) -> List<Int> {
+test "a full genre's seat goes to the next best, or stays empty" {
+  given: [(Kind, Int, Genre)] = [
+    (:veteran, 9, :fantasy),
+    (:veteran, 8, :fantasy),
+    (:veteran, 7, :comedy),
+    (:thin, 6, :comedy),
+  ]
+  expect seated_by(given, Plan { seats: 2, new_seats: 0, per_genre: 2 }) == "ab"
+  expect seated_by(given, Plan { seats: 2, new_seats: 0, per_genre: 1 }) == "ac"
+  expect seated_by(given, Plan { seats: 4, new_seats: 0, per_genre: 1 }) == "ac"
+}
+
+test "the limit splits no tie within a genre, and a tie doesn't get round it" {
+  given: [(Kind, Int, Genre)] = [
+    (:veteran, 9, :fantasy),
+    (:veteran, 9, :fantasy),
+    (:veteran, 7, :fantasy),
+    (:veteran, 7, :comedy),
+    (:veteran, 7, :horror),
+  ]
+  expect seated_by(given, Plan { seats: 3, new_seats: 0, per_genre: 1 }) == "abde"
+}
+
+test "each step has its own room, and a newcomer that's passed over competes again" {
+  given: [(Kind, Int, Genre)] = [
+    (:newcomer, 9, :fantasy),
+    (:newcomer, 8, :fantasy),
+    (:veteran, 7, :fantasy),
+    (:veteran, 6, :comedy),
+    (:newcomer, 5, :comedy),
+  ]
+  expect seated_by(given, Plan { seats: 4, new_seats: 2, per_genre: 1 }) == "abde"
+}
+
+// One of the two steps. It goes down the rivals, and seats each while there's room or it ties with
+// the last one seated, unless it has seated enough better ones of that genre.
+fn model_step(
+  given: [(Kind, Int, Genre)],
+  rivals: [Int],
+  room: Int,
+  per_genre: GenreLimit?,
+) -> List<Int> {
   var taken = List<Int>()
   for at in rivals.sorted_by(rival => -given[rival].1) {
-    if taken.size < room or (taken.last() is some(last) and given[last].1 == given[at].1) {
+    (_, score, genre) = given[at]
+    better = taken.count(other => given[other].2 == genre and given[other].1 > score)
+    if per_genre is some(limit) and better >= limit { continue }
+    if taken.size < room or (taken.last() is some(last) and given[last].1 == score) {
       taken.push(at)
     }
   }
@@ -62,23 +112,29 @@ fn model_step(given: [(Kind, Int)], rivals: [Int], room: Int) -> List<Int> {
   taken
 }
 
-fn model(given: [(Kind, Int)], seats: Int, new_seats: Int) -> Text {
+fn model(given: [(Kind, Int, Genre)], plan: Plan) -> Text {
   everyone = List.filled_by(given.size, at => at)
-  kept = model_step(given, everyone.filter(at => given[at].0 is :newcomer), new_seats)
-  untaken = max(new_seats - kept.size, 0)
-  open = model_step(given, everyone.filter(at => not kept.has(at)), seats - new_seats + untaken)
+  qualified = everyone.filter(at => given[at].0 is :newcomer)
+  kept = model_step(given, qualified, plan.new_seats, plan.per_genre)
+  room = plan.seats - plan.new_seats + max(plan.new_seats - kept.size, 0)
+  open = model_step(given, everyone.filter(at => not kept.has(at)), room, plan.per_genre)
   (kept + open).sorted().map(at => "{Char(u8(97 + at))}").join("")
 }
 
 // With so few scores, drawn series are often tied.
 type Level = Int where 0 <= it <= 3
-type Drawn = List<(Kind, Level)> where it.size <= 12
+type Drawn = List<(Kind, Level, Genre)> where it.size <= 12
 
 test "the seats go as in a plain model, however many there are" (drawn: Drawn) {
-  given = drawn.map(((kind, level)) => (kind, 333 * level))
+  set_time_limit(120s)
+  given = drawn.map(((kind, level, genre)) => (kind, 333 * level, genre))
+  limits: [GenreLimit?] = [none, 1, 2, 3]
   for seats in 1..=given.size + 1 {
     for new_seats in 0..=seats {
-      expect seated(given, seats, new_seats) == model(given, seats, new_seats)
+      for per_genre in limits {
+        plan = Plan { seats, new_seats, per_genre }
+        expect seated_by(given, plan) == model(given, plan)
+      }
     }
   }
 }
