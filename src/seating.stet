@@ -35,17 +35,35 @@ pub spec fn wins(one: Candidate, rivals: [Candidate], seats: Int, per_genre: Gen
   not is_genre_full(one, rivals, per_genre) and with_room.count(other => beats(other, one)) < seats
 }
 
-// It wins among those who qualify.
-pub spec fn wins_kept(one: Candidate, all: [Candidate], plan: Plan) -> Bool {
+// It wins among those who qualify. Or the limit gives way, and the winners and those who beat it
+// don't fill the kept seats.
+pub spec fn wins_kept(one: Candidate, all: [Candidate], plan: Plan, gives_way: Bool) -> Bool {
   qualified = all.filter(other => is_qualified(other))
-  is_qualified(one) and wins(one, qualified, plan.new_seats, plan.per_genre)
+  ahead = qualified.count(other => {
+    wins(other, qualified, plan.new_seats, plan.per_genre) or beats(other, one)
+  })
+
+  is_qualified(one)
+    and (wins(one, qualified, plan.new_seats, plan.per_genre)
+      or (gives_way and ahead < plan.new_seats))
 }
 
 // Among those with no kept seat, it wins one of the open seats or the untaken ones.
-pub spec fn wins_open(one: Candidate, all: [Candidate], plan: Plan) -> Bool {
-  untaken = max(plan.new_seats - all.count(other => wins_kept(other, all, plan)), 0)
-  remaining = all.filter(other => not wins_kept(other, all, plan))
+pub spec fn wins_open(one: Candidate, all: [Candidate], plan: Plan, gives_way: Bool) -> Bool {
+  untaken = max(plan.new_seats - all.count(other => wins_kept(other, all, plan, gives_way)), 0)
+  remaining = all.filter(other => not wins_kept(other, all, plan, gives_way))
   wins(one, remaining, plan.seats - plan.new_seats + untaken, plan.per_genre)
+}
+
+pub spec fn winners(all: [Candidate], plan: Plan, gives_way: Bool) -> [Candidate] {
+  all.filter(one => wins_kept(one, all, plan, gives_way) or wins_open(one, all, plan, gives_way))
+}
+
+// Enough qualify to fill the kept seats, but the limit would leave fewer than that on the page.
+pub spec fn must_give_way(all: [Candidate], plan: Plan) -> Bool {
+  winners(all, plan, gives_way: false).count(one => is_qualified(one))
+    < plan.new_seats
+    <= all.count(one => is_qualified(one))
 }
 
 fn Candidate.score(self) -> Int { @place.entry.score.cautious }
@@ -54,8 +72,6 @@ fn Candidate.score(self) -> Int { @place.entry.score.cautious }
 fn Candidate.qualifies(self) -> Bool {
   @is_newcomer and @place.entry.readers >= genres.min_well_read
 }
-
-fn Candidate.has_kept_seat(self, for_kept: Bar) -> Bool { @qualifies() and @clears(for_kept) }
 
 // The scores that win a seat in one step. With no limit, no genre has one of its own.
 data Bar { overall: Int, by_genre: Map<Text, Int> }
@@ -98,15 +114,29 @@ fn bar_for(rivals: [Candidate], seats: Seats, per_genre: GenreLimit?) -> Bar {
   Bar { overall: passing_score(with_room, seats), by_genre }
 }
 
+// Seats those who have a kept seat, and fills the other seats from the rest.
+fn with_open_seats(
+  candidates: [Candidate],
+  plan: Plan,
+  has_kept_seat: fn(Candidate) -> Bool,
+) -> List<Candidate> {
+  remaining = candidates.filter(one => not has_kept_seat(one))
+  taken = min(plan.new_seats, candidates.size - remaining.size)
+  for_open = bar_for(remaining, plan.seats - taken, plan.per_genre)
+  candidates.filter(one => has_kept_seat(one) or one.clears(for_open))
+}
+
 // Returns those who are seated, in the order in which they were given.
 pub fn seat(candidates: [Candidate], plan: Plan) -> List<Candidate> {
-  claim identical(result, candidates.filter(one => {
-    wins_kept(one, candidates, plan) or wins_open(one, candidates, plan)
-  }))
+  claim identical(result, winners(candidates, plan, must_give_way(candidates, plan)))
 
-  // Newcomers get all their kept seats if enough qualify, and no seat is empty while anyone waits.
-  claim result.count(one => is_qualified(one))
-    >= min(plan.new_seats, candidates.count(one => is_qualified(one)))
+  // Newcomers get all their kept seats if enough qualify. With no limit, so do as many as qualify.
+  claim if plan.per_genre is none or candidates.count(one => is_qualified(one)) >= plan.new_seats {
+    result.count(one => is_qualified(one))
+      >= min(plan.new_seats, candidates.count(one => is_qualified(one)))
+  }
+
+  // No seat is empty while anyone waits whose genre has room.
   claim result.size >= plan.seats or every one in candidates {
     is_genre_full(one, result, plan.per_genre) or any other in result { identical(other, one) }
   }
@@ -118,7 +148,8 @@ pub fn seat(candidates: [Candidate], plan: Plan) -> List<Candidate> {
   claim every one in candidates {
     every seated in result {
       beats(seated, one)
-        or (wins_kept(seated, candidates, plan) and not is_qualified(one))
+        or (wins_kept(seated, candidates, plan, must_give_way(candidates, plan))
+          and not is_qualified(one))
         or is_genre_full(one, result, plan.per_genre)
         or any other in result { identical(other, one) }
     }
@@ -126,8 +157,15 @@ pub fn seat(candidates: [Candidate], plan: Plan) -> List<Candidate> {
 
   qualified = candidates.filter(candidate => candidate.qualifies())
   for_kept = bar_for(qualified, plan.new_seats, plan.per_genre)
-  remaining = candidates.filter(candidate => not candidate.has_kept_seat(for_kept))
-  taken = min(plan.new_seats, candidates.size - remaining.size)
-  for_open = bar_for(remaining, plan.seats - taken, plan.per_genre)
-  candidates.filter(candidate => candidate.has_kept_seat(for_kept) or candidate.clears(for_open))
+  seated = with_open_seats(candidates, plan, one => one.qualifies() and one.clears(for_kept))
+  if qualified.size < plan.new_seats or seated.count(one => one.qualifies()) >= plan.new_seats {
+    return seated
+  }
+
+  // The limit has cost newcomers a kept seat, so those that are left go to the best it passed over.
+  passed_over = qualified.filter(one => not one.clears(for_kept))
+  for_left = passing_score(passed_over, plan.new_seats - (qualified.size - passed_over.size))
+  with_open_seats(candidates, plan, one => {
+    one.qualifies() and (one.clears(for_kept) or one.score() >= for_left)
+  })
 }

@@ -91,6 +91,42 @@ test "each step has its own room, and a newcomer that's passed over competes aga
   expect seated_by(given, Plan { seats: 4, new_seats: 2, per_genre: 1 }) == "abde"
 }
 
+test "the limit gives way where it would cost newcomers a kept seat" {
+  given: [(Kind, Int, Genre)] = [
+    (:veteran, 9, :fantasy),
+    (:veteran, 8, :comedy),
+    (:veteran, 7, :horror),
+    (:newcomer, 6, :fantasy),
+    (:newcomer, 5, :fantasy),
+    (:newcomer, 4, :fantasy),
+    (:newcomer, 4, :fantasy),
+  ]
+  expect seated_by(given, Plan { seats: 4, new_seats: 2, per_genre: 1 }) == "abde"
+  expect seated_by(given, Plan { seats: 4, new_seats: 3, per_genre: 1 }) == "adefg"
+}
+
+test "the limit holds if too few newcomers qualify to fill the kept seats" {
+  given: [(Kind, Int, Genre)] = [
+    (:veteran, 9, :fantasy),
+    (:newcomer, 6, :fantasy),
+    (:newcomer, 5, :fantasy),
+    (:thin, 4, :fantasy),
+  ]
+  expect seated_by(given, Plan { seats: 4, new_seats: 2, per_genre: 1 }) == "abc"
+  expect seated_by(given, Plan { seats: 4, new_seats: 3, per_genre: 1 }) == "ab"
+}
+
+test "the limit holds if the open seats make up the newcomers' number" {
+  given: [(Kind, Int, Genre)] = [
+    (:newcomer, 9, :fantasy),
+    (:newcomer, 8, :fantasy),
+    (:veteran, 7, :fantasy),
+    (:veteran, 6, :comedy),
+    (:veteran, 5, :horror),
+  ]
+  expect seated_by(given, Plan { seats: 4, new_seats: 2, per_genre: 1 }) == "abde"
+}
+
 // One of the two steps. It goes down the rivals, and seats each while there's room or it ties with
 // the last one seated, unless it has seated enough better ones of that genre.
 fn model_step(
@@ -112,13 +148,23 @@ fn model_step(
   taken
 }
 
-fn model(given: [(Kind, Int, Genre)], plan: Plan) -> Text {
-  everyone = List.filled_by(given.size, at => at)
-  qualified = everyone.filter(at => given[at].0 is :newcomer)
-  kept = model_step(given, qualified, plan.new_seats, plan.per_genre)
+fn model_page(given: [(Kind, Int, Genre)], kept: [Int], plan: Plan) -> List<Int> {
+  remaining = List.filled_by(given.size, at => at).filter(at => not kept.has(at))
   room = plan.seats - plan.new_seats + max(plan.new_seats - kept.size, 0)
-  open = model_step(given, everyone.filter(at => not kept.has(at)), room, plan.per_genre)
-  (kept + open).sorted().map(at => "{Char(u8(97 + at))}").join("")
+  kept + model_step(given, remaining, room, plan.per_genre)
+}
+
+fn model(given: [(Kind, Int, Genre)], plan: Plan) -> Text {
+  qualified = List.filled_by(given.size, at => at).filter(at => given[at].0 is :newcomer)
+  kept = model_step(given, qualified, plan.new_seats, plan.per_genre)
+  var on_page = model_page(given, kept, plan)
+  if on_page.count(at => qualified.has(at)) < plan.new_seats <= qualified.size {
+    passed_over = qualified.filter(at => not kept.has(at))
+    let_in = model_step(given, passed_over, plan.new_seats - kept.size, per_genre: none)
+    on_page = model_page(given, kept + let_in, plan)
+  }
+
+  on_page.sorted().map(at => "{Char(u8(97 + at))}").join("")
 }
 
 // With so few scores, drawn series are often tied.
