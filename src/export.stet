@@ -21,6 +21,7 @@ data Document is Json {
 data FrontPage {
   seats: Int,
   new_seats: Int,
+  per_genre: Int?,  // This is left out unless it was asked for.
   seated: List<SeatedSeries>,
   stalled: List<StalledSeries>,
 }
@@ -67,6 +68,7 @@ fn front_page_of(page: Page) -> FrontPage {
   FrontPage {
     seats: page.request.seats,
     new_seats: page.request.new_seats,
+    per_genre: page.request.per_genre,
     seated: page.seated.map(seat => SeatedSeries {
       rank: seat.place.rank,
       tied: seat.place.is_tied,
@@ -114,6 +116,7 @@ spec fn shows_drops(shown: [EpisodeDrop], drops: [Drop]) -> Bool {
 spec fn shows_page(shown: FrontPage, page: Page) -> Bool {
   shown.seats == page.request.seats
     and shown.new_seats == page.request.new_seats
+    and shown.per_genre == page.request.per_genre
     and shown.seated.size == page.seated.size
     and every at, seat in page.seated {
       item = shown.seated[at]

@@ -10,23 +10,25 @@ import ./counts
 import ./export
 import ./front
 import ./report
-import ./seating { Seats }
+import ./seating { GenreLimit, Seats }
 import ./waiting { Cutoff, Days }
 
 type PageSeats = Int where it >= 1
 
 // Ranks webcomics by how well they keep their readers.
 data Options {
-  file: cli.File?,       // the counts, as CSV (default: standard input)
-  as_of: Date,           // the day on which the counts were taken, such as 2027-01-04
-  wait_days: Days = 14,  // how long a reader has to continue
-  seats: PageSeats?,     // add a front page with this many seats
-  new_seats: Seats?,     // how many of them are kept for newcomers (default: half, rounded down)
-  new_days: Days?,       // how old a newcomer's releases may be (default: 90)
-  stall_days: Days?,     // how long a series may go without a release (default: 60)
-  json: Bool,            // print JSON in place of tables
+  file: cli.File?,         // the counts, as CSV (default: standard input)
+  as_of: Date,             // the day on which the counts were taken, such as 2027-01-04
+  wait_days: Days = 14,    // how long a reader has to continue
+  seats: PageSeats?,       // add a front page with this many seats
+  new_seats: Seats?,       // how many of them are kept for newcomers (default: half, rounded down)
+  per_genre: GenreLimit?,  // how many kept seats, and how many open ones, a genre may have
+  new_days: Days?,         // how old a newcomer's releases may be (default: 90)
+  stall_days: Days?,       // how long a series may go without a release (default: 60)
+  json: Bool,              // print JSON in place of tables
 }
   where new_seats is none or seats is not none, "--new-seats needs --front",
+    per_genre is none or seats is not none, "--per-genre needs --front",
     new_days is none or seats is not none, "--new-days needs --front",
     stall_days is none or seats is not none, "--stall-days needs --front",
     (new_seats else 0) <= (seats else 0), "--new-seats can't be more than --front"
@@ -39,6 +41,7 @@ Options is cli.Cli {
   wait_days as "--wait DAYS",
   seats as "--front SEATS",
   new_seats as "--new-seats N",
+  per_genre as "--per-genre N",
   new_days as "--new-days DAYS",
   stall_days as "--stall-days DAYS"
 }
@@ -48,6 +51,7 @@ fn Options.front_request(self) -> front.Request? {
   front.Request {
     seats,
     new_seats: @new_seats else (seats / 2),
+    per_genre: @per_genre,
     new_days: @new_days else 90,
     stall_days: @stall_days else 60,
   }
@@ -95,6 +99,7 @@ fn main() -> u8 {
       and last cli.read<Options> returned asked
       and asked.seats == request.seats
       and request.new_seats == (asked.new_seats else request.seats.floor_div(2))
+      and request.per_genre == asked.per_genre
       and request.new_days == (asked.new_days else 90)
       and request.stall_days == (asked.stall_days else 60)
   }

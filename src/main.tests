@@ -846,6 +846,8 @@ test "with no series, the front page and the stalled say none" with scenarios {
     lines = run_on(header, "--front 2001").stdout.lines()
     expect lines[2] == "Front page, with 1,000 of 2,001 seats kept for newcomers: none"
     expect lines[8] == "Stalled before episode 10, so given no seat: none"
+    expect run_on(header, "--front 1 --per-genre 1000").stdout.lines()[2]
+      == "Front page, with 0 of 1 seat kept for newcomers and a genre limit of 1,000: none"
   })
 }
 
@@ -862,6 +864,10 @@ test "a wrong option for the front page is named, and exits with 2" with scenari
       ("--front 2 --new-seats -1", "--new-seats must be at least 0"),
       ("--front 2 --new-days -1", "--new-days must be at least 0"),
       ("--front 2 --stall-days -1", "--stall-days must be at least 0"),
+      ("--per-genre 2", "--per-genre needs --front"),
+      ("--front 4 --per-genre 0", "--per-genre must be at least 1"),
+      ("--front 4 --per-genre -1", "--per-genre must be at least 1"),
+      ("--front 4 --per-genre 1.5", "--per-genre has to be an integer"),
     ] {
       expect run_on(young_platform, options)
         == CommandResult { exit_code: 2, stderr: "fairchart: {message} (see --help)\n" }
@@ -1169,5 +1175,134 @@ test "the kept seats and both limits can be changed, and 19 readers don't qualif
       drama  65.2%  84.5%  91.9%  94.9%  94.9%  94.9%  94.9%
 
       """
+  })
+}
+
+const three_genres = header + """
+  Iron Orchard,fantasy,1,2026-06-01,5000,4250,2026-06-08
+  Iron Orchard,fantasy,2,2026-12-21,4250,0,2027-01-04
+  The Salt Road,fantasy,1,2026-06-01,5000,4100,2026-06-08
+  The Salt Road,fantasy,2,2026-12-21,4100,0,2027-01-04
+  Ninth Lantern,fantasy,1,2026-06-01,5000,3950,2026-06-08
+  Ninth Lantern,fantasy,2,2026-12-21,3950,0,2027-01-04
+  Desk Goblins,comedy,1,2026-06-01,5000,3600,2026-06-08
+  Desk Goblins,comedy,2,2026-12-21,3600,0,2027-01-04
+  Pigeon Court,comedy,1,2026-06-01,5000,3400,2026-06-08
+  Pigeon Court,comedy,2,2026-12-21,3400,0,2027-01-04
+  Cellar Door,horror,1,2026-06-01,5000,3100,2026-06-08
+  Cellar Door,horror,2,2026-12-21,3100,0,2027-01-04
+  Moth & Mortar,fantasy,1,2026-11-02,800,620,2026-11-09
+  Moth & Mortar,fantasy,2,2026-12-21,620,0,2027-01-04
+  Glass Harbor,fantasy,1,2026-11-02,800,600,2026-11-09
+  Glass Harbor,fantasy,2,2026-12-21,600,0,2027-01-04
+  "Tea, Again",comedy,1,2026-11-02,800,530,2026-11-09
+  "Tea, Again",comedy,2,2026-12-21,530,0,2027-01-04
+  Night Shift,horror,1,2026-11-02,800,460,2026-11-09
+  Night Shift,horror,2,2026-12-21,460,0,2027-01-04
+
+  """
+
+test "a genre has its limit of kept seats, and as many open ones" with scenarios {
+  with_tool(() => {
+    expect run_on(three_genres, "--front 4 --per-genre 1").stdout == """
+      Fair chart as of 2027-01-04, giving readers 14 days to continue
+
+      Front page, with 2 of 4 seats kept for newcomers and a genre limit of 1:
+      Rank  Series         Genre    Score  Newcomer
+         1  Iron Orchard   fantasy  84.0%  no
+         4  Moth & Mortar  fantasy  75.2%  yes
+         6  Desk Goblins   comedy   70.9%  no
+         8  Tea, Again     comedy   63.7%  yes
+
+      Ranked by a cautious estimate of the share who reach episode 2:
+      Rank  Series         Genre    Score  Expected  Episodes  Readers
+         1  Iron Orchard   fantasy  84.0%     84.9%    1 of 1    5,000
+         2  The Salt Road  fantasy  81.0%     82.0%    1 of 1    5,000
+         3  Ninth Lantern  fantasy  78.0%     79.0%    1 of 1    5,000
+         4  Moth & Mortar  fantasy  75.2%     77.6%    1 of 1      800
+         5  Glass Harbor   fantasy  72.8%     75.3%    1 of 1      800
+         6  Desk Goblins   comedy   70.9%     72.0%    1 of 1    5,000
+         7  Pigeon Court   comedy   66.9%     68.0%    1 of 1    5,000
+         8  Tea, Again     comedy   63.7%     66.4%    1 of 1      800
+         9  Cellar Door    horror   60.9%     62.0%    1 of 1    5,000
+        10  Night Shift    horror   54.9%     57.8%    1 of 1      800
+
+      Not ranked, as no reader's wait has ended on episodes 1 to 9: none
+
+      Stalled before episode 2, so given no seat: none
+
+      Episodes after which unusually many readers leave: none
+
+      Typical share who continue, by episode:
+      Genre        1      2      3    4-5    6-9  10-19    20+
+      comedy   68.8%  71.6%  71.6%  71.6%  71.6%  71.6%  71.6%
+      fantasy  79.1%  71.6%  71.6%  71.6%  71.6%  71.6%  71.6%
+      horror   71.6%  71.6%  71.6%  71.6%  71.6%  71.6%  71.6%
+
+      """
+  })
+}
+
+test "--json has the genre limit just after the kept seats" with scenarios {
+  with_tool(() => {
+    parts: [Str] = [
+      `{"as_of":"2027-01-04","wait_days":14,"goal_episode":2,"front_page":{"seats":5,`,
+      `"new_seats":2,"per_genre":1,"seated":[{"rank":1,"tied":false,"series":"Iron Orchard",`,
+      `"genre":"fantasy","score":0.84,"newcomer":false},`,
+      `{"rank":4,"tied":false,"series":"Moth & Mortar","genre":"fantasy","score":0.752,`,
+      `"newcomer":true},`,
+      `{"rank":6,"tied":false,"series":"Desk Goblins","genre":"comedy","score":0.709,`,
+      `"newcomer":false},`,
+      `{"rank":8,"tied":false,"series":"Tea, Again","genre":"comedy","score":0.637,`,
+      `"newcomer":true},`,
+      `{"rank":9,"tied":false,"series":"Cellar Door","genre":"horror","score":0.609,`,
+      `"newcomer":false}],`,
+      `"stalled":[]},`,
+      `"ranked":[{"rank":1,"tied":false,"series":"Iron Orchard","genre":"fantasy","score":0.84,`,
+      `"expected":0.8493,"episodes":1,"readers":5000},`,
+      `{"rank":2,"tied":false,"series":"The Salt Road","genre":"fantasy","score":0.81,`,
+      `"expected":0.8197,"episodes":1,"readers":5000},`,
+      `{"rank":3,"tied":false,"series":"Ninth Lantern","genre":"fantasy","score":0.78,`,
+      `"expected":0.79,"episodes":1,"readers":5000},`,
+      `{"rank":4,"tied":false,"series":"Moth & Mortar","genre":"fantasy","score":0.752,`,
+      `"expected":0.7761,"episodes":1,"readers":800},`,
+      `{"rank":5,"tied":false,"series":"Glass Harbor","genre":"fantasy","score":0.728,`,
+      `"expected":0.7528,"episodes":1,"readers":800},`,
+      `{"rank":6,"tied":false,"series":"Desk Goblins","genre":"comedy","score":0.709,`,
+      `"expected":0.7196,"episodes":1,"readers":5000},`,
+      `{"rank":7,"tied":false,"series":"Pigeon Court","genre":"comedy","score":0.669,`,
+      `"expected":0.6801,"episodes":1,"readers":5000},`,
+      `{"rank":8,"tied":false,"series":"Tea, Again","genre":"comedy","score":0.637,`,
+      `"expected":0.6642,"episodes":1,"readers":800},`,
+      `{"rank":9,"tied":false,"series":"Cellar Door","genre":"horror","score":0.609,`,
+      `"expected":0.6203,"episodes":1,"readers":5000},`,
+      `{"rank":10,"tied":false,"series":"Night Shift","genre":"horror","score":0.549,`,
+      `"expected":0.5778,"episodes":1,"readers":800}],`,
+      `"unranked":[],`,
+      `"drops":[],`,
+      `"patterns":[{"genre":"comedy","episodes":"1","continuing":0.6878,"strength":56.9},`,
+      `{"genre":"comedy","episodes":"2","continuing":0.7164,"strength":16.3},`,
+      `{"genre":"comedy","episodes":"3","continuing":0.7164,"strength":16.3},`,
+      `{"genre":"comedy","episodes":"4-5","continuing":0.7164,"strength":16.3},`,
+      `{"genre":"comedy","episodes":"6-9","continuing":0.7164,"strength":16.3},`,
+      `{"genre":"comedy","episodes":"10-19","continuing":0.7164,"strength":16.3},`,
+      `{"genre":"comedy","episodes":"20+","continuing":0.7164,"strength":16.3},`,
+      `{"genre":"fantasy","episodes":"1","continuing":0.791,"strength":59.4},`,
+      `{"genre":"fantasy","episodes":"2","continuing":0.7164,"strength":16.3},`,
+      `{"genre":"fantasy","episodes":"3","continuing":0.7164,"strength":16.3},`,
+      `{"genre":"fantasy","episodes":"4-5","continuing":0.7164,"strength":16.3},`,
+      `{"genre":"fantasy","episodes":"6-9","continuing":0.7164,"strength":16.3},`,
+      `{"genre":"fantasy","episodes":"10-19","continuing":0.7164,"strength":16.3},`,
+      `{"genre":"fantasy","episodes":"20+","continuing":0.7164,"strength":16.3},`,
+      `{"genre":"horror","episodes":"1","continuing":0.7164,"strength":16.3},`,
+      `{"genre":"horror","episodes":"2","continuing":0.7164,"strength":16.3},`,
+      `{"genre":"horror","episodes":"3","continuing":0.7164,"strength":16.3},`,
+      `{"genre":"horror","episodes":"4-5","continuing":0.7164,"strength":16.3},`,
+      `{"genre":"horror","episodes":"6-9","continuing":0.7164,"strength":16.3},`,
+      `{"genre":"horror","episodes":"10-19","continuing":0.7164,"strength":16.3},`,
+      `{"genre":"horror","episodes":"20+","continuing":0.7164,"strength":16.3}]}`,
+    ]
+    expect run_on(three_genres, "--front 5 --new-seats 2 --per-genre 1 --json").stdout
+      == parts.join("") + "\n"
   })
 }

@@ -77,8 +77,14 @@ fn front_section(page: Page) -> Text {
   }
 
   seats = page.request.seats.with_noun("seat", "seats")
+  var title =
+    "Front page, with {page.request.new_seats.with_commas()} of {seats} kept for newcomers"
+  if page.request.per_genre is some(limit) {
+    title += " and a genre limit of {limit.with_commas()}"
+  }
+
   section(
-    "Front page, with {page.request.new_seats.with_commas()} of {seats} kept for newcomers",
+    title,
     [("Rank", :right), ("Series", :left), ("Genre", :left), ("Score", :right), ("Newcomer", :left)],
     page.seated.map(seat => [
       rank_text(seat.place),
