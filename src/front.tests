@@ -10,12 +10,19 @@ fn today() -> Date { Date.of(2027, 1, 4) else panic("that's a date") }
 fn days_ago(days: Int) -> Date { today().plus_days(-days) else panic("that's a date") }
 
 // A row's `age` is how many days ago the next episode came out. Its week is long past.
-data Line { title: Int, episode: Int, started: Int, continued: Int, age: Int }
+data Line {
+  title: Int,
+  genre: Text = "comedy",
+  episode: Int,
+  started: Int,
+  continued: Int,
+  age: Int,
+}
 
 fn chart_and_page(lines: [Line], request: Request) -> (Chart, Page) {
   var text = "series,genre,episode,week,started,continued,next_released\n"
   for line in lines {
-    text += "{line.title},comedy,{line.episode},2026-01-05,{line.started},{line.continued},"
+    text += "{line.title},{line.genre},{line.episode},2026-01-05,{line.started},{line.continued},"
     text += "{days_ago(line.age)}\n"
   }
 
@@ -91,6 +98,56 @@ test "on drawn platforms, the stalled are listed and the others are seated fairl
         < request.new_seats
     }
   }
+}
+
+// A third of the series become dramas.
+fn in_two_genres(lines: [Line]) -> List<Line> {
+  lines.map(line => Line { ..line, genre: if line.title % 3 == 0 { "drama" } else { "comedy" } })
+}
+
+test "on drawn platforms, a genre limit leaves off only those whose genre is full" (seed: u16) {
+  set_time_limit(120s)
+  var rng = random.new(seed)
+  lines = in_two_genres(drawn_lines(edit rng))
+  limit = 1 + rng.below(2)
+  request = Request { ..drawn_request(edit rng), per_genre: limit }
+  (chart, made) = chart_and_page(lines, request)
+  active = chart.places
+    .map(place => standing_of(place, lines, chart.goal))
+    .filter(each => not each.has_stalled)
+  on = active.filter(each => made.seated.any(seat => seat.place == each.place))
+  expect made.seated == on.map(each => Candidate { place: each.place, is_newcomer: each.is_new })
+
+  if active.count(each => each.qualifies) >= request.new_seats {
+    expect on.count(each => each.qualifies) >= request.new_seats
+  }
+
+  for off in active.filter(each => not on.has(each)) {
+    genre = off.place.entry.genre
+    better = on.count(each => each.place.entry.genre == genre and each.score() > off.score())
+    if better >= limit { continue }
+    expect on.size >= request.seats
+    for other in on.filter(each => each.score() <= off.score()) {
+      expect other.qualifies and not off.qualifies
+      expect on.count(each => each.qualifies and each.score() > other.score()) < request.new_seats
+    }
+  }
+}
+
+test "a genre limit changes nothing outside the front page" (seed: u16) {
+  set_time_limit(120s)
+  var rng = random.new(seed)
+  lines = in_two_genres(drawn_lines(edit rng))
+  request = drawn_request(edit rng)
+  (chart, unlimited) = chart_and_page(lines, request)
+  (limited_chart, limited) = chart_and_page(lines, Request { ..request, per_genre: 1 })
+
+  (_, some(after)) = report.text(chart, unlimited).cut_text("Ranked by") else panic("it's printed")
+  expect report.text(limited_chart, limited).ends_with(after)
+
+  (_, some(rest)) =
+    export.json_text(chart, unlimited).cut_text(`"stalled":`) else panic("it's there")
+  expect export.json_text(limited_chart, limited).ends_with(rest)
 }
 
 test "the order of the rows makes no difference to the page" (seed: u16) {

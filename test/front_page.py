@@ -46,15 +46,19 @@ def run(*options):
     return json.loads(done.stdout)
 
 
-def fill(places, seats):
-    taken = []
+def fill(places, seats, per_genre):
+    taken, by_genre = [], {}
     for place in places:
+        scores = by_genre.setdefault(place["genre"], [])
+        if per_genre and sum(score > place["score"] for score in scores) >= per_genre:
+            continue
         if len(taken) < seats or (taken and taken[-1]["score"] == place["score"]):
             taken.append(place)
+            scores.append(place["score"])
     return {place["series"] for place in taken}
 
 
-def expected_page(chart, seats, new_seats, new_days, stall_days):
+def expected_page(chart, seats, new_seats, new_days, stall_days, per_genre=None):
     active, stalled, newcomers = [], [], set()
     for place in chart["ranked"]:
         ages = releases[place["series"]]
@@ -67,11 +71,20 @@ def expected_page(chart, seats, new_seats, new_days, stall_days):
         if is_new and place["series"] in well_read:
             newcomers.add(place["series"])
 
-    kept = fill([place for place in active if place["series"] in newcomers], new_seats)
-    remaining = [place for place in active if place["series"] not in kept]
-    on_page = kept | fill(remaining, seats - new_seats + max(new_seats - len(kept), 0))
+    def with_open_seats(kept):
+        remaining = [place for place in active if place["series"] not in kept]
+        return kept | fill(remaining, seats - new_seats + max(new_seats - len(kept), 0), per_genre)
+
+    qualified = [place for place in active if place["series"] in newcomers]
+    kept = fill(qualified, new_seats, per_genre)
+    on_page = with_open_seats(kept)
+    if len(on_page & newcomers) < new_seats <= len(newcomers):
+        print("  The limit gives way on this page.")
+        passed_over = [place for place in qualified if place["series"] not in kept]
+        on_page = with_open_seats(kept | fill(passed_over, new_seats - len(kept), None))
     seated = [place for place in active if place["series"] in on_page]
-    return {"seats": seats, "new_seats": new_seats, "seated": seated, "stalled": stalled}
+    limit = {"per_genre": per_genre} if per_genre else {}
+    return {"seats": seats, "new_seats": new_seats, **limit, "seated": seated, "stalled": stalled}
 
 
 plain = run()
@@ -79,6 +92,9 @@ for options, request in [
     (["--front", 21], (21, 10, 90, 60)),
     (["--front", 1000, "--new-seats", 900, "--stall-days", 30], (1000, 900, 90, 30)),
     (["--front", 6000, "--new-days", 40], (6000, 3000, 40, 60)),
+    (["--front", 21, "--per-genre", 2], (21, 10, 90, 60, 2)),
+    (["--front", 200, "--per-genre", 5], (200, 100, 90, 60, 5)),
+    (["--front", 9000, "--per-genre", 100], (9000, 4500, 90, 60, 100)),
 ]:
     chart = run(*options)
     page = chart.pop("front_page")
