@@ -114,16 +114,31 @@ fn bar_for(rivals: [Candidate], seats: Seats, per_genre: GenreLimit?) -> Bar {
   Bar { overall: passing_score(with_room, seats), by_genre }
 }
 
-// Seats those who have a kept seat, and fills the other seats from the rest.
-fn with_open_seats(
-  candidates: [Candidate],
-  plan: Plan,
-  has_kept_seat: fn(Candidate) -> Bool,
-) -> List<Candidate> {
-  remaining = candidates.filter(one => not has_kept_seat(one))
+// The scores that win a kept seat, within the limit or in spite of it.
+data KeptBar { within_limit: Bar, despite_limit: Int }
+
+fn Candidate.has_kept_seat(self, bar: KeptBar) -> Bool {
+  @qualifies() and (@clears(bar.within_limit) or @score() >= bar.despite_limit)
+}
+
+// If the limit gives way, the kept seats that are left go to the best of those that it passed over.
+fn kept_bar(candidates: [Candidate], plan: Plan, gives_way: Bool) -> KeptBar {
+  qualified = candidates.filter(one => one.qualifies())
+  within_limit = bar_for(qualified, plan.new_seats, plan.per_genre)
+  losers = qualified.filter(one => not one.clears(within_limit))
+  untaken = max(plan.new_seats - (qualified.size - losers.size), 0)
+  KeptBar {
+    within_limit,
+    despite_limit: passing_score(losers, if gives_way { untaken } else { 0 }),
+  }
+}
+
+fn seat_in_two_steps(candidates: [Candidate], plan: Plan, gives_way: Bool) -> List<Candidate> {
+  for_kept = kept_bar(candidates, plan, gives_way)
+  remaining = candidates.filter(one => not one.has_kept_seat(for_kept))
   taken = min(plan.new_seats, candidates.size - remaining.size)
   for_open = bar_for(remaining, plan.seats - taken, plan.per_genre)
-  candidates.filter(one => has_kept_seat(one) or one.clears(for_open))
+  candidates.filter(one => one.has_kept_seat(for_kept) or one.clears(for_open))
 }
 
 // Returns those who are seated, in the order in which they were given.
@@ -155,17 +170,12 @@ pub fn seat(candidates: [Candidate], plan: Plan) -> List<Candidate> {
     }
   }
 
-  qualified = candidates.filter(candidate => candidate.qualifies())
-  for_kept = bar_for(qualified, plan.new_seats, plan.per_genre)
-  seated = with_open_seats(candidates, plan, one => one.qualifies() and one.clears(for_kept))
-  if qualified.size < plan.new_seats or seated.count(one => one.qualifies()) >= plan.new_seats {
-    return seated
+  seated = seat_in_two_steps(candidates, plan, gives_way: false)
+  if seated.count(one => one.qualifies())
+      < plan.new_seats
+      <= candidates.count(one => one.qualifies()) {
+    return seat_in_two_steps(candidates, plan, gives_way: true)
   }
 
-  // The limit has cost newcomers a kept seat, so those that are left go to the best it passed over.
-  passed_over = qualified.filter(one => not one.clears(for_kept))
-  for_left = passing_score(passed_over, plan.new_seats - (qualified.size - passed_over.size))
-  with_open_seats(candidates, plan, one => {
-    one.qualifies() and (one.clears(for_kept) or one.score() >= for_left)
-  })
+  seated
 }
