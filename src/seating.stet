@@ -96,12 +96,52 @@ fn passing_score(rivals: [Candidate], seats: Seats) -> Int {
   best_first[seats - 1].score()
 }
 
+// The genre is full for just those below this score, and is filled by those who aren't.
+spec fn is_genre_score(lowest: Int, genre: Text, rivals: [Candidate], limit: Int) -> Bool {
+  every rival in rivals {
+    if rival.place.entry.genre == genre {
+      (rival.score() >= lowest)
+          == (rivals.count(other => other.place.entry.genre == genre and beats(other, rival))
+            < limit)
+        and (rival.score() >= lowest
+          or rivals.count(other => other.place.entry.genre == genre and other.score() >= lowest)
+            >= limit)
+    }
+  }
+}
+
 // The lowest score at which each genre still has room.
 fn genre_scores(rivals: [Candidate], per_genre: GenreLimit?) -> Map<Text, Int> {
+  claim every rival in rivals {
+    rival.has_room(result) != is_genre_full(rival, rivals, per_genre)
+  }
+
+  claim every rival in rivals {
+    rival.has_room(result)
+      or is_genre_full(rival, rivals.filter(other => other.has_room(result)), per_genre)
+  }
+
   var scores = Map<Text, Int>()
   limit = per_genre else return scores
-  for genre, group in rivals.group_by(rival => rival.place.entry.genre) {
-    scores[genre] = passing_score(group, limit)
+  groups = rivals.group_by(rival => rival.place.entry.genre)
+  for genre, group in groups {
+    invariant every name, lowest in scores { is_genre_score(lowest, name, rivals, limit) }
+    invariant every name, _ in groups { _rest.has(name) or scores.has(name) }
+
+    prove identical(group, rivals.filter(rival => rival.place.entry.genre == genre))
+    lowest = passing_score(group, limit)
+    prove every rival in rivals {
+      group.count(other => beats(other, rival))
+        == rivals.count(other => other.place.entry.genre == genre and beats(other, rival))
+    }
+
+    prove is_genre_score(lowest, genre, rivals, limit)
+    scores[genre] = lowest
+  }
+
+  prove every rival in rivals {
+    scores.get(rival.place.entry.genre) is some(lowest)
+      and is_genre_score(lowest, rival.place.entry.genre, rivals, limit)
   }
 
   scores
@@ -109,6 +149,17 @@ fn genre_scores(rivals: [Candidate], per_genre: GenreLimit?) -> Map<Text, Int> {
 
 // A step seats a genre's best first, so it's known beforehand who would be passed over.
 fn bar_for(rivals: [Candidate], seats: Seats, per_genre: GenreLimit?) -> Bar {
+  claim every rival in rivals {
+    rival.clears(result) == wins(rival, rivals, seats, per_genre)
+  }
+
+  claim every rival in rivals {
+    seated = rivals.filter(other => other.clears(result))
+    rival.clears(result)
+      or is_genre_full(rival, seated, per_genre)
+      or (seated.size >= seats and every other in seated { beats(other, rival) })
+  }
+
   by_genre = genre_scores(rivals, per_genre)
   with_room = rivals.filter(rival => rival.has_room(by_genre))
   Bar { overall: passing_score(with_room, seats), by_genre }
@@ -123,27 +174,118 @@ fn Candidate.has_kept_seat(self, bar: KeptBar) -> Bool {
 
 // If the limit gives way, the kept seats that are left go to the best of those that it passed over.
 fn kept_bar(candidates: [Candidate], plan: Plan, gives_way: Bool) -> KeptBar {
+  claim every one in candidates {
+    one.has_kept_seat(result) == wins_kept(one, candidates, plan, gives_way)
+  }
+
+  claim if gives_way or plan.per_genre is none {
+    candidates.count(one => one.has_kept_seat(result))
+      >= min(plan.new_seats, candidates.count(one => is_qualified(one)))
+  }
+
+  claim every one in candidates {
+    kept = candidates.filter(other => other.has_kept_seat(result))
+    not is_qualified(one)
+      or one.has_kept_seat(result)
+      or is_genre_full(one, kept, plan.per_genre)
+      or every other in kept { beats(other, one) }
+  }
+
   qualified = candidates.filter(one => one.qualifies())
   within_limit = bar_for(qualified, plan.new_seats, plan.per_genre)
   losers = qualified.filter(one => not one.clears(within_limit))
   untaken = max(plan.new_seats - (qualified.size - losers.size), 0)
-  KeptBar {
-    within_limit,
-    despite_limit: passing_score(losers, if gives_way { untaken } else { 0 }),
+  despite_limit = passing_score(losers, if gives_way { untaken } else { 0 })
+  spec bar = KeptBar { within_limit, despite_limit }
+  prove identical(qualified, candidates.filter(one => is_qualified(one)))
+  spec taken = qualified.count(one => one.clears(within_limit))
+  prove taken == qualified.size - losers.size
+  prove every one in qualified {
+    qualified.count(
+      other => wins(other, qualified, plan.new_seats, plan.per_genre) or beats(other, one)
+    ) == taken + losers.count(other => beats(other, one))
   }
+
+  prove every one in qualified {
+    one.clears(within_limit)
+      or (one.score() >= despite_limit)
+        == (gives_way and taken + losers.count(other => beats(other, one)) < plan.new_seats)
+  }
+
+  prove candidates.count(one => one.has_kept_seat(bar))
+    == taken + losers.count(one => one.score() >= despite_limit)
+  prove if plan.per_genre is none { taken >= min(plan.new_seats, qualified.size) }
+  prove every one in qualified {
+    if is_genre_full(one, qualified.filter(other => other.clears(within_limit)), plan.per_genre) {
+      is_genre_full(one, candidates.filter(other => other.has_kept_seat(bar)), plan.per_genre)
+    }
+  }
+
+  KeptBar { within_limit, despite_limit }
 }
 
 fn seat_in_two_steps(candidates: [Candidate], plan: Plan, gives_way: Bool) -> List<Candidate> {
+  claim identical(result, winners(candidates, plan, gives_way))
+  claim if gives_way or plan.per_genre is none {
+    result.count(one => is_qualified(one))
+      >= min(plan.new_seats, candidates.count(one => is_qualified(one)))
+  }
+
+  claim if plan.per_genre is none { result.size >= min(plan.seats, candidates.size) }
+  claim every one in candidates {
+    any other in result { identical(other, one) }
+      or is_genre_full(one, result, plan.per_genre)
+      or (result.size >= plan.seats and every other in result {
+        beats(other, one)
+          or (wins_kept(other, candidates, plan, gives_way) and not is_qualified(one))
+      })
+  }
+
   for_kept = kept_bar(candidates, plan, gives_way)
   remaining = candidates.filter(one => not one.has_kept_seat(for_kept))
   taken = min(plan.new_seats, candidates.size - remaining.size)
   for_open = bar_for(remaining, plan.seats - taken, plan.per_genre)
-  candidates.filter(one => one.has_kept_seat(for_kept) or one.clears(for_open))
+  seated = candidates.filter(one => one.has_kept_seat(for_kept) or one.clears(for_open))
+  spec kept = candidates.filter(one => one.has_kept_seat(for_kept))
+  spec open = remaining.filter(one => one.clears(for_open))
+  prove kept.size + remaining.size == candidates.size
+  prove open.size
+    == candidates.count(one => not one.has_kept_seat(for_kept) and one.clears(for_open))
+  prove seated.size == kept.size + open.size by {
+    count_either(candidates, one => one.has_kept_seat(for_kept), one => one.clears(for_open))
+  }
+
+  prove identical(
+    remaining,
+    candidates.filter(one => not wins_kept(one, candidates, plan, gives_way)),
+  )
+  prove kept.size == candidates.count(one => wins_kept(one, candidates, plan, gives_way))
+  prove every one in candidates {
+    one.has_kept_seat(for_kept)
+      or one.clears(for_open) == wins_open(one, candidates, plan, gives_way)
+  }
+
+  prove seated.count(one => is_qualified(one)) >= kept.size
+  prove if plan.per_genre is none { open.size >= min(plan.seats - taken, remaining.size) }
+  prove every one in candidates {
+    if is_genre_full(one, kept, plan.per_genre) { is_genre_full(one, seated, plan.per_genre) }
+  }
+
+  prove every one in candidates {
+    if is_genre_full(one, open, plan.per_genre) { is_genre_full(one, seated, plan.per_genre) }
+  }
+
+  seated
+}
+
+proof fn count_either(all: [Candidate], f: fn(Candidate) -> Bool, g: fn(Candidate) -> Bool) {
+  claim all.count(one => f(one) or g(one)) == all.count(f) + all.count(one => not f(one) and g(one))
 }
 
 // Returns those who are seated, in the order in which they were given.
 pub fn seat(candidates: [Candidate], plan: Plan) -> List<Candidate> {
   claim identical(result, winners(candidates, plan, must_give_way(candidates, plan)))
+  claim if plan.per_genre is none { not must_give_way(candidates, plan) }
 
   // Newcomers get all their kept seats if enough qualify. With no limit, so do as many as qualify.
   claim if plan.per_genre is none or candidates.count(one => is_qualified(one)) >= plan.new_seats {
