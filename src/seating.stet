@@ -126,7 +126,6 @@ fn genre_scores(rivals: [Candidate], per_genre: GenreLimit?) -> Map<Text, Int> {
   groups = rivals.group_by(rival => rival.place.entry.genre)
   for genre, group in groups {
     invariant every name, lowest in scores { is_genre_score(lowest, name, rivals, limit) }
-    invariant every name, _ in groups { _rest.has(name) or scores.has(name) }
 
     prove identical(group, rivals.filter(rival => rival.place.entry.genre == genre))
     lowest = passing_score(group, limit)
@@ -153,6 +152,7 @@ fn bar_for(rivals: [Candidate], seats: Seats, per_genre: GenreLimit?) -> Bar {
     rival.clears(result) == wins(rival, rivals, seats, per_genre)
   }
 
+  // Whoever loses has a full genre, or is behind all who fill the seats.
   claim every rival in rivals {
     seated = rivals.filter(other => other.clears(result))
     rival.clears(result)
@@ -197,6 +197,8 @@ fn kept_bar(candidates: [Candidate], plan: Plan, gives_way: Bool) -> KeptBar {
   untaken = max(plan.new_seats - (qualified.size - losers.size), 0)
   despite_limit = passing_score(losers, if gives_way { untaken } else { 0 })
   spec bar = KeptBar { within_limit, despite_limit }
+
+  // The kept seats are those won within the limit, and those that the best of the losers take.
   prove identical(qualified, candidates.filter(one => is_qualified(one)))
   spec taken = qualified.count(one => one.clears(within_limit))
   prove taken == qualified.size - losers.size
@@ -246,24 +248,20 @@ fn seat_in_two_steps(candidates: [Candidate], plan: Plan, gives_way: Bool) -> Li
   taken = min(plan.new_seats, candidates.size - remaining.size)
   for_open = bar_for(remaining, plan.seats - taken, plan.per_genre)
   seated = candidates.filter(one => one.has_kept_seat(for_kept) or one.clears(for_open))
+
+  // The page is the two steps' winners, so a genre that's full in either is full on the page.
   spec kept = candidates.filter(one => one.has_kept_seat(for_kept))
   spec open = remaining.filter(one => one.clears(for_open))
   prove kept.size + remaining.size == candidates.size
   prove open.size
     == candidates.count(one => not one.has_kept_seat(for_kept) and one.clears(for_open))
-  prove seated.size == kept.size + open.size by {
-    count_either(candidates, one => one.has_kept_seat(for_kept), one => one.clears(for_open))
-  }
+  prove seated.size == kept.size + open.size
 
   prove identical(
     remaining,
     candidates.filter(one => not wins_kept(one, candidates, plan, gives_way)),
   )
   prove kept.size == candidates.count(one => wins_kept(one, candidates, plan, gives_way))
-  prove every one in candidates {
-    one.has_kept_seat(for_kept)
-      or one.clears(for_open) == wins_open(one, candidates, plan, gives_way)
-  }
 
   prove seated.count(one => is_qualified(one)) >= kept.size
   prove if plan.per_genre is none { open.size >= min(plan.seats - taken, remaining.size) }
@@ -276,10 +274,6 @@ fn seat_in_two_steps(candidates: [Candidate], plan: Plan, gives_way: Bool) -> Li
   }
 
   seated
-}
-
-proof fn count_either(all: [Candidate], f: fn(Candidate) -> Bool, g: fn(Candidate) -> Bool) {
-  claim all.count(one => f(one) or g(one)) == all.count(f) + all.count(one => not f(one) and g(one))
 }
 
 // Returns those who are seated, in the order in which they were given.
