@@ -53,6 +53,7 @@ unranked series:
 | With `--front` | Default | Meaning |
 |-|-|-|
 | `--new-seats N` | half, rounded down | How many of the seats are kept for newcomers |
+| `--per-genre N` | no limit | How many kept seats, and how many open ones, a genre may have |
 | `--new-days DAYS` | 90 | A *newcomer* has released episode 2, and has no release older than this |
 | `--stall-days DAYS` | 60 | A series has *stalled* if it has released neither the goal nor a later episode, and all its releases are older than this |
 
@@ -61,9 +62,15 @@ The kept seats go, by Score, to the best newcomers with a well-read episode amon
 The other seats, and kept ones that nobody took, go to the best of the rest. Ties are seated
 together, so the page can run over. The rest of the chart is the same with or without a front page.
 
-The JSON has it as `front_page`, with `seats`, `new_seats`, `seated` (each with `rank`, `tied`,
-`series`, `genre`, `score` and `newcomer`) and `stalled` (`rank`, `tied`, `series` and
-`last_release`).
+With `--per-genre N`, each of those two steps passes over a series if it has already seated N of
+that genre with higher scores. A newcomer that's passed over for a kept seat still competes for an
+open one. If too few series are left for the open seats, the page is short. The limit gives way in
+one case: enough newcomers qualify to fill the kept seats, but the page would have fewer of them
+than that. The kept seats that were left then go to the best of those that were passed over.
+
+The JSON has it as `front_page`, with `seats`, `new_seats`, `per_genre` (only if it was given),
+`seated` (each with `rank`, `tied`, `series`, `genre`, `score` and `newcomer`) and `stalled`
+(`rank`, `tied`, `series` and `last_release`).
 
 The front page has limits:
 - The counts can't tell a short, finished story from an abandoned one. Both stall.
@@ -72,6 +79,10 @@ The front page has limits:
   platform's goal moves on, a series that had reached the old one can stall.
 - A series with no row for episode 1 is never a newcomer.
 - Twenty friends are enough to qualify a newcomer for a kept seat.
+- With `--per-genre N`, a genre can have N seats in each step, and more if its series tie or the
+  limit gives way. The heading still says N.
+- The limit doesn't give way if too few newcomers qualify to fill the kept seats. So keeping more
+  seats can seat fewer newcomers.
 
 ## The counts
 A CSV file, with a row for each series, episode and starting week:
@@ -160,10 +171,12 @@ the statistics are given, but not the statistics' arithmetic, nor that a run fin
   settled and lost readers, and at least ten were lost.
 - **The front page.** Newcomers and stalled series are exactly those defined above. Each ranked
   series that has stalled is listed with its last release, and isn't seated. The others are seated
-  by exactly the two steps above, in the chart's order, and none twice. Newcomers get all their kept
-  seats if enough qualify, and no seat is empty while one of those others is left off. None is left
-  off for a series with the same or a lower score, unless that has a kept seat for which it doesn't
-  qualify. The page is made from the finished chart, with the options given or their defaults.
+  by exactly the two steps above, in the chart's order, and none twice. A genre limit gives way in
+  just the case above. Newcomers get all their kept seats if enough qualify, with or without a
+  limit. One of those others is left off only if the page is full, and each series on it has a
+  higher score or a kept seat for which that one doesn't qualify, or else if the limit is N and the
+  page has at least N of its genre with higher scores. The page is made from the finished chart,
+  with the options given or their defaults.
 - **Printing.** The chart that's printed is that of the whole input, with the given `--as-of` and
   `--wait`. The JSON has each place once, in order, with its rank, tie, title, genre and score. It
   also has the goal, and each unranked series and each drop once. The text has a table that was laid
@@ -177,7 +190,8 @@ the statistics are given, but not the statistics' arithmetic, nor that a run fin
 - Laying out the text's tables and printing each just once, the other columns and fields, the text's
   goal and drops, the patterns as printed, that `--json` chooses the JSON, and exit codes 2 and 3.
 - Which front-page options are refused, and the messages. The headings of its two sections, where
-  they and `front_page` stand, and that the text has neither section without `--front`.
+  they, `front_page` and `per_genre` stand, and that the text has neither section without `--front`.
+- That the rest of the output is the same with or without a front page, or a genre limit.
 - Which episodes are in which group, and that ties and drops are listed by title.
 - The statistics: the fit, the scores and which episodes are flagged, against reference values and
   simulated platforms of 10,000 series. So is the C code.
