@@ -142,14 +142,17 @@ can still be flagged. The rule has limits:
   two of those flagged.
 
 ## What's proved
-The proofs run from the rows that the CSV library decodes to what's printed. They cover which counts
-the statistics are given, but not the statistics' arithmetic, nor that a run finishes.
+The proofs begin once the options and the CSV's rows have been read, and end at what's printed. They
+cover which counts the statistics are given, but not the statistics' arithmetic, nor that a run
+finishes. So it isn't proved that a pattern or a score is right, or that the right episodes are
+flagged.
 
 - **Reading.** Past the header, a file is rejected exactly when a line or a cell can't be read, or a
   row is bad by the rules in NOTES.md. Nothing then goes to standard output, and it exits with 1. A
-  row in which more continue than started is always bad, and each refused row whose cells could be
-  read gets a message with its series and episode. Of an accepted file, every row is kept once,
-  under its own series and episode, and no row is added. No two weeks of one episode share a day.
+  row in which more continue than started is always bad. A bad row that's found gets a message with
+  its series and episode, if its cells could be read. Finding the bad rows after the first is only
+  tested. Of an accepted file, every row is kept once, under its own series and episode, and no row
+  is added. No two weeks of one episode share a day.
 - **Waiting.** An episode's settled readers are exactly those from the weeks in which nobody still
   has time, and its lost readers are those of them who didn't continue. Nobody is lost until the
   next episode has been out for the whole wait. The patterns, the scores and the drops are given
@@ -169,22 +172,26 @@ the statistics are given, but not the statistics' arithmetic, nor that a run fin
   judged against its own genre's pattern for that episode if six of the genre's series have a
   well-read episode in the group, and otherwise against the platform's. A drop has its episode's
   settled and lost readers, and at least ten were lost.
-- **The front page.** Newcomers and stalled series are exactly those defined above. Each ranked
-  series that has stalled is listed with its last release, and isn't seated. The others are seated
-  by exactly the two steps above, in the chart's order, and none twice. A genre limit gives way in
-  just the case above. Newcomers get all their kept seats if enough qualify, with or without a
-  limit. One of those others is left off only if the page is full, and each series on it has a
-  higher score or a kept seat for which that one doesn't qualify, or else if the limit is N and the
-  page has at least N of its genre with higher scores. The page is made from the finished chart,
-  with the options given or their defaults.
+- **The front page.** It's made from the finished chart, with the options given or their defaults.
+  - Newcomers and stalled series are exactly those defined above. Each ranked series that has
+    stalled is listed with its last release, and isn't seated.
+  - The other ranked series are seated by exactly the two steps above, and a genre limit gives way
+    in just the case above. The page is in the chart's order, and has no series twice.
+  - If enough newcomers qualify, the page has at least as many of them as there are kept seats. With
+    a genre limit, some of them may be in open seats.
+  - A ranked series that hasn't stalled is left off for one of two reasons only. One is that the
+    page is full, and every series on it scores higher or has a kept seat that this one doesn't
+    qualify for. The other is that the limit is N, and N seated series of its genre score higher.
 - **Printing.** The chart that's printed is that of the whole input, with the given `--as-of` and
-  `--wait`. The JSON has each place once, in order, with its rank, tie, title, genre and score. It
-  also has the goal, and each unranked series and each drop once. The text has a table that was laid
-  out from one row for each place, with those same five things, and another for the unranked series.
-  If a front page was asked for, both forms also have each seated and each stalled series, in order,
-  with all of its columns. If none was, the JSON has none.
+  `--wait`.
+  - Both the JSON and the text have a row for each ranked series, in order, with its rank, tie,
+    title, genre and score. They also have a row for each unranked series.
+  - The JSON has the goal, and the chart's drops.
+  - If a front page was asked for, both have each seated and each stalled series, in order, with all
+    of its columns. If none was, the JSON has none.
 
 ## What's only tested
+- Reading the command line: which option sets which number, and that `--wait` is 14 by default.
 - Which input is opened, its header, and turning CSV into rows. Also that a rejection's messages
   reach standard error, with the right line numbers and, for other kinds of bad row, reasons.
 - Laying out the text's tables and printing each just once, the other columns and fields, the text's
@@ -192,7 +199,8 @@ the statistics are given, but not the statistics' arithmetic, nor that a run fin
 - Which front-page options are refused, and the messages. The headings of its two sections, where
   they, `front_page` and `per_genre` stand, and that the text has neither section without `--front`.
 - That the rest of the output is the same with or without a front page, or a genre limit.
-- Which episodes are in which group, and that ties and drops are listed by title.
+- Which episodes are in which group, that ties and drops are listed by title, and that no drop is
+  listed twice.
 - The statistics: the fit, the scores and which episodes are flagged, against reference values and
   simulated platforms of 10,000 series. So is the C code.
 - That on a young platform a huge audience scores what was seen, that a group's pattern isn't
@@ -200,8 +208,8 @@ the statistics are given, but not the statistics' arithmetic, nor that a run fin
   drawn platforms.
 - That up to five lucky readers rank below an audience of at least 1,000 that stays as well as any
   other over nine episodes, and that five unlucky ones among that audience get nothing flagged.
-  These are tried on drawn platforms, with learned patterns. The lucky can pass other large
-  audiences, as said above.
+  These are tried on drawn platforms, with learned patterns. The first is known to fail on some
+  other platforms (REVIEWS.md, bug 1). The lucky can pass other large audiences too, as said above.
 - That keeping more readers never lowers a score or a rank within a genre, and that a score is never
   above its Expected. These are tried on drawn patterns and platforms.
 - That beside a well-read episode, thinner ones in its group change no pattern on the finished
