@@ -94,3 +94,99 @@ if case == "3":
     for i in range(1000): series(f"C{i}", "comedy", [5000, 2800 + 2 * (i % 200)])
     for i in range(6): series(f"H{i}", "horror", [5000, 1450 + 20 * i])
 ```
+
+## 2027-01-07, at 098b63c
+A second review of the same code, which looks where the one above didn't. It found three more bugs,
+also in the statistics, and numbers them on from there. To see one, save the script at the end as
+gen2.py and run `python3 gen2.py 4 5000 | tmp/main --as-of 2027-01-04`.
+
+### Bugs, worst first
+**4. One series' broken episode sends a good newcomer to the bottom, and hides another's drop.**
+Case `4 0` has 50 comedies of 5,000 readers, which all keep from 88% to 92% after episode 3. Drop
+keeps 70% there. New has 200 readers, and keeps more than any other series in both of its episodes.
+Case `4 5000` adds Dead, whose readers all leave after episode 3, as they would at a broken link.
+
+| | `4 0` | `4 5000` |
+|-|-|-|
+| Typical share who continue after episode 3 | 89.6% | 81.2% |
+| New's score and rank | 33.5%, =9 of 52 | 22.1%, 52 of 53 |
+| New is seated with `--front 10 --new-seats 0` | yes | no |
+| Drop's episode 3 is flagged | yes | no |
+
+The right answer is about the same in both cases. SPEC.md asks for a typical pattern, a fair chance
+for newcomers, and the episodes where unusually many leave. But 81.2% is far below all 50 ordinary
+series, New now ranks below even Drop, and losing 30% of 2,460 readers where they lose 10% isn't
+flagged. README.md allows drops to hide each other only "on a platform of very few series".
+- It happens on the example too. Add a fantasy whose episodes 1 to 3 keep 1,200 of 2,000, 1,000 of
+  1,200 and 0 of 1,000. Moth & Mortar falls from 28.8% and 4th to 4.2% and 9th.
+- The episode needn't lose everyone. On five drawn platforms of 100 series in five genres, a good
+  newcomer ranked 5th to 13th. With one more series in its genre that kept 10% at episode 3, it
+  ranked 65th to 87th, and a drop like Drop's was hidden every time.
+
+**5. Ordinary episodes of long series are flagged in bulk, from episode 20 on.** Case `5 200` has ten
+identical series of 200 episodes. Each episode loses a smaller share than the one before, as when
+the readers who remain are the loyal ones. No episode is unusual, so there should be no drop. The
+program lists 100: episodes 20 to 29 of every series. It says that episode 20 loses 4.6% where 1.3%
+is "Typical", though every series loses 4.6% there. Episode 19 loses 4.9%, and isn't flagged.
+README.md says that episodes from 20 on share a pattern, but gives no such limit.
+- On a drawn platform of 100 series with 30 to 400 episodes and no planted drop, it listed 702
+  drops. Episode 20 was flagged for 82 of the series, and episode 19 for none.
+- One long series is enough. Beside one of 300 episodes that loses 0.5% at each from the 20th, ten
+  that lose about 4% at episodes 20 to 22 gave 27 drops.
+
+**6. On a small platform, a newcomer falls from first to last by keeping more readers.** Case 6 has
+two established comedies, which keep 55% and 56% after episode 1, and New, which has only that
+episode. If 900 of New's 1,000 readers continue (`6 900`), it scores 30.1% and ranks first. If 990
+do (`6 990`), it scores 27.9% and ranks last. The other two scores don't move. It should rank no
+lower, since the chart is of how well series keep readers, and README.md says "that keeping more
+readers never lowers a score or a rank within a genre". Rule 9 in NOTES.md isn't broken, since it
+holds only under the same pattern, and New's own counts help to shape that.
+- On 400 drawn platforms with 1 to 20 other series, I raised a newcomer from 800 to 1,000 of 1,000
+  in steps. Its score fell at some step on 309, by up to 11.5 points, and its rank on 38. It never
+  happened with 20 others.
+
+### For the owner to decide
+NOTES.md gives the rules behind both of these, but not what follows from them.
+- **An export without the first episodes gives a chart of zeros.** If no series has a row before
+  episode 4, five series of 5,000 readers that keep from 80% to 99% at each of episodes 4 to 9 all
+  tie at 0.0%, with no warning. With only episode 1 missing, 99% and 95% tie for first.
+- **A placeholder date makes waiting readers lost.** If an export gives 1970-01-01 or 0001-01-01 for
+  a `next_released` that should be blank, it's accepted, and all of that episode's readers from
+  settled weeks count as lost. By bug 4, that can hurt other series too.
+
+### What else I tried, and found right
+- Running it through a link, from the PATH, from a folder with an odd name, with no environment, in
+  another locale and time zone, without main.foreign, and 30 times at once.
+- Input from a pipe that's named as a file, a file name that isn't UTF-8, closed standard streams,
+  and a full disk.
+- Column names that are the same once trimmed, blank columns and lines, lone CRs, stray quotes, line
+  numbers after a cell of several lines, and the largest episode number.
+- Titles such as `#1 Fan`, `null` and `series`, and ones with wide, right-to-left or joined letters.
+- 629 scores on small platforms, against sampling from the printed patterns. They were from 1.7
+  points too low to 4.9 too high, which README.md allows.
+- Whether ties flood the front page where most series have a few readers. It ran over by at most 4.
+- 3,000 series of 200 episodes with up to a million readers (10 s, about 200 MB), 30,000 genres with
+  `--front 10000 --per-genre 1` (2 s), and 5,000 series with billions of readers (1 s).
+
+### The script
+```python
+import sys
+def series(name, shares, readers=5000):  # The share who go on after each episode.
+    for episode, share in enumerate(shares, 1):
+        stay = round(readers * share)
+        print(f"{name},comedy,{episode},2026-11-02,{readers},{stay},2026-11-09")
+        readers = stay
+print("series,genre,episode,week,started,continued,next_released")
+case, n = sys.argv[1], int(sys.argv[2])
+later = [0.93, 0.94, 0.96, 0.96, 0.96, 0.96]
+if case == "4":  # n readers start Dead.
+    for i in range(50): series(f"C{i}", [0.55 + i / 500, 0.82, 0.88 + i % 5 / 100] + later)
+    series("New", [0.75, 0.88], 200)
+    series("Drop", [0.6, 0.82, 0.7] + later)
+    if n: series("Dead", [0.6, 0.82, 0], n)
+if case == "5":  # Each series has n episodes.
+    for i in range(10): series(f"C{i}", [1 - 1 / (k + 1.5) for k in range(1, n)], 100000)
+if case == "6":  # n of New's readers continue.
+    for i in range(2): series(f"C{i}", [0.55 + i / 100, 0.82, 0.9] + later)
+    series("New", [n / 1000], 1000)
+```
