@@ -1537,3 +1537,80 @@ test "newcomers get all their kept seats, even if they're of one genre" with sce
     ]
   })
 }
+
+// The readers are those who start each episode in turn, and then those who go on from the last.
+fn rows_of(title: Str, genre: Str, readers: [Int]) -> Text {
+  var rows = ""
+  for episode in 1..readers.size {
+    rows += "{title},{genre},{episode},2026-11-02,{readers[episode - 1]},{readers[episode]},"
+    rows += "2026-11-09\n"
+  }
+
+  rows
+}
+
+test "five lucky readers in a loyal genre don't beat the best audience of another" with scenarios {
+  with_tool(() => {
+    var counts = header + rows_of("Five", "comedy", [5; 10])
+    counts += rows_of("Big", "drama", [1000, 620, 508, 462, 444, 426, 409, 393, 377, 362])
+    comedy = [50000, 30000, 24000, 21600, 20520, 19494, 18519, 17593, 16713, 15877]
+    drama = [50000, 25000, 17500, 14875, 13685, 12590, 11583, 10656, 9804, 9020]
+    for at in 0..3 { counts += rows_of("C{at}", "comedy", comedy) }
+    for at in 0..10 { counts += rows_of("D{at}", "drama", drama) }
+    expect run_on(counts).stdout == """
+      Fair chart as of 2027-01-04, giving readers 14 days to continue
+
+      Ranked by a cautious estimate of the share who reach episode 10:
+      Rank  Series  Genre   Score  Expected  Episodes  Readers
+        =1  C0      comedy  31.4%     31.7%    9 of 9   50,000
+        =1  C1      comedy  31.4%     31.7%    9 of 9   50,000
+        =1  C2      comedy  31.4%     31.7%    9 of 9   50,000
+         4  Big     drama   30.7%     32.9%    9 of 9    1,000
+         5  Five    comedy  23.2%     30.9%    9 of 9        5
+        =6  D0      drama   17.7%     18.0%    9 of 9   50,000
+        =6  D1      drama   17.7%     18.0%    9 of 9   50,000
+        =6  D2      drama   17.7%     18.0%    9 of 9   50,000
+        =6  D3      drama   17.7%     18.0%    9 of 9   50,000
+        =6  D4      drama   17.7%     18.0%    9 of 9   50,000
+        =6  D5      drama   17.7%     18.0%    9 of 9   50,000
+        =6  D6      drama   17.7%     18.0%    9 of 9   50,000
+        =6  D7      drama   17.7%     18.0%    9 of 9   50,000
+        =6  D8      drama   17.7%     18.0%    9 of 9   50,000
+        =6  D9      drama   17.7%     18.0%    9 of 9   50,000
+
+      Not ranked, as no reader's wait has ended on episodes 1 to 9: none
+
+      Episodes after which unusually many readers leave: none
+
+      Typical share who continue, by episode:
+      Genre       1      2      3    4-5    6-9  10-19    20+
+      comedy  58.8%  78.3%  88.8%  94.3%  94.4%  92.6%  92.6%
+      drama   51.1%  71.0%  85.3%  92.0%  92.0%  92.6%  92.6%
+
+      """
+  })
+}
+
+test "five lucky readers don't beat a platform's only large audience" with scenarios {
+  with_tool(() => {
+    big = [100000, 30000, 24000, 21600, 20520, 19494, 18519, 17593, 16713, 15877]
+    counts = header + rows_of("Five", "comedy", [5; 10]) + rows_of("Big", "comedy", big)
+    expect run_on(counts).stdout == """
+      Fair chart as of 2027-01-04, giving readers 14 days to continue
+
+      Ranked by a cautious estimate of the share who reach episode 10:
+      Rank  Series  Genre   Score  Expected  Episodes  Readers
+         1  Big     comedy  15.6%     15.9%    9 of 9  100,000
+         2  Five    comedy   1.0%     38.2%    9 of 9        5
+
+      Not ranked, as no reader's wait has ended on episodes 1 to 9: none
+
+      Episodes after which unusually many readers leave: none
+
+      Typical share who continue, by episode:
+      Genre       1      2      3    4-5    6-9  10-19    20+
+      comedy  39.5%  61.7%  76.4%  89.0%  94.1%  94.1%  94.1%
+
+      """
+  })
+}
