@@ -207,10 +207,17 @@ fn settled_row(
 }
 
 // A series that loses `leakiness` percent as many readers as an ordinary one.
-fn series_rows(title: Str, genre: Int, audience: Int, episodes: Int, leakiness: Int) -> Text {
+fn series_rows(
+  title: Str,
+  genre: Int,
+  audience: Int,
+  episodes: Int,
+  leakiness: Int,
+  losses: [Int] = ordinary_losses,
+) -> Text {
   var rows = "", readers = audience
   for at in 0..episodes {
-    lost = (readers * ordinary_losses[at] * leakiness).ceil_div(10_000)
+    lost = (readers * losses[at] * leakiness).ceil_div(10_000)
     rows += settled_row(title, genre, at + 1, readers, readers - lost)
     readers -= lost
   }
@@ -253,6 +260,33 @@ test "up to five lucky readers don't beat the large audience that stays best" (s
   chart = chart_of_text(text)
   for title in ["Lucky", "Charmed", "Blessed"] {
     expect chart.rank_of("Large") < chart.rank_of(title)
+  }
+}
+
+// Large's genre loses up to 1.8 times as many readers as it does after episode 1. Where its genre
+// is far leakier than that, the lucky can still win, as README.md says.
+test "five lucky readers lose even to an audience with a steep start or a leakier genre" (
+  seed: u16,
+) {
+  set_time_limit(120s)
+  var rng = random.new(seed)
+  var loyal: List<Int> = copy ordinary_losses[..]
+  loyal[0] = 10 + rng.below(56)
+  leaky = loyal.map(loss => loss + rng.below(min(loss / 2, 15) + 1))
+  var text = header + series_rows("Large", 0, [1000, 100_000][rng.below(2)], 9, 100, loyal)
+  for genre, losses in [leaky, loyal] {
+    for other in 0..[0, 3, 12][rng.below(3)] {
+      text += series_rows("Other {genre} {other}", genre, 50_000, 9, 120, losses)
+    }
+  }
+
+  for genre in 0..3 {
+    text += series_rows("Lucky {genre}", genre, 5, 9, leakiness: 0)
+  }
+
+  chart = chart_of_text(text)
+  for genre in 0..3 {
+    expect chart.rank_of("Large") < chart.rank_of("Lucky {genre}")
   }
 }
 
