@@ -8,6 +8,11 @@
 2. Should it also give way when too few qualify to fill the kept seats? Rule 12 doesn't ask for
    that, so it doesn't. Keeping three seats in that example can therefore seat one newcomer, where
    keeping two seats both.
+3. Should rule 5 be narrowed, or the scores change again? The scores that the owner laid down still
+   break it where a large audience's genre loses far more readers than the lucky five's. The
+   audience is pulled down toward its own genre, while the five get what any unread series of theirs
+   would. README.md has an example. The program follows those scores, since they were given as the
+   remedy for rule 5, with the warning that they won't always be right.
 
 ## Rules that must always hold
 1. A reader who still has time to continue is never counted as lost.
@@ -17,14 +22,15 @@
 5. A handful of lucky readers doesn't beat a large audience that stays, and a handful of unlucky
    ones doesn't get an episode flagged. A handful is up to five readers, and the rule covers the
    groups that have a well-read episode. A large audience that stays is at least 1,000 readers, over
-   nine episodes, who stay as well as any other well-read series' do.
+   nine episodes, who stay as well as any other well-read series' do. The open question above has a
+   known exception.
 6. The order of the rows makes no difference to the chart.
 7. Where the platform has a well-read episode in a group, no thinner episode in that group changes a
    pattern, or another series' score or drops. An episode is well read if the wait has ended for at
    least 20 of its readers, over all its weeks.
 8. Waiting readers never make an episode well read.
 9. Under the same pattern and goal, a reader who stays never lowers a series' score, and one who
-   leaves never raises it. A score is never above its Expected.
+   leaves never raises it, even across a threshold. A score is never above its Expected.
 10. No accepted file has two weeks of one episode that share a day, whatever the order of its rows.
 11. Every series on a chart is scored against the same goal, and waiting readers never move it.
 12. Newcomers get all their kept seats on the front page whenever enough qualify. No series is
@@ -58,6 +64,8 @@
 - A score's 95% is approximate. It needn't be the model's exact bound.
 - Scores are rounded down to a tenth of a percent, and tie if they're then equal. Tied series are
   listed by title, in byte order, and the next rank is skipped, as in 1, =2, =2, 4.
+- If none of a series' episodes 1 to 9 has more than five settled readers who continued, its Score
+  is at most what a series of its genre with no evidence would get. Its Expected isn't held down.
 - Where patterns are weak, a score stops rising as its series nears perfect retention. So newcomers
   that keep 95% and 100% of their readers can tie.
 - A series that ends before the goal is given its genre's pattern for the rest.
@@ -65,7 +73,7 @@
   group before, or an even chance if there's none at all.
 - In the platform's fit, the group before pulls on the typical share with the weight of at most 10
   readers. Its pull on strength has no such limit, and nor has the platform's on a genre.
-- A pattern counts for between 2 and 1,000 readers.
+- A pattern counts for between 2 and 100 readers.
 - Drops are looked for in every episode, and are listed by title and then episode.
 - `--front` is at least 1, `--new-seats` is from 0 to that, `--new-days` and `--stall-days` are at
   least 0, and `--per-genre` is at least 1. Anything else is a wrong option, and so is one of those

@@ -290,6 +290,19 @@ test "five lucky readers lose even to an audience with a steep start or a leakie
   }
 }
 
+// This records the open question in NOTES.md. It isn't an aim.
+test "five lucky readers still pass the best audience if its genre is far leakier than theirs" {
+  var text = header + series_rows("Large", 0, 1000, 9, 100) + series_rows("Lucky", 1, 5, 9, 0)
+  leaky = [70, 60, 40, 24, 24, 16, 16, 16, 16]
+  for other in 0..30 {
+    text += series_rows("Leaky {other}", 0, 50_000, 9, 100, leaky)
+    text += series_rows("Loyal {other}", 1, 50_000, 9, 105)
+  }
+
+  chart = chart_of_text(text)
+  expect chart.rank_of("Lucky") < chart.rank_of("Large")
+}
+
 test "up to five unlucky readers get nothing flagged, where a thousand do" (seed: u16) {
   set_time_limit(120s)
   var rng = random.new(seed)

@@ -45,13 +45,13 @@ test "a pattern is never certain, even if every reader did the same" {
   )
   learned = pattern(List.filled(10_000, tally), no_idea)
   expect 0.0001 < learned.mean() < 0.9999
-  expect 1.999 < learned.strength() < 1000.001
+  expect 1.999 < learned.strength() < 100.001
 }
 
-test "episodes that are all alike count for 1,000 readers, and opposite ones for 2" {
+test "episodes that are all alike count for 100 readers, and opposite ones for 2" {
   alike = List.filled(100, Tally { continued: 600_000, lost: 400_000 })
   opposite = List.filled(50, Tally { continued: 1000 }) + List.filled(50, Tally { lost: 1000 })
-  expect pattern(alike, no_idea).strength().is_near(1000.0, 1e-6)
+  expect pattern(alike, no_idea).strength().is_near(100.0, 1e-6)
   expect pattern(opposite, no_idea).strength().is_near(2.0, 1e-6)
 }
 

@@ -62,9 +62,11 @@ test "however alike the series, each group's pattern is what their readers did" 
 
   platform = learn_platform(all_series)
   for at, percent in percents {
-    // The first group starts from an even chance, which keeps it weak and a little nearer to 50%.
-    tolerance = if at == 0 { 0.01 } else { 0.005 }
-    expect platform.at_episode(at + 1).mean().is_near(F64(percent) / 100.0, tolerance)
+    // A pattern of 100 readers fits alike episodes best a hundredth of the way toward 50%. Each
+    // series counts for those 100, against the 10 with which the group before pulls.
+    drift = F64(50 - percent) / 100.0
+    pull = if at == 0 { 0.0 } else { F64(percents[at - 1] - percent) / F64(10 * all_series.size) }
+    expect platform.at_episode(at + 1).mean().is_near((F64(percent) + drift + pull) / 100.0, 0.005)
   }
 }
 

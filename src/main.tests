@@ -109,12 +109,12 @@ test "--json gives the same chart for programs" with scenarios {
     expect document.at("ranked")
         .items()
         .map(item => (item.at("rank").int(), item.at("tied").bool()))
-      == [1, 2, 3, 4, 5, 6, 6, 8, 9].map(rank => (rank, rank == 6))
+      == [1, 2, 3, 4, 5, 6, 7, 7, 9].map(rank => (rank, rank == 7))
     for part in [
       `{"as_of":"2027-01-04","wait_days":14,"goal_episode":10,"ranked":[{"rank":1,"tied":false,`,
       `"series":"Iron Orchard","genre":"fantasy","score":0.362,"expected":0.366,"episodes":9,"readers":48000}`,
       `"unranked":[{"series":"Cellar Door","genre":"horror"}]`,
-      `[{"series":"The Salt Road","episode":6,"readers":4155,"lost":1601,"typical_loss":0.058}]`,
+      `[{"series":"The Salt Road","episode":6,"readers":4155,"lost":1601,"typical_loss":0.059}]`,
       `{"genre":"comedy","episodes":"2","continuing":0.8372,"strength":61.6}`,
     ] {
       expect printed.contains(part)
@@ -144,16 +144,16 @@ test "three comics with two readers each don't top the chart" with scenarios {
       Rank  Series           Genre    Score  Expected  Episodes  Readers
          1  Iron Orchard     fantasy  36.2%     36.6%    9 of 9   48,000
          2  Desk Goblins     comedy   32.5%     33.0%    9 of 9   31,000
-         3  Tea, Again       comedy   30.6%     35.7%    6 of 9    1,400
-         4  Moth & Mortar    fantasy  28.8%     37.9%    2 of 9      180
+         3  Tea, Again       comedy   30.5%     35.9%    6 of 9    1,400
+         4  Moth & Mortar    fantasy  28.1%     37.5%    2 of 9      180
          5  The Salt Road    fantasy  24.8%     25.6%    9 of 9    9,000
-        =6  Small Talk       comedy   22.9%     31.8%    1 of 9        4
-        =6  Two Left Hooves  comedy   22.9%     31.8%    1 of 9        4
-        =8  A                romance  22.8%     35.0%    9 of 9        2
-        =8  B                romance  22.8%     35.0%    9 of 9        2
-        =8  C                romance  22.8%     35.0%    9 of 9        2
-        11  Ninth Lantern    fantasy  21.0%     25.2%    7 of 9    2,200
-        12  Pigeon Court     comedy   19.8%     24.0%    4 of 9      800
+         6  Ninth Lantern    fantasy  20.7%     24.8%    7 of 9    2,200
+        =7  Small Talk       comedy   19.8%     31.3%    1 of 9        4
+        =7  Two Left Hooves  comedy   19.8%     31.3%    1 of 9        4
+         9  Pigeon Court     comedy   19.2%     23.5%    4 of 9      800
+       =10  A                romance  18.5%     34.8%    9 of 9        2
+       =10  B                romance  18.5%     34.8%    9 of 9        2
+       =10  C                romance  18.5%     34.8%    9 of 9        2
 
       Not ranked, as no reader's wait has ended on episodes 1 to 9:
       Series       Genre
@@ -161,14 +161,14 @@ test "three comics with two readers each don't top the chart" with scenarios {
 
       Episodes after which unusually many readers leave:
       Series         Episode  Readers   Left  Typical
-      The Salt Road        6    4,155  38.5%     5.8%
+      The Salt Road        6    4,155  38.5%     5.9%
 
       Typical share who continue, by episode:
       Genre        1      2      3    4-5    6-9  10-19    20+
-      comedy   52.2%  83.7%  92.7%  95.8%  94.2%  97.0%  97.0%
-      fantasy  64.0%  83.2%  90.5%  93.7%  92.7%  97.0%  97.0%
-      horror   58.7%  82.7%  91.3%  94.5%  94.2%  97.0%  97.0%
-      romance  58.7%  82.7%  91.3%  94.5%  94.2%  97.0%  97.0%
+      comedy   52.2%  83.7%  92.3%  95.4%  94.1%  97.0%  97.0%
+      fantasy  64.0%  83.2%  90.3%  93.3%  92.7%  97.0%  97.0%
+      horror   58.7%  82.7%  91.2%  94.3%  94.1%  97.0%  97.0%
+      romance  58.7%  82.7%  91.2%  94.3%  94.1%  97.0%  97.0%
 
       """
   })
@@ -184,16 +184,16 @@ test "thin series don't shape a genre that has its own pattern" with scenarios {
       Rank  Series           Genre    Score  Expected  Episodes  Readers
          1  Iron Orchard     fantasy  36.2%     36.6%    9 of 9   48,000
          2  Desk Goblins     comedy   32.5%     33.0%    9 of 9   31,000
-         3  Tea, Again       comedy   30.6%     35.7%    6 of 9    1,400
-         4  Moth & Mortar    fantasy  28.8%     37.9%    2 of 9      180
-        =5  A                comedy   25.3%     34.2%    9 of 9        5
-        =5  B                comedy   25.3%     34.2%    9 of 9        5
-        =5  C                comedy   25.3%     34.2%    9 of 9        5
-         8  The Salt Road    fantasy  24.8%     25.6%    9 of 9    9,000
-        =9  Small Talk       comedy   22.9%     31.8%    1 of 9        4
-        =9  Two Left Hooves  comedy   22.9%     31.8%    1 of 9        4
-        11  Ninth Lantern    fantasy  21.0%     25.2%    7 of 9    2,200
-        12  Pigeon Court     comedy   19.8%     24.0%    4 of 9      800
+         3  Tea, Again       comedy   30.5%     35.9%    6 of 9    1,400
+         4  Moth & Mortar    fantasy  28.1%     37.5%    2 of 9      180
+         5  The Salt Road    fantasy  24.8%     25.6%    9 of 9    9,000
+         6  Ninth Lantern    fantasy  20.7%     24.8%    7 of 9    2,200
+        =7  A                comedy   19.8%     34.0%    9 of 9        5
+        =7  B                comedy   19.8%     34.0%    9 of 9        5
+        =7  C                comedy   19.8%     34.0%    9 of 9        5
+        =7  Small Talk       comedy   19.8%     31.3%    1 of 9        4
+        =7  Two Left Hooves  comedy   19.8%     31.3%    1 of 9        4
+        12  Pigeon Court     comedy   19.2%     23.5%    4 of 9      800
 
       Not ranked, as no reader's wait has ended on episodes 1 to 9:
       Series       Genre
@@ -201,13 +201,13 @@ test "thin series don't shape a genre that has its own pattern" with scenarios {
 
       Episodes after which unusually many readers leave:
       Series         Episode  Readers   Left  Typical
-      The Salt Road        6    4,155  38.5%     5.8%
+      The Salt Road        6    4,155  38.5%     5.9%
 
       Typical share who continue, by episode:
       Genre        1      2      3    4-5    6-9  10-19    20+
-      comedy   52.2%  83.7%  92.7%  95.8%  94.2%  97.0%  97.0%
-      fantasy  64.0%  83.2%  90.5%  93.7%  92.7%  97.0%  97.0%
-      horror   58.7%  82.7%  91.3%  94.5%  94.2%  97.0%  97.0%
+      comedy   52.2%  83.7%  92.3%  95.4%  94.1%  97.0%  97.0%
+      fantasy  64.0%  83.2%  90.3%  93.3%  92.7%  97.0%  97.0%
+      horror   58.7%  82.7%  91.2%  94.3%  94.1%  97.0%  97.0%
 
       """
   })
@@ -223,14 +223,14 @@ test "a thin episode can still be flagged" with scenarios {
       Rank  Series           Genre    Score  Expected  Episodes  Readers
          1  Iron Orchard     fantasy  36.2%     36.6%    9 of 9   48,000
          2  Desk Goblins     comedy   32.5%     33.0%    9 of 9   31,000
-         3  Tea, Again       comedy   30.6%     35.7%    6 of 9    1,400
-         4  Moth & Mortar    fantasy  28.8%     37.9%    2 of 9      180
+         3  Tea, Again       comedy   30.5%     35.9%    6 of 9    1,400
+         4  Moth & Mortar    fantasy  28.1%     37.5%    2 of 9      180
          5  The Salt Road    fantasy  24.8%     25.6%    9 of 9    9,000
-        =6  Small Talk       comedy   22.9%     31.8%    1 of 9        4
-        =6  Two Left Hooves  comedy   22.9%     31.8%    1 of 9        4
-         8  Ninth Lantern    fantasy  21.0%     25.2%    7 of 9    2,200
-         9  Pigeon Court     comedy   19.8%     24.0%    4 of 9      800
-        10  Gorse            fantasy  10.7%     17.8%    1 of 9       12
+         6  Ninth Lantern    fantasy  20.7%     24.8%    7 of 9    2,200
+        =7  Small Talk       comedy   19.8%     31.3%    1 of 9        4
+        =7  Two Left Hooves  comedy   19.8%     31.3%    1 of 9        4
+         9  Pigeon Court     comedy   19.2%     23.5%    4 of 9      800
+        10  Gorse            fantasy  10.4%     17.5%    1 of 9       12
 
       Not ranked, as no reader's wait has ended on episodes 1 to 9:
       Series       Genre
@@ -238,14 +238,14 @@ test "a thin episode can still be flagged" with scenarios {
 
       Episodes after which unusually many readers leave:
       Series         Episode  Readers    Left  Typical
-      Gorse                7       12  100.0%     5.8%
-      The Salt Road        6    4,155   38.5%     5.8%
+      Gorse                7       12  100.0%     5.9%
+      The Salt Road        6    4,155   38.5%     5.9%
 
       Typical share who continue, by episode:
       Genre        1      2      3    4-5    6-9  10-19    20+
-      comedy   52.2%  83.7%  92.7%  95.8%  94.2%  97.0%  97.0%
-      fantasy  64.0%  83.2%  90.5%  93.7%  92.7%  97.0%  97.0%
-      horror   58.7%  82.7%  91.3%  94.5%  94.2%  97.0%  97.0%
+      comedy   52.2%  83.7%  92.3%  95.4%  94.1%  97.0%  97.0%
+      fantasy  64.0%  83.2%  90.3%  93.3%  92.7%  97.0%  97.0%
+      horror   58.7%  82.7%  91.2%  94.3%  94.1%  97.0%  97.0%
 
       """
   })
@@ -287,12 +287,12 @@ test "19 readers and a waiting crowd don't make an episode well read" with scena
 
       Ranked by a cautious estimate of the share who reach episode 6:
       Rank  Series  Genre    Score  Expected  Episodes  Readers
-         1  Cedar   drama    48.9%     51.9%    4 of 5      900
+         1  Cedar   drama    48.6%     51.9%    4 of 5      900
          2  Dew     romance  44.1%     59.1%    1 of 5       20
          3  Fern    romance  43.8%     58.9%    1 of 5       19
          4  Elm     romance  41.5%     56.5%    1 of 5       20
-         5  Ash     drama    39.4%     42.0%    4 of 5    1,000
-         6  Birch   drama    29.6%     32.2%    4 of 5      800
+         5  Ash     drama    39.0%     42.0%    4 of 5    1,000
+         6  Birch   drama    29.3%     32.1%    4 of 5      800
 
       Not ranked, as no reader's wait has ended on episodes 1 to 9: none
 
@@ -300,7 +300,7 @@ test "19 readers and a waiting crowd don't make an episode well read" with scena
 
       Typical share who continue, by episode:
       Genre        1      2      3    4-5    6-9  10-19    20+
-      drama    60.4%  83.5%  91.6%  94.6%  94.3%  94.3%  94.3%
+      drama    60.4%  83.5%  91.6%  94.4%  94.3%  94.3%  94.3%
       romance  69.2%  81.3%  90.5%  94.3%  94.3%  94.3%  94.3%
 
       """
@@ -315,12 +315,12 @@ test "20 readers over two weeks make an episode well read" with scenarios {
 
       Ranked by a cautious estimate of the share who reach episode 6:
       Rank  Series  Genre    Score  Expected  Episodes  Readers
-         1  Cedar   drama    49.0%     51.9%    4 of 5      900
+         1  Cedar   drama    48.6%     51.9%    4 of 5      900
         =2  Dew     romance  45.7%     60.8%    1 of 5       20
         =2  Fern    romance  45.7%     60.8%    1 of 5       20
          4  Elm     romance  43.5%     58.5%    1 of 5       20
-         5  Ash     drama    39.4%     42.1%    4 of 5    1,000
-         6  Birch   drama    29.6%     32.2%    4 of 5      800
+         5  Ash     drama    39.0%     42.0%    4 of 5    1,000
+         6  Birch   drama    29.3%     32.1%    4 of 5      800
 
       Not ranked, as no reader's wait has ended on episodes 1 to 9: none
 
@@ -330,7 +330,7 @@ test "20 readers over two weeks make an episode well read" with scenarios {
 
       Typical share who continue, by episode:
       Genre        1      2      3    4-5    6-9  10-19    20+
-      drama    60.7%  83.5%  91.6%  94.6%  94.3%  94.3%  94.3%
+      drama    60.7%  83.5%  91.6%  94.4%  94.3%  94.3%  94.3%
       romance  87.2%  81.6%  90.5%  94.3%  94.3%  94.3%  94.3%
 
       """
@@ -349,11 +349,11 @@ test "thin episodes shape only the groups in which nothing is well read" with sc
 
       Ranked by a cautious estimate of the share who reach episode 10:
       Rank  Series  Genre  Score  Expected  Episodes  Readers
-         1  Cedar   drama  35.9%     39.7%    4 of 9      900
-         2  Ash     drama  29.0%     32.2%    4 of 9    1,000
-         3  Birch   drama  22.0%     24.8%    4 of 9      800
-         4  Holly   drama  20.5%     31.2%    1 of 9       15
-         5  Gorse   drama   8.3%     14.5%    1 of 9       19
+         1  Cedar   drama  35.3%     39.5%    4 of 9      900
+         2  Ash     drama  28.5%     32.0%    4 of 9    1,000
+         3  Birch   drama  21.5%     24.5%    4 of 9      800
+         4  Holly   drama  20.2%     30.9%    1 of 9       15
+         5  Gorse   drama   8.2%     14.4%    1 of 9       19
 
       Not ranked, as no reader's wait has ended on episodes 1 to 9: none
 
@@ -363,7 +363,7 @@ test "thin episodes shape only the groups in which nothing is well read" with sc
 
       Typical share who continue, by episode:
       Genre      1      2      3    4-5    6-9  10-19    20+
-      drama  59.5%  83.4%  91.6%  94.6%  93.6%  93.6%  93.6%
+      drama  59.5%  83.4%  91.6%  94.4%  93.5%  93.5%  93.5%
 
       """
   })
@@ -413,9 +413,7 @@ test "where nothing is well read, every genre takes the platform's pattern" with
   })
 }
 
-// This records a limit that README.md gives, and that the owner has accepted. It isn't an aim.
-test "beside twenty friends in their genre, five lucky readers pass a large audience"
-    with scenarios {
+test "twenty friends in their genre don't lift five lucky readers" with scenarios {
   with_tool(() => {
     var counts = example_counts.utf8_lossy()
     for episode in 1..=9 {
@@ -423,13 +421,18 @@ test "beside twenty friends in their genre, five lucky readers pass a large audi
       counts += "Five,comedy,{episode},2026-10-05,5,5,2026-10-05\n"
     }
 
-    expect run_on(counts).stdout.lines()[4..10] == [
-      "   1  Twenty           comedy   57.2%     65.4%    9 of 9       20",
-      "   2  Five             comedy   41.2%     55.4%    9 of 9        5",
-      "  =3  Small Talk       comedy   37.6%     52.7%    1 of 9        4",
-      "  =3  Two Left Hooves  comedy   37.6%     52.7%    1 of 9        4",
-      "   5  Tea, Again       comedy   36.9%     39.2%    6 of 9    1,400",
-      "   6  Iron Orchard     fantasy  36.2%     36.6%    9 of 9   48,000",
+    expect run_on(counts).stdout.lines()[4..15] == [
+      "   1  Twenty           comedy   57.6%     66.7%    9 of 9       20",
+      "   2  Tea, Again       comedy   36.6%     39.4%    6 of 9    1,400",
+      "   3  Iron Orchard     fantasy  36.2%     36.6%    9 of 9   48,000",
+      "   4  Desk Goblins     comedy   32.5%     33.0%    9 of 9   31,000",
+      "   5  Moth & Mortar    fantasy  28.6%     38.1%    2 of 9      180",
+      "   6  The Salt Road    fantasy  24.8%     25.6%    9 of 9    9,000",
+      "   7  Pigeon Court     comedy   23.6%     26.4%    4 of 9      800",
+      "   8  Ninth Lantern    fantasy  20.7%     24.8%    7 of 9    2,200",
+      "  =9  Five             comedy   19.3%     55.4%    9 of 9        5",
+      "  =9  Small Talk       comedy   19.3%     52.2%    1 of 9        4",
+      "  =9  Two Left Hooves  comedy   19.3%     52.2%    1 of 9        4",
     ]
   })
 }
@@ -514,27 +517,27 @@ test "one group's pattern doesn't drag the next" with scenarios {
 
       Ranked by a cautious estimate of the share who reach episode 3:
       Rank  Series  Genre  Score  Expected  Episodes  Readers
-        =1  S01     g0     48.1%     49.2%    2 of 2    5,000
-        =1  S02     g1     48.1%     49.2%    2 of 2    5,000
-        =1  S03     g2     48.1%     49.2%    2 of 2    5,000
-        =1  S04     g3     48.1%     49.2%    2 of 2    5,000
-        =1  S05     g4     48.1%     49.2%    2 of 2    5,000
-        =1  S06     g5     48.1%     49.2%    2 of 2    5,000
-        =1  S07     g6     48.1%     49.2%    2 of 2    5,000
-        =1  S08     g7     48.1%     49.2%    2 of 2    5,000
-        =1  S09     g8     48.1%     49.2%    2 of 2    5,000
-        =1  S10     g9     48.1%     49.2%    2 of 2    5,000
-        =1  S11     g0     48.1%     49.2%    2 of 2    5,000
-        =1  S12     g1     48.1%     49.2%    2 of 2    5,000
-        =1  S13     g2     48.1%     49.2%    2 of 2    5,000
-        =1  S14     g3     48.1%     49.2%    2 of 2    5,000
-        =1  S15     g4     48.1%     49.2%    2 of 2    5,000
-        =1  S16     g5     48.1%     49.2%    2 of 2    5,000
-        =1  S17     g6     48.1%     49.2%    2 of 2    5,000
-        =1  S18     g7     48.1%     49.2%    2 of 2    5,000
-        =1  S19     g8     48.1%     49.2%    2 of 2    5,000
-        =1  S20     g9     48.1%     49.2%    2 of 2    5,000
-        21  New     g0     47.0%     49.2%    1 of 2      500
+        =1  S01     g0     48.0%     49.2%    2 of 2    5,000
+        =1  S02     g1     48.0%     49.2%    2 of 2    5,000
+        =1  S03     g2     48.0%     49.2%    2 of 2    5,000
+        =1  S04     g3     48.0%     49.2%    2 of 2    5,000
+        =1  S05     g4     48.0%     49.2%    2 of 2    5,000
+        =1  S06     g5     48.0%     49.2%    2 of 2    5,000
+        =1  S07     g6     48.0%     49.2%    2 of 2    5,000
+        =1  S08     g7     48.0%     49.2%    2 of 2    5,000
+        =1  S09     g8     48.0%     49.2%    2 of 2    5,000
+        =1  S10     g9     48.0%     49.2%    2 of 2    5,000
+        =1  S11     g0     48.0%     49.2%    2 of 2    5,000
+        =1  S12     g1     48.0%     49.2%    2 of 2    5,000
+        =1  S13     g2     48.0%     49.2%    2 of 2    5,000
+        =1  S14     g3     48.0%     49.2%    2 of 2    5,000
+        =1  S15     g4     48.0%     49.2%    2 of 2    5,000
+        =1  S16     g5     48.0%     49.2%    2 of 2    5,000
+        =1  S17     g6     48.0%     49.2%    2 of 2    5,000
+        =1  S18     g7     48.0%     49.2%    2 of 2    5,000
+        =1  S19     g8     48.0%     49.2%    2 of 2    5,000
+        =1  S20     g9     48.0%     49.2%    2 of 2    5,000
+        21  New     g0     44.2%     48.9%    1 of 2      500
 
       Not ranked, as no reader's wait has ended on episodes 1 to 9: none
 
@@ -542,16 +545,16 @@ test "one group's pattern doesn't drag the next" with scenarios {
 
       Typical share who continue, by episode:
       Genre      1      2      3    4-5    6-9  10-19    20+
-      g0     60.0%  82.0%  82.0%  82.0%  82.0%  82.0%  82.0%
-      g1     60.0%  82.0%  82.0%  82.0%  82.0%  82.0%  82.0%
-      g2     60.0%  82.0%  82.0%  82.0%  82.0%  82.0%  82.0%
-      g3     60.0%  82.0%  82.0%  82.0%  82.0%  82.0%  82.0%
-      g4     60.0%  82.0%  82.0%  82.0%  82.0%  82.0%  82.0%
-      g5     60.0%  82.0%  82.0%  82.0%  82.0%  82.0%  82.0%
-      g6     60.0%  82.0%  82.0%  82.0%  82.0%  82.0%  82.0%
-      g7     60.0%  82.0%  82.0%  82.0%  82.0%  82.0%  82.0%
-      g8     60.0%  82.0%  82.0%  82.0%  82.0%  82.0%  82.0%
-      g9     60.0%  82.0%  82.0%  82.0%  82.0%  82.0%  82.0%
+      g0     59.9%  81.6%  81.6%  81.6%  81.6%  81.6%  81.6%
+      g1     59.9%  81.6%  81.6%  81.6%  81.6%  81.6%  81.6%
+      g2     59.9%  81.6%  81.6%  81.6%  81.6%  81.6%  81.6%
+      g3     59.9%  81.6%  81.6%  81.6%  81.6%  81.6%  81.6%
+      g4     59.9%  81.6%  81.6%  81.6%  81.6%  81.6%  81.6%
+      g5     59.9%  81.6%  81.6%  81.6%  81.6%  81.6%  81.6%
+      g6     59.9%  81.6%  81.6%  81.6%  81.6%  81.6%  81.6%
+      g7     59.9%  81.6%  81.6%  81.6%  81.6%  81.6%  81.6%
+      g8     59.9%  81.6%  81.6%  81.6%  81.6%  81.6%  81.6%
+      g9     59.9%  81.6%  81.6%  81.6%  81.6%  81.6%  81.6%
 
       """
   })
@@ -712,19 +715,19 @@ test "a newcomer takes the kept seat, and stalled series are listed" with scenar
       Front page, with 1 of 2 seats kept for newcomers:
       Rank  Series        Genre    Score  Newcomer
          1  Iron Orchard  fantasy  36.2%  no
-         3  Tea, Again    comedy   30.6%  yes
+         3  Tea, Again    comedy   30.5%  yes
 
       Ranked by a cautious estimate of the share who reach episode 10:
       Rank  Series           Genre    Score  Expected  Episodes  Readers
          1  Iron Orchard     fantasy  36.2%     36.6%    9 of 9   48,000
          2  Desk Goblins     comedy   32.5%     33.0%    9 of 9   31,000
-         3  Tea, Again       comedy   30.6%     35.7%    6 of 9    1,400
-         4  Moth & Mortar    fantasy  28.8%     37.9%    2 of 9      180
+         3  Tea, Again       comedy   30.5%     35.9%    6 of 9    1,400
+         4  Moth & Mortar    fantasy  28.1%     37.5%    2 of 9      180
          5  The Salt Road    fantasy  24.8%     25.6%    9 of 9    9,000
-        =6  Small Talk       comedy   22.9%     31.8%    1 of 9        4
-        =6  Two Left Hooves  comedy   22.9%     31.8%    1 of 9        4
-         8  Ninth Lantern    fantasy  21.0%     25.2%    7 of 9    2,200
-         9  Pigeon Court     comedy   19.8%     24.0%    4 of 9      800
+         6  Ninth Lantern    fantasy  20.7%     24.8%    7 of 9    2,200
+        =7  Small Talk       comedy   19.8%     31.3%    1 of 9        4
+        =7  Two Left Hooves  comedy   19.8%     31.3%    1 of 9        4
+         9  Pigeon Court     comedy   19.2%     23.5%    4 of 9      800
 
       Not ranked, as no reader's wait has ended on episodes 1 to 9:
       Series       Genre
@@ -732,18 +735,18 @@ test "a newcomer takes the kept seat, and stalled series are listed" with scenar
 
       Stalled before episode 10, so given no seat:
       Rank  Series         Last release
-         8  Ninth Lantern  2026-10-26
+         6  Ninth Lantern  2026-10-26
          9  Pigeon Court   2026-10-12
 
       Episodes after which unusually many readers leave:
       Series         Episode  Readers   Left  Typical
-      The Salt Road        6    4,155  38.5%     5.8%
+      The Salt Road        6    4,155  38.5%     5.9%
 
       Typical share who continue, by episode:
       Genre        1      2      3    4-5    6-9  10-19    20+
-      comedy   52.2%  83.7%  92.7%  95.8%  94.2%  97.0%  97.0%
-      fantasy  64.0%  83.2%  90.5%  93.7%  92.7%  97.0%  97.0%
-      horror   58.7%  82.7%  91.3%  94.5%  94.2%  97.0%  97.0%
+      comedy   52.2%  83.7%  92.3%  95.4%  94.1%  97.0%  97.0%
+      fantasy  64.0%  83.2%  90.3%  93.3%  92.7%  97.0%  97.0%
+      horror   58.7%  82.7%  91.2%  94.3%  94.1%  97.0%  97.0%
 
       """
   })
@@ -758,23 +761,23 @@ test "a kept seat that nobody takes is open, and a tie runs over" with scenarios
       Rank  Series           Genre    Score  Newcomer
          1  Iron Orchard     fantasy  36.2%  no
          2  Desk Goblins     comedy   32.5%  no
-         3  Tea, Again       comedy   30.6%  yes
-         4  Moth & Mortar    fantasy  28.8%  yes
+         3  Tea, Again       comedy   30.5%  yes
+         4  Moth & Mortar    fantasy  28.1%  yes
          5  The Salt Road    fantasy  24.8%  no
-        =6  Small Talk       comedy   22.9%  yes
-        =6  Two Left Hooves  comedy   22.9%  yes
+        =7  Small Talk       comedy   19.8%  yes
+        =7  Two Left Hooves  comedy   19.8%  yes
 
       Ranked by a cautious estimate of the share who reach episode 10:
       Rank  Series           Genre    Score  Expected  Episodes  Readers
          1  Iron Orchard     fantasy  36.2%     36.6%    9 of 9   48,000
          2  Desk Goblins     comedy   32.5%     33.0%    9 of 9   31,000
-         3  Tea, Again       comedy   30.6%     35.7%    6 of 9    1,400
-         4  Moth & Mortar    fantasy  28.8%     37.9%    2 of 9      180
+         3  Tea, Again       comedy   30.5%     35.9%    6 of 9    1,400
+         4  Moth & Mortar    fantasy  28.1%     37.5%    2 of 9      180
          5  The Salt Road    fantasy  24.8%     25.6%    9 of 9    9,000
-        =6  Small Talk       comedy   22.9%     31.8%    1 of 9        4
-        =6  Two Left Hooves  comedy   22.9%     31.8%    1 of 9        4
-         8  Ninth Lantern    fantasy  21.0%     25.2%    7 of 9    2,200
-         9  Pigeon Court     comedy   19.8%     24.0%    4 of 9      800
+         6  Ninth Lantern    fantasy  20.7%     24.8%    7 of 9    2,200
+        =7  Small Talk       comedy   19.8%     31.3%    1 of 9        4
+        =7  Two Left Hooves  comedy   19.8%     31.3%    1 of 9        4
+         9  Pigeon Court     comedy   19.2%     23.5%    4 of 9      800
 
       Not ranked, as no reader's wait has ended on episodes 1 to 9:
       Series       Genre
@@ -782,18 +785,18 @@ test "a kept seat that nobody takes is open, and a tie runs over" with scenarios
 
       Stalled before episode 10, so given no seat:
       Rank  Series         Last release
-         8  Ninth Lantern  2026-10-26
+         6  Ninth Lantern  2026-10-26
          9  Pigeon Court   2026-10-12
 
       Episodes after which unusually many readers leave:
       Series         Episode  Readers   Left  Typical
-      The Salt Road        6    4,155  38.5%     5.8%
+      The Salt Road        6    4,155  38.5%     5.9%
 
       Typical share who continue, by episode:
       Genre        1      2      3    4-5    6-9  10-19    20+
-      comedy   52.2%  83.7%  92.7%  95.8%  94.2%  97.0%  97.0%
-      fantasy  64.0%  83.2%  90.5%  93.7%  92.7%  97.0%  97.0%
-      horror   58.7%  82.7%  91.3%  94.5%  94.2%  97.0%  97.0%
+      comedy   52.2%  83.7%  92.3%  95.4%  94.1%  97.0%  97.0%
+      fantasy  64.0%  83.2%  90.3%  93.3%  92.7%  97.0%  97.0%
+      horror   58.7%  82.7%  91.2%  94.3%  94.1%  97.0%  97.0%
 
       """
   })
@@ -994,22 +997,22 @@ test "newcomers who tie for a kept seat take no open one" with scenarios {
 
       Front page, with 2 of 4 seats kept for newcomers:
       Rank  Series  Genre  Score  Newcomer
-         1  Dawn    drama  50.3%  yes
-         2  Ash     drama  39.9%  no
-         3  Birch   drama  36.2%  no
-        =5  Echo    drama  29.8%  yes
-        =5  Fable   drama  29.8%  yes
+         1  Dawn    drama  46.1%  yes
+         2  Ash     drama  39.6%  no
+         3  Birch   drama  35.8%  no
+        =5  Echo    drama  28.2%  yes
+        =5  Fable   drama  28.2%  yes
 
       Ranked by a cautious estimate of the share who reach episode 10:
       Rank  Series  Genre  Score  Expected  Episodes  Readers
-         1  Dawn    drama  50.3%     52.6%    3 of 9      900
-         2  Ash     drama  39.9%     41.5%    9 of 9    2,000
-         3  Birch   drama  36.2%     37.9%    9 of 9    1,500
-         4  Cedar   drama  33.6%     35.3%    9 of 9    1,800
-        =5  Echo    drama  29.8%     35.5%    2 of 9       60
-        =5  Fable   drama  29.8%     35.5%    2 of 9       60
-        =5  Gorse   drama  29.8%     35.5%    2 of 9       60
-         8  Haze    drama  25.6%     31.6%    2 of 9       50
+         1  Dawn    drama  46.1%     51.4%    3 of 9      900
+         2  Ash     drama  39.6%     41.4%    9 of 9    2,000
+         3  Birch   drama  35.8%     37.8%    9 of 9    1,500
+         4  Cedar   drama  33.4%     35.2%    9 of 9    1,800
+        =5  Echo    drama  28.2%     34.6%    2 of 9       60
+        =5  Fable   drama  28.2%     34.6%    2 of 9       60
+        =5  Gorse   drama  28.2%     34.6%    2 of 9       60
+         8  Haze    drama  24.3%     30.7%    2 of 9       50
 
       Not ranked, as no reader's wait has ended on episodes 1 to 9: none
 
@@ -1019,7 +1022,7 @@ test "newcomers who tie for a kept seat take no open one" with scenarios {
 
       Typical share who continue, by episode:
       Genre      1      2      3    4-5    6-9  10-19    20+
-      drama  64.7%  86.0%  92.9%  94.9%  94.9%  94.9%  94.9%
+      drama  64.7%  86.0%  92.7%  94.5%  94.6%  94.6%  94.6%
 
       """
   })
@@ -1070,26 +1073,26 @@ test "only releases decide who is new and who has stalled" with scenarios {
 
       Front page, with 10 of 20 seats kept for newcomers:
       Rank  Series      Genre  Score  Newcomer
-         3  Ninety-One  drama  37.8%  no
-         4  Ninety      drama  36.8%  yes
-         6  Sixty       drama  34.8%  yes
-         7  Ash         drama  33.8%  no
-         8  Back Today  drama  33.7%  no
-         9  No First    drama  32.4%  no
-        10  Reposted    drama  31.7%  no
+         3  Ninety-One  drama  34.5%  no
+         4  Ninety      drama  33.7%  yes
+         5  Ash         drama  33.5%  no
+         7  Sixty       drama  31.7%  yes
+         8  Back Today  drama  30.7%  no
+         9  No First    drama  29.9%  no
+        10  Reposted    drama  28.8%  no
 
       Ranked by a cautious estimate of the share who reach episode 10:
       Rank  Series      Genre  Score  Expected  Episodes  Readers
-         1  Nine Out    drama  41.7%     44.2%    8 of 9      500
-         2  Promised    drama  39.0%     42.0%    2 of 9      300
-         3  Ninety-One  drama  37.8%     40.8%    2 of 9      300
-         4  Ninety      drama  36.8%     39.8%    2 of 9      300
-         5  Sixty-One   drama  35.7%     38.7%    2 of 9      300
-         6  Sixty       drama  34.8%     37.8%    2 of 9      300
-         7  Ash         drama  33.8%     35.3%    9 of 9    2,000
-         8  Back Today  drama  33.7%     36.7%    2 of 9      300
-         9  No First    drama  32.4%     37.7%    2 of 9      300
-        10  Reposted    drama  31.7%     34.7%    2 of 9      300
+         1  Nine Out    drama  40.9%     44.4%    8 of 9      500
+         2  Promised    drama  35.8%     41.0%    2 of 9      300
+         3  Ninety-One  drama  34.5%     39.6%    2 of 9      300
+         4  Ninety      drama  33.7%     38.7%    2 of 9      300
+         5  Ash         drama  33.5%     35.2%    9 of 9    2,000
+         6  Sixty-One   drama  32.5%     37.4%    2 of 9      300
+         7  Sixty       drama  31.7%     36.5%    2 of 9      300
+         8  Back Today  drama  30.7%     35.3%    2 of 9      300
+         9  No First    drama  29.9%     36.1%    2 of 9      300
+        10  Reposted    drama  28.8%     33.3%    2 of 9      300
 
       Not ranked, as no reader's wait has ended on episodes 1 to 9: none
 
@@ -1097,13 +1100,13 @@ test "only releases decide who is new and who has stalled" with scenarios {
       Rank  Series     Last release
          1  Nine Out   2026-04-28
          2  Promised   2026-10-26
-         5  Sixty-One  2026-11-04
+         6  Sixty-One  2026-11-04
 
       Episodes after which unusually many readers leave: none
 
       Typical share who continue, by episode:
       Genre      1      2      3    4-5    6-9  10-19    20+
-      drama  67.9%  85.2%  91.4%  94.9%  94.9%  94.9%  94.9%
+      drama  67.9%  85.0%  91.0%  94.4%  94.5%  94.5%  94.5%
 
       """
   })
@@ -1151,18 +1154,18 @@ test "the kept seats and both limits can be changed, and 19 readers don't qualif
 
       Front page, with 2 of 3 seats kept for newcomers:
       Rank  Series   Genre  Score  Newcomer
-         1  Ash      drama  39.7%  no
-         5  Resting  drama  30.3%  yes
-         6  Twenty   drama  29.8%  yes
+         1  Ash      drama  39.5%  no
+         5  Resting  drama  28.0%  yes
+         6  Twenty   drama  27.9%  yes
 
       Ranked by a cautious estimate of the share who reach episode 10:
       Rank  Series    Genre  Score  Expected  Episodes  Readers
-         1  Ash       drama  39.7%     41.3%    9 of 9    2,000
-         2  Cedar     drama  36.9%     38.5%    9 of 9    1,800
-         3  Birch     drama  36.1%     37.8%    9 of 9    1,500
-         4  Nineteen  drama  34.1%     39.8%    1 of 9       19
-         5  Resting   drama  30.3%     33.8%    2 of 9      200
-         6  Twenty    drama  29.8%     35.5%    1 of 9       20
+         1  Ash       drama  39.5%     41.3%    9 of 9    2,000
+         2  Cedar     drama  36.6%     38.4%    9 of 9    1,800
+         3  Birch     drama  35.7%     37.7%    9 of 9    1,500
+         4  Nineteen  drama  31.7%     38.6%    1 of 9       19
+         5  Resting   drama  28.0%     32.8%    2 of 9      200
+         6  Twenty    drama  27.9%     34.5%    1 of 9       20
 
       Not ranked, as no reader's wait has ended on episodes 1 to 9: none
 
@@ -1172,7 +1175,7 @@ test "the kept seats and both limits can be changed, and 19 readers don't qualif
 
       Typical share who continue, by episode:
       Genre      1      2      3    4-5    6-9  10-19    20+
-      drama  65.2%  84.5%  91.9%  94.9%  94.9%  94.9%  94.9%
+      drama  65.2%  84.4%  91.5%  94.5%  94.5%  94.5%  94.5%
 
       """
   })
@@ -1330,16 +1333,16 @@ test "a passed-over newcomer can win an open seat, and the stalled use no room" 
 
       Front page, with 2 of 4 seats kept for newcomers and a genre limit of 1:
       Rank  Series         Genre    Score  Newcomer
-         2  Moth & Mortar  fantasy  76.5%  yes
-         3  Glass Harbor   fantasy  75.1%  yes
+         2  Moth & Mortar  fantasy  76.3%  yes
+         3  Glass Harbor   fantasy  74.9%  yes
          6  Desk Goblins   comedy   63.6%  no
          7  Tea, Again     comedy   56.8%  yes
 
       Ranked by a cautious estimate of the share who reach episode 3:
       Rank  Series         Genre    Score  Expected  Episodes  Readers
-         1  Iron Orchard   fantasy  85.6%     88.1%    1 of 2    5,000
-         2  Moth & Mortar  fantasy  76.5%     78.7%    2 of 2      800
-         3  Glass Harbor   fantasy  75.1%     77.3%    2 of 2      800
+         1  Iron Orchard   fantasy  82.5%     87.8%    1 of 2    5,000
+         2  Moth & Mortar  fantasy  76.3%     78.7%    2 of 2      800
+         3  Glass Harbor   fantasy  74.9%     77.3%    2 of 2      800
          4  The Salt Road  fantasy  72.7%     73.8%    2 of 2    5,000
          5  Ninth Lantern  fantasy  70.0%     71.1%    2 of 2    5,000
          6  Desk Goblins   comedy   63.6%     64.8%    2 of 2    5,000
@@ -1356,7 +1359,7 @@ test "a passed-over newcomer can win an open seat, and the stalled use no room" 
       Typical share who continue, by episode:
       Genre        1      2      3    4-5    6-9  10-19    20+
       comedy   79.3%  89.5%  89.5%  89.5%  89.5%  89.5%  89.5%
-      fantasy  85.4%  89.9%  89.5%  89.5%  89.5%  89.5%  89.5%
+      fantasy  85.4%  89.6%  89.5%  89.5%  89.5%  89.5%  89.5%
 
       """
   })

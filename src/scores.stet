@@ -13,6 +13,9 @@ pub type Goal = Int where 2 <= it <= max_goal
 // How sure we have to be that a series is at least as good as its score.
 const confidence = 0.95
 
+// Up to this many readers may all stay by luck, or because they're the author's friends.
+const handful = 5
+
 // Scores are whole numbers, so that two which print the same are tied.
 pub type Thousandths = Int where 0 <= it < 1000
 
@@ -135,12 +138,12 @@ spec fn is_belief_of(
     })
 }
 
-// Each episode's counts are pulled toward the genre's pattern. An episode that readers haven't
-// reached keeps that pattern, with all of its uncertainty.
-pub fn score(series: Evidence, typical: Pattern, goal: Goal) -> Score {
+// The share who reach the goal. Each episode's counts are pulled toward the genre's pattern. An
+// episode that readers haven't reached keeps that pattern, with all of its uncertainty.
+fn reach_of(episodes: [TalliedEpisode], typical: Pattern, goal: Goal) -> Beta {
   // A belief is only moved by the settled readers of an episode before the goal.
   claim before Beta.after(_, continued, lost) {
-    any episode in series.episodes {
+    any episode in episodes {
       episode.number < goal and continued == episode.tally.continued and lost == episode.tally.lost
     }
   }
@@ -149,13 +152,13 @@ pub fn score(series: Evidence, typical: Pattern, goal: Goal) -> Score {
   // settled reader is passed over.
   claim before through_all(beliefs) {
     beliefs.size == goal - 1
-      and every at in 0..goal - 1 { is_belief_of(beliefs[at], at + 1, series.episodes, typical) }
+      and every at in 0..goal - 1 { is_belief_of(beliefs[at], at + 1, episodes, typical) }
   }
 
   var beliefs = List.filled_by(goal - 1, at => typical.at_episode(at + 1))
-  for done, episode in series.episodes {
+  for done, episode in episodes {
     invariant every at in 0..goal - 1 {
-      is_belief_of(beliefs[at], at + 1, series.episodes[..done], typical)
+      is_belief_of(beliefs[at], at + 1, episodes[..done], typical)
     }
 
     if episode.number >= goal or not is_measured(episode) { continue }
@@ -163,6 +166,45 @@ pub fn score(series: Evidence, typical: Pattern, goal: Goal) -> Score {
     belief = belief.after(episode.tally.continued, episode.tally.lost)
   }
 
-  reach = through_all(beliefs)
-  Score { cautious: lower_bound(steadied(reach)), expected: reach.mean() }
+  through_all(beliefs)
+}
+
+fn cautious_share(reach: Beta) -> Thousandths { lower_bound(steadied(reach)) }
+
+// Only those who continued are counted, or a sixth reader could raise a score by leaving.
+fn has_more_than_handful(series: Evidence) -> Bool {
+  claim result == any e in series.episodes { e.number <= 9 and e.tally.continued > 5 }
+
+  series.episodes.any(episode => is_measured(episode) and episode.tally.continued > handful)
+}
+
+// A handful of readers can lower a score, but can't lift it above that of a series with no
+// evidence.
+pub fn score(series: Evidence, typical: Pattern, goal: Goal) -> Score {
+  claim before reach_of(_, pattern, asked) { identical(pattern, typical) and asked == goal }
+
+  // Both numbers come from the series' own episodes, and only a handful's score is held down.
+  claim any reach_of(given, _, _) returned reach {
+    given == series.episodes
+      and identical(result.expected, reach.mean())
+      and any cautious_share(bounded) returned own {
+        identical(bounded, reach)
+          and result.cautious <= own
+          and (result.cautious == own or not has_more_than_handful(series))
+      }
+  }
+
+  claim has_more_than_handful(series) or any reach_of(given, _, _) returned unread {
+    given.is_empty() and any cautious_share(bounded) returned most {
+      identical(bounded, unread) and result.cautious <= most
+    }
+  }
+
+  reach = reach_of(series.episodes, typical, goal)
+  var cautious = cautious_share(reach)
+  if not has_more_than_handful(series) {
+    cautious = min(cautious, cautious_share(reach_of([], typical, goal)))
+  }
+
+  Score { cautious, expected: reach.mean() }
 }

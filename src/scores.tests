@@ -80,6 +80,21 @@ test "a good newcomer beats an ordinary veteran" {
   expect cautious([(150, 120), (120, 108)]) > cautious(veteran)
 }
 
+test "five readers can't lift a score, however many leave beside them, but six can" {
+  goal = each(goals)
+  unread = cautious([], goal)
+  expect cautious(List.filled(9, (5, 5)), goal) == unread
+  expect cautious([(6, 5)], goal) == unread
+  expect cautious([(5, 1)], goal) < unread
+  expect cautious([(6, 6)], goal) > unread
+}
+
+test "waiting readers, and those past episode 9, don't let five lift a score" {
+  var series = samples.series("Moth", "comedy", List.filled(9, (5, 5)) + [(500, 500)])
+  for edit episode in series.episodes { episode.tally.waiting = 500 }
+  expect score(series, samples.typical(), 10).cautious == cautious([])
+}
+
 type Sample = List<(u8, u8)> where 1 <= it.size <= 9
 
 test "a reader who stays never scores lower than one who leaves" (sample: Sample, pick: u8) {
