@@ -1617,3 +1617,11 @@ test "five lucky readers don't beat a platform's only large audience" with scena
       """
   })
 }
+
+test "one broken episode doesn't sink another series of its genre" with scenarios {
+  with_tool(() => {
+    broken = rows_of("Broken Link", "fantasy", [2000, 1200, 1000, 0])
+    lines = run_on(example_counts.utf8_lossy() + broken).stdout.lines()
+    expect lines[7] == "   4  Moth & Mortar    fantasy  27.8%     37.1%    2 of 9      180"
+  })
+}
