@@ -323,6 +323,36 @@ test "up to five unlucky readers get nothing flagged, where a thousand do" (seed
   expect flagged.map(drop => (drop.series, drop.episode)) == [("Cliff", cliff)]
 }
 
+// Each genre has six series already, so that the broken ones don't take it past three or six.
+test "a few broken episodes change no other series' score or drops" (seed: u16) {
+  set_time_limit(120s)
+  var rng = random.new(seed), text: Text = header
+  episodes = 1 + rng.below(9)
+  for at in 0..12 + rng.below(6) {
+    audience = [300, 5000, 50_000][rng.below(3)]
+    text += series_rows("Other {at}", at % 2, audience, episodes, 20 + rng.below(100))
+  }
+
+  // The others keep over half of their readers at each episode, and these under a quarter.
+  var broken = ""
+  episode = 1 + rng.below(episodes)
+  for at in 0..1 + rng.below(5) {
+    readers = [20, 1000, 10_000_000_000][rng.below(3)]
+    broken += settled_row(
+      "Broken {at}",
+      rng.below(3),
+      episode,
+      readers,
+      readers * rng.below(25) / 100,
+    )
+  }
+
+  (before, after) = (chart_of_text(text), chart_of_text(text + broken))
+  expect after.places.map(place => place.entry).filter(entry => entry.series.starts_with("Other"))
+    == before.places.map(place => place.entry)
+  expect after.drops.filter(drop => drop.series.starts_with("Other")) == before.drops
+}
+
 test "every drop is listed, by title and then episode, even for a series that isn't ranked" {
   var text: Text = header
   for episode in [11, 10] {
