@@ -71,6 +71,9 @@
 - A series that ends before the goal is given its genre's pattern for the rest.
 - Where no series has any evidence in a group of episodes, the platform's pattern is that of the
   group before, or an even chance if there's none at all.
+- Each fit from well-read episodes, the platform's or a genre's, leaves out those that kept under
+  half of its own middle share (the lower, if there are two). They still count toward a genre's
+  three and six series. A fit from thinner episodes leaves out none.
 - In the platform's fit, the group before pulls on the typical share with the weight of at most 10
   readers. Its pull on strength has no such limit, and nor has the platform's on a genre.
 - A pattern counts for between 2 and 100 readers.

@@ -2,6 +2,7 @@
 import ./beta { Beta }
 import ./counts { EpisodeNumber }
 import ./fit
+import ./outliers
 import ./waiting { Evidence, Tally }
 
 // Retention changes fastest at the start, where there's also the most evidence. Later episodes
@@ -113,9 +114,16 @@ fn learn_platform_stage(all_series: [Evidence], stage: Stage, previous: Beta) ->
     if all_series.any(series => has_well_read(series, stage)) { tallies.all(is_well_read) }
   }
 
-  // Every well-read episode does have a say.
-  claim any fit.pattern(tallies, _) returned fitted {
-    identical(result, fitted) and has_every_well_read(tallies, all_series, stage)
+  // Every well-read episode does have a say, unless it's left out as broken.
+  claim any fit.pattern(_, _) returned fitted { identical(result, fitted) }
+  claim before fit.pattern(tallies, _) {
+    if all_series.any(series => has_well_read(series, stage)) {
+      any outliers.leave_out(given) returned rest {
+        tallies == rest
+          and given.all(is_well_read)
+          and has_every_well_read(given, all_series, stage)
+      }
+    }
   }
 
   // Where there's none, every episode with a settled reader has one.
@@ -127,8 +135,13 @@ fn learn_platform_stage(all_series: [Evidence], stage: Stage, previous: Beta) ->
   claim before fit.pattern(_, broader) { identical(broader, previous) }
 
   well_read = pool_of(all_series, stage, min_well_read)
-  pool = if well_read.series > 0 { well_read } else { pool_of(all_series, stage, min_settled: 1) }
-  fit.pattern(pool.tallies, previous, max_pull_of_previous)
+  tallies = if well_read.series > 0 {
+    outliers.leave_out(well_read.tallies)
+  } else {
+    pool_of(all_series, stage, min_settled: 1).tallies
+  }
+
+  fit.pattern(tallies, previous, max_pull_of_previous)
 }
 
 // Each stage starts from the one before it, and keeps that one's pattern if no series has got this
@@ -157,17 +170,23 @@ fn learn_genre_stage(members: [Evidence], stage: Stage, platform: Beta) -> Beta 
   claim if members.count(series => has_well_read(series, stage)) < 3 { identical(result, platform) }
   claim before fit.pattern(tallies, _) { tallies.all(is_well_read) }
 
-  // Three series with well-read episodes do give it one, which is fitted to all of those.
+  // Three series with well-read episodes do give it one, even if those are broken. It's fitted
+  // to all of them that aren't.
   claim if members.count(series => has_well_read(series, stage)) >= 3 {
-    any fit.pattern(tallies, _) returned fitted {
-      identical(result, fitted) and has_every_well_read(tallies, members, stage)
+    any fit.pattern(_, _) returned fitted { identical(result, fitted) }
+  }
+
+  claim before fit.pattern(tallies, _) {
+    any outliers.leave_out(given) returned rest {
+      tallies == rest and given.all(is_well_read) and has_every_well_read(given, members, stage)
     }
   }
 
   claim before fit.pattern(_, broader) { identical(broader, platform) }
 
   pool = pool_of(members, stage, min_well_read)
-  if pool.series < min_series_for_genre { platform } else { fit.pattern(pool.tallies, platform) }
+  if pool.series < min_series_for_genre { return platform }
+  fit.pattern(outliers.leave_out(pool.tallies), platform)
 }
 
 fn learn_genre(members: [Evidence], platform: Pattern) -> Pattern {
