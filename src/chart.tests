@@ -353,6 +353,26 @@ test "a few broken episodes change no other series' score or drops" (seed: u16) 
   expect after.drops.filter(drop => drop.series.starts_with("Other")) == before.drops
 }
 
+test "however alike the others, an episode that nearly all leave is flagged, and not excused" (
+  seed: u16,
+) {
+  set_time_limit(120s)
+  var rng = random.new(seed), text: Text = header
+  spread = [1, 5, 50][rng.below(3)]
+  for at in 0..6 + rng.below(20) {
+    text += series_rows("Other {at}", at % 2, 5000, 9, 100 - rng.below(spread))
+  }
+
+  (episode, readers) = (1 + rng.below(9), [12, 19, 20, 50, 100, 400][rng.below(6)])
+  continued = rng.below(readers / 20 + 1)
+  chart = chart_of_text(text + settled_row("Dead", rng.below(3), episode, readers, continued))
+  expect chart.drops.map(drop => (drop.series, drop.episode)) == [("Dead", episode)]
+
+  // It's given no more credit than if two more readers had come, and stayed.
+  dead = chart.places.first_where(place => place.entry.series == "Dead") else panic("it's ranked")
+  expect dead.entry.score.expected <= F64(continued + 2) / F64(readers + 2)
+}
+
 test "every drop is listed, by title and then episode, even for a series that isn't ranked" {
   var text: Text = header
   for episode in [11, 10] {
