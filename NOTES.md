@@ -77,6 +77,9 @@
 - In the platform's fit, the group before pulls on the typical share with the weight of at most 10
   readers. Its pull on strength has no such limit, and nor has the platform's on a genre.
 - A pattern counts for between 2 and 100 readers.
+- Where at least ten settled readers left an episode, and it kept under half of the typical share,
+  the pattern counts for only 2 readers in that episode, with the same share. Score and Expected go
+  by the pattern for scores, and a drop by the pattern for drops, so it may hold for just one.
 - Drops are looked for in every episode, and are listed by title and then episode.
 - `--front` is at least 1, `--new-seats` is from 0 to that, `--new-days` and `--stall-days` are at
   least 0, and `--per-genre` is at least 1. Anything else is a wrong option, and so is one of those

@@ -1,4 +1,5 @@
 // Finds the episodes where unusually many readers leave.
+import ./beliefs
 import ./beta { Beta }
 import ./counts { EpisodeNumber }
 import ./genres { Pattern }
@@ -27,9 +28,11 @@ fn is_drop(tally: Tally, typical: Beta) -> Bool {
     continued == tally.continued and lost == tally.lost
   }
 
+  claim before beliefs.of_episode(given, pattern) { given == tally and identical(pattern, typical) }
+
   if tally.lost < min_lost { return false }
   unusually_few_continue = typical.kept / (typical.kept + unusual_odds * typical.lost)
-  belief = typical.after(tally.continued, tally.lost)
+  belief = beliefs.of_episode(tally, typical)
   1.0 - belief.chance_above(unusually_few_continue) >= confidence
 }
 

@@ -72,3 +72,7 @@ test "a drop stands out in a small genre, though it helped to shape the pattern"
   pattern = genres.learn(all_series)["comedy"].for_drops
   expect all_series.flat_map(series => find(series, pattern)).map(drop => drop.series) == ["400"]
 }
+
+test "a strong pattern doesn't hide a small audience that all leave" {
+  expect is_drop(Tally { lost: 10 }, Beta { kept: 60.0, lost: 40.0 })
+}

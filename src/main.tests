@@ -230,7 +230,7 @@ test "a thin episode can still be flagged" with scenarios {
         =7  Small Talk       comedy   19.8%     31.3%    1 of 9        4
         =7  Two Left Hooves  comedy   19.8%     31.3%    1 of 9        4
          9  Pigeon Court     comedy   19.2%     23.5%    4 of 9      800
-        10  Gorse            fantasy  10.4%     17.5%    1 of 9       12
+        10  Gorse            fantasy   0.7%      4.4%    1 of 9       12
 
       Not ranked, as no reader's wait has ended on episodes 1 to 9:
       Series       Genre
@@ -353,7 +353,7 @@ test "thin episodes shape only the groups in which nothing is well read" with sc
          2  Ash     drama  28.5%     32.0%    4 of 9    1,000
          3  Birch   drama  21.5%     24.5%    4 of 9      800
          4  Holly   drama  20.2%     30.9%    1 of 9       15
-         5  Gorse   drama   8.2%     14.4%    1 of 9       19
+         5  Gorse   drama   0.2%      2.9%    1 of 9       19
 
       Not ranked, as no reader's wait has ended on episodes 1 to 9: none
 
@@ -1621,8 +1621,38 @@ test "five lucky readers don't beat a platform's only large audience" with scena
 test "one broken episode doesn't sink another series of its genre" with scenarios {
   with_tool(() => {
     broken = rows_of("Broken Link", "fantasy", [2000, 1200, 1000, 0])
-    lines = run_on(example_counts.utf8_lossy() + broken).stdout.lines()
-    expect lines[7] == "   4  Moth & Mortar    fantasy  27.8%     37.1%    2 of 9      180"
+    expect run_on(example_counts.utf8_lossy() + broken).stdout == """
+      Fair chart as of 2027-01-04, giving readers 14 days to continue
+
+      Ranked by a cautious estimate of the share who reach episode 10:
+      Rank  Series           Genre    Score  Expected  Episodes  Readers
+         1  Iron Orchard     fantasy  36.2%     36.6%    9 of 9   48,000
+         2  Desk Goblins     comedy   32.5%     33.0%    9 of 9   31,000
+         3  Tea, Again       comedy   30.5%     35.8%    6 of 9    1,400
+         4  Moth & Mortar    fantasy  27.8%     37.1%    2 of 9      180
+         5  The Salt Road    fantasy  24.8%     25.6%    9 of 9    9,000
+         6  Ninth Lantern    fantasy  20.7%     24.9%    7 of 9    2,200
+        =7  Small Talk       comedy   20.2%     31.1%    1 of 9        4
+        =7  Two Left Hooves  comedy   20.2%     31.1%    1 of 9        4
+         9  Pigeon Court     comedy   19.3%     23.6%    4 of 9      800
+        10  Broken Link      fantasy   0.0%      0.1%    3 of 9    2,000
+
+      Not ranked, as no reader's wait has ended on episodes 1 to 9:
+      Series       Genre
+      Cellar Door  horror
+
+      Episodes after which unusually many readers leave:
+      Series         Episode  Readers    Left  Typical
+      Broken Link          3    1,000  100.0%     8.8%
+      The Salt Road        6    4,155   38.5%     5.9%
+
+      Typical share who continue, by episode:
+      Genre        1      2      3    4-5    6-9  10-19    20+
+      comedy   52.3%  83.8%  92.3%  95.4%  94.1%  97.0%  97.0%
+      fantasy  63.3%  83.2%  90.3%  93.3%  92.7%  97.0%  97.0%
+      horror   58.9%  82.9%  91.2%  94.3%  94.1%  97.0%  97.0%
+
+      """
   })
 }
 
@@ -1747,6 +1777,111 @@ test "an episode that all of its 100 readers leave scores nothing, and is flagge
       Typical share who continue, by episode:
       Genre       1      2      3    4-5    6-9  10-19    20+
       comedy  59.9%  59.9%  59.9%  59.9%  59.9%  59.9%  59.9%
+
+      """
+  })
+}
+
+test "each fit leaves out what's under half of its own middle share" with scenarios {
+  with_tool(() => {
+    counts = header + """
+      Ash,comedy,1,2026-11-02,1000,300,2026-11-09
+      Birch,comedy,1,2026-11-02,1000,700,2026-11-09
+      Cedar,comedy,1,2026-11-02,1000,800,2026-11-09
+      Dawn,drama,1,2026-11-02,1000,299,2026-11-09
+      Echo,drama,1,2026-11-02,1000,850,2026-11-09
+      Fable,drama,1,2026-11-02,1000,900,2026-11-09
+      Gorse,horror,1,2026-11-02,1000,550,2026-11-09
+      Haze,horror,1,2026-11-02,1000,600,2026-11-09
+
+      """
+    expect run_on(counts).stdout == """
+      Fair chart as of 2027-01-04, giving readers 14 days to continue
+
+      Ranked by a cautious estimate of the share who reach episode 2:
+      Rank  Series  Genre   Score  Expected  Episodes  Readers
+         1  Fable   drama   88.3%     89.9%    1 of 1    1,000
+         2  Echo    drama   83.0%     85.0%    1 of 1    1,000
+         3  Cedar   comedy  77.8%     79.9%    1 of 1    1,000
+         4  Birch   comedy  67.6%     70.0%    1 of 1    1,000
+         5  Haze    horror  57.4%     60.0%    1 of 1    1,000
+         6  Gorse   horror  52.4%     55.0%    1 of 1    1,000
+         7  Ash     comedy  27.7%     30.1%    1 of 1    1,000
+         8  Dawn    drama   27.6%     30.0%    1 of 1    1,000
+
+      Not ranked, as no reader's wait has ended on episodes 1 to 9: none
+
+      Episodes after which unusually many readers leave:
+      Series  Episode  Readers   Left  Typical
+      Ash           1    1,000  70.0%    34.8%
+      Dawn          1    1,000  70.1%    34.8%
+
+      Typical share who continue, by episode:
+      Genre       1      2      3    4-5    6-9  10-19    20+
+      comedy  71.8%  65.2%  65.2%  65.2%  65.2%  65.2%  65.2%
+      drama   81.2%  65.2%  65.2%  65.2%  65.2%  65.2%  65.2%
+      horror  65.2%  65.2%  65.2%  65.2%  65.2%  65.2%  65.2%
+
+      """
+  })
+}
+
+test "ten who leave weaken the pattern, and it takes six who stay to lift a score" with scenarios {
+  with_tool(() => {
+    counts = header + """
+      C0,comedy,1,2026-11-02,5000,2800,2026-11-09
+      C1,comedy,1,2026-11-02,5000,2850,2026-11-09
+      C2,comedy,1,2026-11-02,5000,2900,2026-11-09
+      C3,comedy,1,2026-11-02,5000,2950,2026-11-09
+      C4,comedy,1,2026-11-02,5000,3000,2026-11-09
+      C5,comedy,1,2026-11-02,5000,3050,2026-11-09
+      C6,comedy,1,2026-11-02,5000,3100,2026-11-09
+      C7,comedy,1,2026-11-02,5000,3150,2026-11-09
+      C8,comedy,1,2026-11-02,5000,3200,2026-11-09
+      C9,comedy,1,2026-11-02,5000,3250,2026-11-09
+      Nine,comedy,1,2026-11-02,9,0,2026-11-09
+      Ten,comedy,1,2026-11-02,10,0,2026-11-09
+      Under,comedy,1,2026-11-02,40,11,2026-11-09
+      Over,comedy,1,2026-11-02,40,12,2026-11-09
+      Five,comedy,1,2026-11-02,5,5,2026-11-09
+      Five of Six,comedy,1,2026-11-02,6,5,2026-11-09
+      Six,comedy,1,2026-11-02,6,6,2026-11-09
+      One of Five,comedy,1,2026-11-02,5,1,2026-11-09
+
+      """
+    expect run_on(counts).stdout == """
+      Fair chart as of 2027-01-04, giving readers 14 days to continue
+
+      Ranked by a cautious estimate of the share who reach episode 2:
+      Rank  Series       Genre   Score  Expected  Episodes  Readers
+         1  C9           comedy  63.7%     64.9%    1 of 1    5,000
+         2  C8           comedy  62.8%     63.9%    1 of 1    5,000
+         3  C7           comedy  61.8%     62.9%    1 of 1    5,000
+         4  C6           comedy  60.8%     62.0%    1 of 1    5,000
+         5  C5           comedy  59.8%     61.0%    1 of 1    5,000
+         6  C4           comedy  58.8%     60.0%    1 of 1    5,000
+         7  C3           comedy  57.8%     59.0%    1 of 1    5,000
+         8  C2           comedy  56.8%     58.0%    1 of 1    5,000
+         9  C1           comedy  55.9%     57.1%    1 of 1    5,000
+        10  C0           comedy  54.9%     56.1%    1 of 1    5,000
+        11  Six          comedy  54.0%     61.9%    1 of 1        6
+       =12  Five         comedy  51.4%     61.5%    1 of 1        5
+       =12  Five of Six  comedy  51.4%     60.9%    1 of 1        6
+        14  One of Five  comedy  49.7%     57.7%    1 of 1        5
+        15  Nine         comedy  46.7%     54.7%    1 of 1        9
+        16  Over         comedy  44.1%     51.1%    1 of 1       40
+        17  Under        comedy  18.2%     29.0%    1 of 1       40
+        18  Ten          comedy   0.8%      9.9%    1 of 1       10
+
+      Not ranked, as no reader's wait has ended on episodes 1 to 9: none
+
+      Episodes after which unusually many readers leave:
+      Series  Episode  Readers    Left  Typical
+      Ten           1       10  100.0%    40.4%
+
+      Typical share who continue, by episode:
+      Genre       1      2      3    4-5    6-9  10-19    20+
+      comedy  59.6%  58.7%  58.7%  58.7%  58.7%  58.7%  58.7%
 
       """
   })

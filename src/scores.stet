@@ -1,5 +1,6 @@
 // Scores a series by the share of new readers who will reach the goal, which is episode 10 once the
 // platform has evidence that far.
+import ./beliefs
 import ./beta { Beta }
 import ./genres { Pattern }
 import ./waiting { Evidence, TalliedEpisode }
@@ -133,7 +134,7 @@ spec fn is_belief_of(
   (times != 0 or identical(belief, start))
     and (times != 1 or every e in episodes {
       if e.number == number and e.tally.continued + e.tally.lost > 0 {
-        identical(belief, start.after(e.tally.continued, e.tally.lost))
+        identical(belief, beliefs.of_episode(e.tally, start))
       }
     })
 }
@@ -150,23 +151,23 @@ fn reach_of(episodes: [TalliedEpisode], typical: Pattern, goal: Goal) -> Beta {
 
   // Each episode before the goal starts from the pattern for its own number, and none with a
   // settled reader is passed over.
-  claim before through_all(beliefs) {
-    beliefs.size == goal - 1
-      and every at in 0..goal - 1 { is_belief_of(beliefs[at], at + 1, episodes, typical) }
+  claim before through_all(shares) {
+    shares.size == goal - 1
+      and every at in 0..goal - 1 { is_belief_of(shares[at], at + 1, episodes, typical) }
   }
 
-  var beliefs = List.filled_by(goal - 1, at => typical.at_episode(at + 1))
+  var shares = List.filled_by(goal - 1, at => typical.at_episode(at + 1))
   for done, episode in episodes {
     invariant every at in 0..goal - 1 {
-      is_belief_of(beliefs[at], at + 1, episodes[..done], typical)
+      is_belief_of(shares[at], at + 1, episodes[..done], typical)
     }
 
     if episode.number >= goal or not is_measured(episode) { continue }
-    edit belief = beliefs[episode.number - 1]
-    belief = belief.after(episode.tally.continued, episode.tally.lost)
+    edit belief = shares[episode.number - 1]
+    belief = beliefs.of_episode(episode.tally, belief)
   }
 
-  through_all(beliefs)
+  through_all(shares)
 }
 
 fn cautious_share(reach: Beta) -> Thousandths { lower_bound(steadied(reach)) }

@@ -163,6 +163,42 @@ test "under any pattern, staying never lowers a score, and leaving never raises 
   }
 }
 
+// The counts lie on both sides of five who continued, ten who left and half of the typical share.
+test "one reader never moves a score the wrong way, even across a threshold" (seed: u16) {
+  set_time_limit(120s)
+  var rng = random.new(seed)
+  typical = Pattern {
+    stages: List.filled_by(7, _ => {
+      Beta.of_mean(F64(1 + rng.below(999)) / 1000.0, [2.0, 3.0, 20.0, 100.0][rng.below(4)])
+    }),
+  }
+
+  goal = [2, 2, 3, 4, 10][rng.below(5)]
+  var counts = List.filled(goal - 1, [(0, 0), (5, 5), (1000, 990)][rng.below(3)])
+  at = rng.below(goal - 1)
+  for continued in [rng.below(5), 5, 6 + rng.below(20)] {
+    // With one more than this leaving, the episode keeps under half of the typical share.
+    at_half = F64(continued) * (2.0 / typical.at_episode(at + 1).mean() - 1.0)
+    for lost in [0, 9, 10, at_half.floor().to_int() else panic("it's small")] {
+      var found = List<Int>()
+      for (stay, leave) in [
+        (continued, lost + 1),
+        (continued, lost),
+        (continued + 1, lost),
+        (continued + 1, lost + 1),
+      ] {
+        counts[at] = (stay + leave, stay)
+        scored = score(samples.series("Moth", "comedy", counts), typical, goal)
+        expect F64(scored.cautious) / 1000.0 <= scored.expected
+        found.push(scored.cautious)
+      }
+
+      expect found[0] <= found[1] <= found[2]
+      expect found[0] <= found[3] <= found[2]
+    }
+  }
+}
+
 test "under any pattern, a score is never above the best guess" (seed: u16) {
   set_time_limit(120s)
   var rng = random.new(seed)
