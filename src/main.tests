@@ -1886,3 +1886,57 @@ test "ten who leave weaken the pattern, and it takes six who stay to lift a scor
       """
   })
 }
+
+test "a long series' ordinary episodes aren't flagged, but a sudden loss is" with scenarios {
+  with_tool(() => {
+    var counts: Text = header
+    for title in ["Ash", "Birch", "Cedar"] {
+      var readers: List<Int> = [100_000]
+      for episode in 1..=200 {
+        // One reader in `episode + 1.5` leaves, to the nearest whole number.
+        started = readers[episode - 1]
+        lost = (4 * started + 2 * episode + 3) / (4 * episode + 6)
+        readers.push(started - if title == "Cedar" and episode == 120 { 125 } else { lost })
+      }
+
+      counts += rows_of(title, "comedy", readers)
+    }
+
+    counts += """
+      Dawn,comedy,50,2026-11-02,1000,900,2026-11-09
+      Echo,comedy,45,2026-11-02,2100,2000,2026-11-09
+      Echo,comedy,50,2026-11-02,1100,1000,2026-11-09
+      Fable,comedy,45,2026-11-02,2100,2000,2026-11-09
+      Fable,comedy,50,2026-11-02,1101,1000,2026-11-09
+
+      """
+    expect run_on(counts).stdout == """
+      Fair chart as of 2027-01-04, giving readers 14 days to continue
+
+      Ranked by a cautious estimate of the share who reach episode 10:
+      Rank  Series  Genre   Score  Expected  Episodes  Readers
+        =1  Ash     comedy  14.1%     14.3%    9 of 9  100,000
+        =1  Birch   comedy  14.1%     14.3%    9 of 9  100,000
+        =1  Cedar   comedy  14.1%     14.3%    9 of 9  100,000
+
+      Not ranked, as no reader's wait has ended on episodes 1 to 9:
+      Series  Genre
+      Dawn    comedy
+      Echo    comedy
+      Fable   comedy
+
+      Episodes after which unusually many readers leave:
+      Series  Episode  Readers   Left  Typical
+      Cedar       120    1,245  10.0%     1.5%
+      Dawn         50    1,000  10.0%     1.5%
+      Echo         45    2,100   4.8%     1.5%
+      Fable        45    2,100   4.8%     1.5%
+      Fable        50    1,101   9.2%     1.5%
+
+      Typical share who continue, by episode:
+      Genre       1      2      3    4-5    6-9  10-19    20+
+      comedy  59.7%  71.1%  77.4%  82.9%  88.4%  93.2%  98.5%
+
+      """
+  })
+}
