@@ -373,6 +373,27 @@ test "however alike the others, an episode that nearly all leave is flagged, and
   expect dead.entry.score.expected <= F64(continued + 2) / F64(readers + 2)
 }
 
+test "where losses fall smoothly, only a planted drop is flagged from episode 20 on" (seed: u16) {
+  set_time_limit(120s)
+  var rng = random.new(seed), text: Text = header, planted = List<(Text, Int)>()
+  for title in 0..2 + rng.below(3) {
+    length = [25, 60, 200][rng.below(3)]
+    drop = 20 + rng.below(2 * length)  // This is often past the end.
+    if drop <= length { planted.push(("{title}", drop)) }
+
+    var readers = [100_000, 10_000_000_000][rng.below(2)]
+    loyalty = 2 + rng.below(40)
+    for episode in 1..=length {
+      lost = readers / if episode == drop { 3 } else { episode + loyalty }
+      text += settled_row("{title}", title % 2, episode, readers, readers - lost)
+      readers -= lost
+    }
+  }
+
+  late = chart_of_text(text).drops.filter(drop => drop.episode >= 20)
+  expect late.map(drop => (drop.series, Int(drop.episode))) == planted
+}
+
 test "every drop is listed, by title and then episode, even for a series that isn't ranked" {
   var text: Text = header
   for episode in [11, 10] {
