@@ -81,6 +81,10 @@
   the pattern counts for only 2 readers in that episode, with the same share. Score and Expected go
   by the pattern for scores, and a drop by the pattern for drops, so it may hold for just one.
 - Drops are looked for in every episode, and are listed by title and then episode.
+- From episode 20 on, a drop must also have over twice the odds of leaving of its own series' five
+  episodes just before it, by number, with their settled readers added together. If they have none,
+  that test is skipped. If they have some and none continued, nothing passes it. Typical is still
+  the pattern's share.
 - `--front` is at least 1, `--new-seats` is from 0 to that, `--new-days` and `--stall-days` are at
   least 0, and `--per-genre` is at least 1. Anything else is a wrong option, and so is one of those
   four without `--front`, even with its default value. The message names the option.

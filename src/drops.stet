@@ -3,7 +3,7 @@ import ./beliefs
 import ./beta { Beta }
 import ./counts { EpisodeNumber }
 import ./genres { Pattern }
-import ./waiting { Evidence, Tally }
+import ./waiting { Evidence, TalliedEpisode, Tally }
 
 // A large audience makes even a trivial difference certain, so a drop also has to be big. It's
 // measured in odds because a share can't double where most readers already leave.
@@ -15,6 +15,11 @@ const confidence = 0.99
 // On a small platform the pattern can be so weak that two readers would outweigh it.
 const min_lost = 10
 
+// The episodes from here on share one pattern, though a series goes on losing fewer readers as it
+// ages. So each is also compared with this many of its own, just before it.
+const first_compared = 20
+const episodes_compared = 5
+
 pub data Drop {
   series: Text,
   episode: EpisodeNumber,
@@ -23,7 +28,7 @@ pub data Drop {
   typical_loss: F64,
 }
 
-fn is_drop(tally: Tally, typical: Beta) -> Bool {
+fn is_unusual(tally: Tally, typical: Beta) -> Bool {
   claim before Beta.after(_, continued, lost) {
     continued == tally.continued and lost == tally.lost
   }
@@ -34,6 +39,42 @@ fn is_drop(tally: Tally, typical: Beta) -> Bool {
   unusually_few_continue = typical.kept / (typical.kept + unusual_odds * typical.lost)
   belief = beliefs.of_episode(tally, typical)
   1.0 - belief.chance_above(unusually_few_continue) >= confidence
+}
+
+spec fn five_before(episode: TalliedEpisode, episodes: [TalliedEpisode]) -> [TalliedEpisode] {
+  episodes.filter(other => episode.number - 5 <= other.number < episode.number)
+}
+
+// From episode 20 on, it has over twice the odds of leaving of the five before it, if those have
+// any settled readers.
+spec fn is_sudden_among(episode: TalliedEpisode, episodes: [TalliedEpisode]) -> Bool {
+  continued = five_before(episode, episodes).sum(other => other.tally.continued)
+  lost = five_before(episode, episodes).sum(other => other.tally.lost)
+  episode.number < 20
+    or continued + lost == 0
+    or episode.tally.lost * continued > 2 * lost * episode.tally.continued
+}
+
+fn is_sudden(episode: TalliedEpisode, in_order: [TalliedEpisode]) -> Bool {
+  proved require every i in 1..in_order.size { in_order[i - 1].number <= in_order[i].number }
+
+  claim result == is_sudden_among(episode, in_order)
+
+  if episode.number < first_compared { return true }
+  from = in_order.partition_point(other => other.number < episode.number - episodes_compared)
+  to = in_order.partition_point(other => other.number < episode.number)
+  recent = in_order[from..to]
+  prove five_before(episode, in_order[..from]).is_empty()
+  prove five_before(episode, in_order[to..]).is_empty()
+  prove five_before(episode, recent) == recent
+  prove in_order == in_order[..from] + recent + in_order[to..]
+  prove five_before(episode, in_order) == recent
+  continued = recent.sum(other => other.tally.continued)
+  lost = recent.sum(other => other.tally.lost)
+
+  // The odds are multiplied out, which is exact, and still works where nobody continued.
+  continued + lost == 0
+    or i128(episode.tally.lost) * continued > 2 * i128(lost) * episode.tally.continued
 }
 
 // The drop has the counts of one of this series' episodes, which lost at least ten readers.
@@ -47,31 +88,44 @@ pub spec fn is_drop_of(drop: Drop, series: Evidence) -> Bool {
 
 // This looks at every episode, including those past the ones that are scored.
 pub fn find(series: Evidence, pattern: Pattern) -> List<Drop> {
+  require every i in 1..series.episodes.size {
+    series.episodes[i - 1].number <= series.episodes[i].number
+  }
+
   // An episode is never blamed for a handful of readers, or for those who are still waiting.
   claim every drop in result { is_drop_of(drop, series) }
 
-  // Each episode is judged against the pattern for its own number, and is listed if it's a drop.
+  // Each episode is judged against the pattern for its own number, and is listed if it's unusual
+  // and sudden.
   claim every episode in series.episodes {
-    any is_drop(tally, typical) returned flagged {
+    any is_unusual(tally, typical) returned flagged {
       tally == episode.tally
         and identical(typical, pattern.at_episode(episode.number))
-        and (not flagged or result.any(drop => drop.episode == episode.number))
+        and (not flagged
+          or not is_sudden_among(episode, series.episodes)
+          or result.any(drop => drop.episode == episode.number))
     }
   }
 
   // No other episode is listed.
   claim every drop in result {
-    any is_drop(tally, typical) returned true {
+    any is_unusual(tally, typical) returned true {
       tally.lost == drop.lost
         and tally.continued + tally.lost == drop.readers
         and identical(typical, pattern.at_episode(drop.episode))
     }
   }
 
+  claim every drop in result {
+    any episode in series.episodes {
+      episode.number == drop.episode and is_sudden_among(episode, series.episodes)
+    }
+  }
+
   var found = List<Drop>()
   for episode in series.episodes {
     typical = pattern.at_episode(episode.number)
-    if is_drop(episode.tally, typical) {
+    if is_unusual(episode.tally, typical) and is_sudden(episode, series.episodes) {
       found.push(Drop {
         series: series.name,
         episode: episode.number,

@@ -25,15 +25,15 @@ test "a handful of unlucky readers doesn't get an episode flagged" {
 
 test "it takes ten readers leaving, even where the genre's pattern is weak" {
   weak = Beta.of_mean(0.99, 2.0)
-  expect not is_drop(Tally { lost: each(2, 9) }, weak)
-  expect is_drop(Tally { lost: 10 }, weak)
+  expect not is_unusual(Tally { lost: each(2, 9) }, weak)
+  expect is_unusual(Tally { lost: 10 }, weak)
 }
 
 test "the model has to be 99% sure" {
   // From an even chance, the doubt after n readers have all left is (2/3)^(n + 1).
   even = Beta { kept: 1.0, lost: 1.0 }
-  expect not is_drop(Tally { lost: 10 }, even)  // 1.16%
-  expect is_drop(Tally { lost: 11 }, even)      // 0.77%
+  expect not is_unusual(Tally { lost: 10 }, even)  // 1.16%
+  expect is_unusual(Tally { lost: 11 }, even)      // 0.77%
 }
 
 test "a huge audience has to leave at twice the typical odds" {
@@ -43,7 +43,7 @@ test "a huge audience has to leave at twice the typical odds" {
 }
 
 test "readers who are still waiting make no drop" {
-  expect not is_drop(Tally { waiting: 1_000_000 }, Beta { kept: 1.9, lost: 0.1 })
+  expect not is_unusual(Tally { waiting: 1_000_000 }, Beta { kept: 1.9, lost: 0.1 })
 }
 
 test "a drop's readers leave out those who are still waiting" {
@@ -59,7 +59,7 @@ test "an episode that does as well as its genre is never flagged" (
   typically_lost: u8,
 ) {
   typical = Beta { kept: F64(typically_kept) + 1.0, lost: F64(typically_lost) + 1.0 }
-  if is_drop(Tally { continued, lost }, typical) {
+  if is_unusual(Tally { continued, lost }, typical) {
     expect F64(continued) / F64(Int(continued) + lost) < typical.mean()
   }
 }
@@ -74,5 +74,39 @@ test "a drop stands out in a small genre, though it helped to shape the pattern"
 }
 
 test "a strong pattern doesn't hide a small audience that all leave" {
-  expect is_drop(Tally { lost: 10 }, Beta { kept: 60.0, lost: 40.0 })
+  expect is_unusual(Tally { lost: 10 }, Beta { kept: 60.0, lost: 40.0 })
+}
+
+// The episodes from 20 on that are flagged, of a series with just these (number, continued, lost).
+fn flagged_late(counts: [(Int, Int, Int)]) -> List<Int> {
+  episodes = counts.map(((number, continued, lost)) => TalliedEpisode {
+    number,
+    tally: Tally { continued, lost, waiting: 1000 },
+  })
+
+  found = find(Evidence { name: "Moth", genre: "comedy", episodes }, samples.typical())
+  found.map(drop => Int(drop.episode)).filter(number => number >= 20)
+}
+
+test "an episode is compared with those before it only from the twentieth" {
+  expect flagged(List.filled(21, (1000, 700))).last() == 19
+}
+
+test "a late drop needs over twice the odds of the five before it, added together" {
+  scale = each(1, 5_000_000)
+  before = [(45, 100 * scale, 50 * scale), (49, 900 * scale, 50 * scale)]
+  expect not flagged_late(before + [(50, 1000 * scale, 200 * scale)]).has(50)
+  expect flagged_late(before + [(50, 1000 * scale, 200 * scale + 1)]).has(50)
+}
+
+test "the five go by number, and the test is skipped if they have no settled reader" {
+  expect flagged_late([(15, 700, 300), (20, 700, 300)]) == []
+  expect flagged_late([(14, 700, 300), (20, 700, 300)]) == [20]
+  expect flagged_late([(19, 0, 0), (20, 700, 300), (21, 700, 300)]) == [20]
+}
+
+test "odds are compared even where nobody stayed, or nobody left" {
+  expect flagged_late([(19, 1, 900), (20, 0, 100)]) == [20]
+  expect flagged_late([(19, 0, 1), (20, 0, 100)]) == []
+  expect flagged_late([(19, 1, 0), (20, 700, 300), (30, 1, 0), (31, 980, 20)]) == [20]
 }
