@@ -118,9 +118,8 @@ test "on drawn platforms, a genre limit leaves off only those whose genre is ful
   on = active.filter(each => made.seated.any(seat => seat.place == each.place))
   expect made.seated == on.map(each => Candidate { place: each.place, is_newcomer: each.is_new })
 
-  if active.count(each => each.qualifies) >= request.new_seats {
-    expect on.count(each => each.qualifies) >= request.new_seats
-  }
+  expect on.count(each => each.qualifies)
+    >= min(request.new_seats, active.count(each => each.qualifies))
 
   for off in active.filter(each => not on.has(each)) {
     genre = off.place.entry.genre

@@ -281,11 +281,9 @@ pub fn seat(candidates: [Candidate], plan: Plan) -> List<Candidate> {
   claim identical(result, winners(candidates, plan, must_give_way(candidates, plan)))
   claim if plan.per_genre is none { not must_give_way(candidates, plan) }
 
-  // Newcomers get all their kept seats if enough qualify. With no limit, so do as many as qualify.
-  claim if plan.per_genre is none or candidates.count(one => is_qualified(one)) >= plan.new_seats {
-    result.count(one => is_qualified(one))
-      >= min(plan.new_seats, candidates.count(one => is_qualified(one)))
-  }
+  // The page has as many qualified newcomers as kept seats, or all of them, whatever the limit.
+  claim result.count(one => is_qualified(one))
+    >= min(plan.new_seats, candidates.count(one => is_qualified(one)))
 
   // No seat is empty while anyone waits whose genre has room.
   claim result.size >= plan.seats or every one in candidates {
