@@ -1,14 +1,7 @@
 # Notes
 
 ## Open questions about the spec
-1. Should `--per-genre` be able to cost newcomers their kept seats? With two seats kept, a limit of
-   1 and just two newcomers, both fantasy, its ticket passes over the second, which may then win no
-   open seat. That breaks rule 12, which the ticket doesn't name. So on just such pages the limit
-   gives way, as "Other rules" says, and one genre can have all the kept seats.
-2. Should it also give way when too few qualify to fill the kept seats? Rule 12 doesn't ask for
-   that, so it doesn't. Keeping three seats in that example can therefore seat one newcomer, where
-   keeping two seats both.
-3. Should rule 5 be narrowed, or the scores change again? The scores that the owner laid down still
+1. Should rule 5 be narrowed, or the scores change again? The scores that the owner laid down still
    break it where a large audience's genre loses far more readers than the lucky five's. The
    audience is pulled down toward its own genre, while the five get what any unread series of theirs
    would. README.md has an example. The program follows those scores, since they were given as the
@@ -33,8 +26,8 @@
    leaves never raises it, even across a threshold. A score is never above its Expected.
 10. No accepted file has two weeks of one episode that share a day, whatever the order of its rows.
 11. Every series on a chart is scored against the same goal, and waiting readers never move it.
-12. Newcomers get all their kept seats on the front page whenever enough qualify. No series is
-    seated twice, and no stalled or unranked one at all.
+12. The front page has at least as many qualified newcomers as kept seats, or all who qualify, with
+    or without a genre limit. No series is seated twice, and no stalled or unranked one at all.
 13. A ranked series that hasn't stalled is never left off the front page while one with the same or
     a lower score is on, unless that one has a kept seat for which it doesn't qualify, or the genre
     limit is N and at least N of its own genre with higher scores are on the page.
@@ -101,8 +94,8 @@
   higher scores. So a genre's tied series are never split, and stalled ones use none of its room. A
   newcomer that's passed over for a kept seat still competes for an open one, and if it wins, uses
   the second step's room.
-- The limit gives way only if enough newcomers qualify to fill the kept seats, and the page would
-  have fewer of them than that, counting those in open seats. The kept seats that were left then go
+- The limit gives way only if the page would have fewer qualified newcomers than kept seats,
+  counting those in open seats, and one of them is left off. The kept seats that were left then go
   by Score to the newcomers that were passed over, ties together. The second step follows as usual.
 - The front page and the list of stalled series are in the chart's order, with the chart's own ranks
   and tie marks. The heading gives the seats that were asked for, and not those that were filled.

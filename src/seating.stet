@@ -59,11 +59,10 @@ pub spec fn winners(all: [Candidate], plan: Plan, gives_way: Bool) -> [Candidate
   all.filter(one => wins_kept(one, all, plan, gives_way) or wins_open(one, all, plan, gives_way))
 }
 
-// Enough qualify to fill the kept seats, but the limit would leave fewer than that on the page.
+// The limit would leave fewer qualified newcomers on the page than kept seats, and one of them off.
 pub spec fn must_give_way(all: [Candidate], plan: Plan) -> Bool {
-  winners(all, plan, gives_way: false).count(one => is_qualified(one))
-    < plan.new_seats
-    <= all.count(one => is_qualified(one))
+  on_page = winners(all, plan, gives_way: false).count(one => is_qualified(one))
+  on_page < plan.new_seats and on_page < all.count(one => is_qualified(one))
 }
 
 fn Candidate.score(self) -> Int { @place.entry.score.cautious }
@@ -305,9 +304,8 @@ pub fn seat(candidates: [Candidate], plan: Plan) -> List<Candidate> {
   }
 
   seated = seat_in_two_steps(candidates, plan, gives_way: false)
-  if seated.count(one => one.qualifies())
-      < plan.new_seats
-      <= candidates.count(one => one.qualifies()) {
+  owed = min(plan.new_seats, candidates.count(one => one.qualifies()))
+  if seated.count(one => one.qualifies()) < owed {
     return seat_in_two_steps(candidates, plan, gives_way: true)
   }
 

@@ -105,7 +105,7 @@ test "the limit gives way where it would cost newcomers a kept seat" {
   expect seated_by(given, Plan { seats: 4, new_seats: 3, per_genre: 1 }) == "adefg"
 }
 
-test "the limit holds if too few newcomers qualify to fill the kept seats" {
+test "the limit also gives way if too few newcomers qualify to fill the kept seats" {
   given: [(Kind, Int, Genre)] = [
     (:veteran, 9, :fantasy),
     (:newcomer, 6, :fantasy),
@@ -113,7 +113,28 @@ test "the limit holds if too few newcomers qualify to fill the kept seats" {
     (:thin, 4, :fantasy),
   ]
   expect seated_by(given, Plan { seats: 4, new_seats: 2, per_genre: 1 }) == "abc"
+  expect seated_by(given, Plan { seats: 4, new_seats: 3, per_genre: 1 }) == "abc"
+}
+
+test "the limit holds if all who qualify are on the page, however few" {
+  given: [(Kind, Int, Genre)] = [
+    (:newcomer, 9, :fantasy),
+    (:newcomer, 8, :fantasy),
+    (:veteran, 7, :fantasy),
+  ]
   expect seated_by(given, Plan { seats: 4, new_seats: 3, per_genre: 1 }) == "ab"
+}
+
+// This records a limit that README.md gives. It isn't an aim.
+test "a newcomer that moves to a kept seat leaves its genre's open one to another" {
+  given: [(Kind, Int, Genre)] = [
+    (:newcomer, 9, :fantasy),
+    (:newcomer, 8, :comedy),
+    (:veteran, 7, :comedy),
+    (:newcomer, 6, :horror),
+  ]
+  expect seated_by(given, Plan { seats: 3, new_seats: 1, per_genre: 1 }) == "abd"
+  expect seated_by(given, Plan { seats: 3, new_seats: 2, per_genre: 1 }) == "abc"
 }
 
 test "the limit holds if the open seats make up the newcomers' number" {
@@ -158,7 +179,8 @@ fn model(given: [(Kind, Int, Genre)], plan: Plan) -> Text {
   qualified = List.filled_by(given.size, at => at).filter(at => given[at].0 is :newcomer)
   kept = model_step(given, qualified, plan.new_seats, plan.per_genre)
   var on_page = model_page(given, kept, plan)
-  if on_page.count(at => qualified.has(at)) < plan.new_seats <= qualified.size {
+  if on_page.count(at => qualified.has(at)) < plan.new_seats
+      and not qualified.all(at => on_page.has(at)) {
     passed_over = qualified.filter(at => not kept.has(at))
     let_in = model_step(given, passed_over, plan.new_seats - kept.size, per_genre: none)
     on_page = model_page(given, kept + let_in, plan)

@@ -78,7 +78,7 @@ def expected_page(chart, seats, new_seats, new_days, stall_days, per_genre=None)
     qualified = [place for place in active if place["series"] in newcomers]
     kept = fill(qualified, new_seats, per_genre)
     on_page = with_open_seats(kept)
-    if len(on_page & newcomers) < new_seats <= len(newcomers):
+    if len(on_page & newcomers) < new_seats and newcomers - on_page:
         print("  The limit gives way on this page.")
         passed_over = [place for place in qualified if place["series"] not in kept]
         on_page = with_open_seats(kept | fill(passed_over, new_seats - len(kept), None))
