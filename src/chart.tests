@@ -18,6 +18,8 @@ table Number | value: Int | group: Str | next_released: Str {
   sixth      | 6          | "6-9"      | "2026-10-12"
   ninth      | 9          | "6-9"      | "2026-10-15"
   tenth      | 10         | "10-19"    | "2026-10-22"
+  nineteenth | 19         | "10-19"    | "2026-10-26"
+  twentieth  | 20         | "20+"      | "2026-10-29"
 }
 
 // An episode's weeks can't overlap, so they begin on Mondays or on Tuesdays. The 14th is the last
