@@ -16,11 +16,12 @@ continue (14 by default). The first run prints [examples/chart.txt](examples/cha
     Rank  Series           Genre    Score  Expected  Episodes  Readers
        1  Iron Orchard     fantasy  36.2%     36.6%    9 of 9   48,000
        2  Desk Goblins     comedy   32.5%     33.0%    9 of 9   31,000
-       3  Tea, Again       comedy   30.6%     35.7%    6 of 9    1,400
-       4  Moth & Mortar    fantasy  28.8%     37.9%    2 of 9      180
+       3  Tea, Again       comedy   30.5%     35.9%    6 of 9    1,400
+       4  Moth & Mortar    fantasy  28.1%     37.5%    2 of 9      180
        5  The Salt Road    fantasy  24.8%     25.6%    9 of 9    9,000
-      =6  Small Talk       comedy   22.9%     31.8%    1 of 9        4
-      =6  Two Left Hooves  comedy   22.9%     31.8%    1 of 9        4
+       6  Ninth Lantern    fantasy  20.7%     24.8%    7 of 9    2,200
+      =7  Small Talk       comedy   19.8%     31.3%    1 of 9        4
+      =7  Two Left Hooves  comedy   19.8%     31.3%    1 of 9        4
 
 **Score** is a cautious estimate of the share of new readers who reach the *goal*, and **Expected**
 is the best guess. `=` marks a tie. **Episodes** says how many of the episodes before the goal have
@@ -43,11 +44,11 @@ unranked series:
     Front page, with 1 of 2 seats kept for newcomers:
     Rank  Series        Genre    Score  Newcomer
        1  Iron Orchard  fantasy  36.2%  no
-       3  Tea, Again    comedy   30.6%  yes
+       3  Tea, Again    comedy   30.5%  yes
 
     Stalled before episode 10, so given no seat:
     Rank  Series         Last release
-       8  Ninth Lantern  2026-10-26
+       6  Ninth Lantern  2026-10-26
        9  Pigeon Court   2026-10-12
 
 | With `--front` | Default | Meaning |
@@ -65,8 +66,8 @@ together, so the page can run over. The rest of the chart is the same with or wi
 With `--per-genre N`, each of those two steps passes over a series if it has already seated N of
 that genre with higher scores. A newcomer that's passed over for a kept seat still competes for an
 open one. If too few series are left for the open seats, the page is short. The limit gives way in
-one case: enough newcomers qualify to fill the kept seats, but the page would have fewer of them
-than that. The kept seats that were left then go to the best of those that were passed over.
+one case: the page would have fewer qualified newcomers than kept seats, and one of them is left
+off. The kept seats that were left then go to the best of those that were passed over.
 
 The JSON has it as `front_page`, with `seats`, `new_seats`, `per_genre` (only if it was given),
 `seated` (each with `rank`, `tied`, `series`, `genre`, `score` and `newcomer`) and `stalled`
@@ -81,8 +82,8 @@ The front page has limits:
 - Twenty friends are enough to qualify a newcomer for a kept seat.
 - With `--per-genre N`, a genre can have N seats in each step, and more if its series tie or the
   limit gives way. The heading still says N.
-- The limit doesn't give way if too few newcomers qualify to fill the kept seats. So keeping more
-  seats can seat fewer newcomers.
+- With a limit, newcomers can win more seats than were kept, and keeping one more can cost them one
+  of those extra seats.
 
 ## The counts
 A CSV file, with a row for each series, episode and starting week:
@@ -105,16 +106,21 @@ An episode's weeks are added up, so they mustn't overlap. A rolling seven-day ex
    beta-binomial model to the episodes described below. That uses the C library's `lgamma` and
    `log1p`, which run in a sandbox.
 3. Each episode's counts are pulled toward its genre's pattern, and more so the thinner they are. An
-   episode with no evidence keeps the pattern, with all of its uncertainty.
+   episode with no evidence keeps the pattern, with all of its uncertainty. A pattern counts for at
+   most 100 readers. It counts for only 2 in an episode that at least ten settled readers left, and
+   that kept under half of the typical share. That goes for judging drops too.
 4. The score is the share reaching the goal that the model is 95% sure of. The model treats
    episodes as independent. In simulations, 95% of series were at least as good as their score when
-   that was so. When a series' episodes were alike, it was 86%, and 99% in the chart's top tenth.
+   that was so. When a series' episodes were alike, it was 88%, and 99% in the chart's top tenth.
    The bound is approximate, and on a platform of a few series it can be several points too high.
+   If none of a series' episodes 1 to 9 has more than five settled readers who continued, its Score
+   is at most what a series of its genre with no evidence would get. Its Expected isn't held down.
 5. An episode is flagged if at least ten readers left, and the model is 99% sure that the odds of
    leaving there are over twice what's typical. That's the genre's own pattern where at least six of
    its series have a well-read episode in the group, and otherwise the platform's. **Typical** shows
-   the one that was used. So a small genre's habit can be flagged as a drop. Either pattern includes
-   the episode itself, so on a platform of very few series, drops can still hide each other.
+   the one that was used. So a small genre's habit can be flagged as a drop. From episode 20 on, a
+   drop must also have over twice the odds of leaving of its own series' five episodes just before
+   it, taken together, unless they have no settled readers.
 
 ## Which episodes shape a pattern
 An episode is *well read* if the wait has ended for at least 20 of its readers, over all its weeks.
@@ -125,21 +131,40 @@ Episodes share a pattern in groups: 1, 2, 3, 4-5, 6-9, 10-19 and 20 on. For each
 - A genre has its own pattern only where at least three of its series have a well-read episode in
   the group, and learns it from well-read episodes alone. Otherwise it takes the platform's. Scores
   and the table of patterns go by this rule, and drops by the rule of six above.
+- Each of those fits from well-read episodes leaves out the *broken* ones, which kept under half of
+  its middle share (the lower, if there are two). They still count toward the three and the six.
 
 A thinner episode still counts toward its own series' eligibility, score, Episodes and Readers, and
 can still be flagged. The rule has limits:
 
 - Thin episodes still shape a group in which nothing is well read. Each group's fit starts from the
   group before, which pulls on its share with the weight of at most 10 readers, so they have some
-  say in the later ones too. If the only large series has just one episode, three with two readers
+  say in the later ones too. If the only large series has just one episode, three with six readers
   each can shape the later groups, and pass it.
 - The program can't tell friends from strangers. Twenty friends make an episode well read, and three
   such series give a genre its own pattern. Fewer can still lift their own series: added to the
   example in a new genre, one whose 12 readers all reach episode 10 comes first.
 - A well-read series lifts the thin ones that share its pattern. Add a comedy with twenty such
-  friends to the example, and one with five passes Iron Orchard. Three such comedies get the first
+  friends to the example, and one with six passes Iron Orchard. Three such comedies get the first
   episodes of the ordinary ones flagged. Three such romances lift the platform's pattern, and get
   two of those flagged.
+
+## Where the simple rules go wrong
+- **A milder drop still shapes a pattern.** Add a fantasy that keeps 500 of 1,000 readers at episode
+  3 to the example, and Moth & Mortar falls from 28.1% to 21.9%. Such drops can hide each other, and
+  so can broken episodes that are half or more of a fit, since those shape it too.
+- **A series helps to shape its own pattern.** So on a small platform, keeping more readers can
+  lower its score. Under one pattern, it can't.
+- **A slow decline late in a series isn't flagged.** Nor is a late drop just after a larger one, or
+  after five episodes whose few readers happened to leave.
+- **One reader can move a thin series' score a long way,** if it's the tenth to leave, or takes an
+  episode under half of the typical share. Nine readers who all leave hardly move a strong pattern.
+- **Six lucky readers can still lift a score.** Five can't, but on a small platform a series with no
+  evidence scores very little, so the sixth can make a great difference.
+- **Five lucky readers can still pass a large audience whose genre is far leakier than theirs.**
+  Take 30 comedies that bring 30% of their readers to episode 10, and 30 dramas that lose about four
+  times as many after episode 2. A drama that brings 322 of 1,000 is pulled down to 22.0%, and a
+  comedy with five readers gets 23.4%. NOTES.md has this as an open question.
 
 ## What's proved
 The proofs begin once the options and the CSV's rows have been read, and end at what's printed. They
@@ -157,27 +182,31 @@ flagged.
   has time, and its lost readers are those of them who didn't continue. Nobody is lost until the
   next episode has been out for the whole wait. The patterns, the scores and the drops are given
   those tallies. Only settled readers count toward Episodes, Readers and a well-read episode's 20.
-- **Patterns.** The platform's fit for a group gets each of its well-read episodes once, and no
-  thinner one. If there are none, it gets each episode with evidence. A genre takes the platform's
-  pattern for that group, unless three of its own series have a well-read episode there. Then it
-  takes the fit of just its own well-read ones.
+- **Patterns.** The platform's fit for a group gets each of its well-read episodes once, but for the
+  broken ones, and no thinner one. If there are none, it gets each episode with evidence. A genre
+  takes the platform's pattern for that group, unless three of its own series have a well-read
+  episode there. Then it takes the fit of just its own well-read ones, but for the broken. The
+  broken are exactly those under half of that fit's middle share, and are always a minority of it.
 - **The goal.** It's the episode after the last of the groups up to 6-9 that has a settled reader,
   or 10 if none has, so waiting readers never move it. Every series is scored against it, and each
   of episodes 1 to 9 that has a settled reader comes before it.
 - **Ranking.** Each eligible series is ranked exactly once. Each of its episodes before the goal is
-  scored from its own tally and its own genre's pattern for that episode. Each other series is
-  listed once as not ranked. The chart is in order of score, a rank is one more than the number of
-  higher scores, and a series is marked as tied exactly when another has its score.
+  scored from its own tally and its own genre's pattern for that episode. That pattern is weakened
+  only if ten readers left. A series with no more than five who continued in any of episodes 1 to 9
+  scores at most what no evidence would, and no other series is held down. Each series that isn't
+  eligible is listed once as not ranked. The chart is in order of score, a rank is one more than the
+  number of higher scores, and a series is marked as tied exactly when another has its score.
 - **Drops.** Every episode of every series is judged, and all that's found is on the chart. It's
   judged against its own genre's pattern for that episode if six of the genre's series have a
   well-read episode in the group, and otherwise against the platform's. A drop has its episode's
-  settled and lost readers, and at least ten were lost.
+  settled and lost readers, and at least ten were lost. From episode 20 on, one that's unusual for
+  its pattern is found exactly if it also passes the test against the five episodes before it.
 - **The front page.** It's made from the finished chart, with the options given or their defaults.
   - Newcomers and stalled series are exactly those defined above. Each ranked series that has
     stalled is listed with its last release, and isn't seated.
   - The other ranked series are seated by exactly the two steps above, and a genre limit gives way
     in just the case above. The page is in the chart's order, and has no series twice.
-  - If enough newcomers qualify, the page has at least as many of them as there are kept seats. With
+  - The page has at least as many qualified newcomers as kept seats, or all who qualify. With
     a genre limit, some of them may be in open seats.
   - A ranked series that hasn't stalled is left off for one of two reasons only. One is that the
     page is full, and every series on it scores higher or has a kept seat that this one doesn't
@@ -206,17 +235,24 @@ flagged.
 - That on a young platform a huge audience scores what was seen, that a group's pattern isn't
   dragged by the one before, and that a small genre's drops are all flagged. These are tried on
   drawn platforms.
+- That a pattern counts for at most 100 readers, and is weakened where an episode kept under half of
+  the typical share.
+- That a few broken episodes change no other series' score or drops, that an episode which nearly
+  all leave is flagged and gets little credit from its pattern, and that smoothly falling losses
+  aren't flagged from episode 20 on. These are tried on drawn platforms.
 - That up to five lucky readers rank below an audience of at least 1,000 that stays as well as any
   other over nine episodes, and that five unlucky ones among that audience get nothing flagged.
-  These are tried on drawn platforms, with learned patterns. The first is known to fail on some
-  other platforms (REVIEWS.md, bug 1). The lucky can pass other large audiences too, as said above.
-- That keeping more readers never lowers a score or a rank within a genre, and that a score is never
-  above its Expected. These are tried on drawn patterns and platforms.
+  These are tried on drawn platforms, with learned patterns. The first is known to fail where the
+  audience's genre is far leakier, as said above.
+- That under the same pattern, keeping more readers never lowers a score or a rank, even across the
+  thresholds above, and that a score is never above its Expected. These are tried on drawn patterns
+  and platforms.
 - That beside a well-read episode, thinner ones in its group change no pattern on the finished
   chart, and no other series' score or drops.
 - That the number of waiting readers, and the order of the rows, change nothing on the chart.
 
 ## What's checked as it runs
 The C code has to return one answer for each number, and a belief's weights have to be above zero. A
-stalled series has to have a release. If one of those fails, or an index or a sum is out of range,
-the program stops and prints no chart.
+stalled series has to have a release. A series' episodes have to be in order when its drops are
+looked for, and a fit from well-read episodes has to have some, each with a settled reader. If one
+of those fails, or an index or a sum is out of range, the program stops and prints no chart.
