@@ -18,12 +18,11 @@ fn is_broken(tally: Tally, typical: Beta) -> Bool {
 // What's believed of the share who continue from this episode.
 pub fn of_episode(tally: Tally, typical: Beta) -> Beta {
   // Its settled readers are added to the pattern, which is weakened only if the episode is broken.
-  claim identical(
-    result,
-    (if is_broken(tally, typical) { Beta.of_mean(typical.mean(), 2.0) } else { typical }).after(
-      tally.continued, tally.lost,
-    ),
-  )
+  claim if is_broken(tally, typical) {
+    identical(result, Beta.of_mean(typical.mean(), 2.0).after(tally.continued, tally.lost))
+  } else {
+    identical(result, typical.after(tally.continued, tally.lost))
+  }
 
   start = if is_broken(tally, typical) {
     Beta.of_mean(typical.mean(), strength_if_broken)
