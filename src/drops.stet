@@ -64,13 +64,12 @@ fn is_sudden(episode: TalliedEpisode, in_order: [TalliedEpisode]) -> Bool {
   from = in_order.partition_point(other => other.number < episode.number - episodes_compared)
   to = in_order.partition_point(other => other.number < episode.number)
   recent = in_order[from..to]
-  prove five_before(episode, in_order[..from]).is_empty()
-  prove five_before(episode, in_order[to..]).is_empty()
-  prove five_before(episode, recent) == recent
-  prove in_order == in_order[..from] + recent + in_order[to..]
-  prove five_before(episode, in_order) == recent
   continued = recent.sum(other => other.tally.continued)
   lost = recent.sum(other => other.tally.lost)
+
+  // The slice has the five before it, and nothing else.
+  prove five_before(episode, recent) == recent
+  prove five_before(episode, in_order) == recent
 
   // The odds are multiplied out, which is exact, and still works where nobody continued.
   continued + lost == 0
