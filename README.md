@@ -152,7 +152,7 @@ can still be flagged. The rule has limits:
 ## Where the simple rules go wrong
 - **A milder drop still shapes a pattern.** Add a fantasy that keeps 500 of 1,000 readers at episode
   3 to the example, and Moth & Mortar falls from 28.1% to 21.9%. Such drops can hide each other, and
-  so can broken episodes that are half or more of a fit, since those shape it too.
+  so can broken episodes that are half or more of a fit, since they then set its middle share.
 - **A series helps to shape its own pattern.** So on a small platform, keeping more readers can
   lower its score. Under one pattern, it can't.
 - **A slow decline late in a series isn't flagged.** Nor is a late drop just after a larger one, or
@@ -186,7 +186,7 @@ flagged.
   broken ones, and no thinner one. If there are none, it gets each episode with evidence. A genre
   takes the platform's pattern for that group, unless three of its own series have a well-read
   episode there. Then it takes the fit of just its own well-read ones, but for the broken. The
-  broken are exactly those under half of that fit's middle share, and are always a minority of it.
+  ones left out are exactly those under half of that fit's middle share, and are always a minority.
 - **The goal.** It's the episode after the last of the groups up to 6-9 that has a settled reader,
   or 10 if none has, so waiting readers never move it. Every series is scored against it, and each
   of episodes 1 to 9 that has a settled reader comes before it.
@@ -244,9 +244,9 @@ flagged.
   other over nine episodes, and that five unlucky ones among that audience get nothing flagged.
   These are tried on drawn platforms, with learned patterns. The first is known to fail where the
   audience's genre is far leakier, as said above.
-- That under the same pattern, keeping more readers never lowers a score or a rank, even across the
-  thresholds above, and that a score is never above its Expected. These are tried on drawn patterns
-  and platforms.
+- That under the same pattern, keeping more readers never lowers a score or a rank within a genre,
+  even across the thresholds above, and that a score is never above its Expected. These are tried on
+  drawn patterns and platforms.
 - That beside a well-read episode, thinner ones in its group change no pattern on the finished
   chart, and no other series' score or drops.
 - That the number of waiting readers, and the order of the rows, change nothing on the chart.
