@@ -1,38 +1,30 @@
 # Notes
 
-## Open questions about the spec
-1. Should rule 5 be narrowed, or the scores change again? The scores that the owner laid down still
-   break it where a large audience's genre loses far more readers than the lucky five's. The
-   audience is pulled down toward its own genre, while the five get what any unread series of theirs
-   would. README.md has an example. The program follows those scores, since they were given as the
-   remedy for rule 5, with the warning that they won't always be right.
-
 ## Rules that must always hold
-1. A reader who still has time to continue is never counted as lost.
-2. Every eligible series is on the chart exactly once, however small its audience.
+1. A reader who still has time to continue is never counted as lost. Waiting readers never make an
+   episode well read, and never move the goal.
+2. Every eligible series is on the chart exactly once, however small its audience, and all of them
+   are scored against the same goal.
 3. Series with the same score share a rank and are shown as tied, and a higher score ranks higher.
 4. Counts in which more people continue than started are rejected, with the episode named.
-5. A handful of lucky readers doesn't beat a large audience that stays, and a handful of unlucky
-   ones doesn't get an episode flagged. A handful is up to five readers, and the rule covers the
-   groups that have a well-read episode. A large audience that stays is at least 1,000 readers, over
-   nine episodes, who stay as well as any other well-read series' do. The open question above has a
-   known exception.
+5. A handful of lucky readers doesn't beat a large audience that stays, except where that audience's
+   genre loses far more readers than the lucky readers' genre does. A handful of unlucky readers
+   doesn't get an episode flagged. A handful is up to five readers, and the rule covers the groups
+   that have a well-read episode. A large audience that stays is at least 1,000 readers, over nine
+   episodes, who stay as well as any other well-read series' do.
 6. The order of the rows makes no difference to the chart.
 7. Where the platform has a well-read episode in a group, no thinner episode in that group changes a
-   pattern, or another series' score or drops. An episode is well read if the wait has ended for at
-   least 20 of its readers, over all its weeks.
-8. Waiting readers never make an episode well read.
-9. Under the same pattern and goal, a reader who stays never lowers a series' score, and one who
+   pattern, or another series' score or drops.
+8. Under the same pattern and goal, a reader who stays never lowers a series' score, and one who
    leaves never raises it, even across a threshold. A score is never above its Expected.
-10. No accepted file has two weeks of one episode that share a day, whatever the order of its rows.
-11. Every series on a chart is scored against the same goal, and waiting readers never move it.
-12. The front page has at least as many qualified newcomers as kept seats, or all who qualify, with
+9. No accepted file has two weeks of one episode that share a day, whatever the order of its rows.
+10. The front page has at least as many qualified newcomers as kept seats, or all who qualify, with
     or without a genre limit. No series is seated twice, and no stalled or unranked one at all.
-13. A ranked series that hasn't stalled is never left off the front page while one with the same or
+11. A ranked series that hasn't stalled is never left off the front page while one with the same or
     a lower score is on, unless that one has a kept seat for which it doesn't qualify, or the genre
     limit is N and at least N of its own genre with higher scores are on the page.
-14. Asking for a front page changes nothing else on the chart. Stalled series keep their ranks, and
-    still shape the patterns. The genre limit changes nothing outside the front page.
+12. Neither a front page nor its genre limit changes anything else on the chart. Stalled series keep
+    their ranks, and still shape the patterns.
 
 ## Other rules
 - A series is eligible if at least one reader's wait has ended on one of episodes 1 to 9,

@@ -164,7 +164,7 @@ can still be flagged. The rule has limits:
 - **Five lucky readers can still pass a large audience whose genre is far leakier than theirs.**
   Take 30 comedies that bring 30% of their readers to episode 10, and 30 dramas that lose about four
   times as many after episode 2. A drama that brings 322 of 1,000 is pulled down to 22.0%, and a
-  comedy with five readers gets 23.4%. NOTES.md has this as an open question.
+  comedy with five readers gets 23.4%.
 
 ## What's proved
 The proofs begin once the options and the CSV's rows have been read, and end at what's printed. They

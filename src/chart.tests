@@ -292,7 +292,7 @@ test "five lucky readers lose even to an audience with a steep start or a leakie
   }
 }
 
-// This records the open question in NOTES.md. It isn't an aim.
+// This records the exception to rule 5 in NOTES.md. It isn't an aim.
 test "five lucky readers still pass the best audience if its genre is far leakier than theirs" {
   var text = header + series_rows("Large", 0, 1000, 9, 100) + series_rows("Lucky", 1, 5, 9, 0)
   leaky = [70, 60, 40, 24, 24, 16, 16, 16, 16]
