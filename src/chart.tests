@@ -1,6 +1,7 @@
 import random
-import time { Date }
 import ./counts
+import ./csv_rows { episode_row, header, series_rows }
+import ./dates { usual_cutoff }
 
 // With so few choices, generated rows often share a series, an episode or a genre.
 table Title | genre: Str {
@@ -47,19 +48,15 @@ fn distinct(lines: Lines) -> List<Line> {
   Map.of(lines, line => ((line.title, line.number, line.week), line)).values()
 }
 
-fn chart_of_text(text: Str) -> Chart {
-  as_of = Date.of(2027, 1, 4) else panic("that's a date")
-  build(counts.read(text), Cutoff { as_of, wait_days: 14 })
+fn chart_of_text(text: Str) -> Chart { build(counts.read(text), usual_cutoff()) }
+
+fn Line.row(self) -> Text {
+  (week, released) = (@date(), @number.next_released)
+  episode_row(@title.name, @title.genre, @number.value, @started(), @continued, week, released)
 }
 
 fn chart_of(lines: [Line]) -> Chart {
-  var text = "series,genre,episode,next_released,week,started,continued\n"
-  for line in lines {
-    text += "{line.title.name},{line.title.genre},{line.number.value},{line.number.next_released},"
-    text += "{line.date()},{line.started()},{line.continued}\n"
-  }
-
-  chart_of_text(text)
+  chart_of_text(header + lines.map(line => line.row()).join(""))
 }
 
 test "every series is listed once, and is ranked if it's eligible" (generated: Lines) {
@@ -180,10 +177,10 @@ type Extremes = List<(Extreme, Extreme)> where 1 <= it.size <= 4
 // Each series repeats its counts for 20 episodes, which pushes every stage's pattern to its limit.
 test "the most lopsided counts give a chart" (extremes: Extremes) {
   set_time_limit(120s)
-  var text = "series,genre,episode,week,started,continued,next_released\n"
+  var text: Text = header
   for at, (continued, lost) in extremes {
     for episode in 1..=20 {
-      text += "{at},comedy,{episode},2026-10-05,{continued.size + lost.size},{continued.size},2026-10-05\n"
+      text += episode_row("{at}", "comedy", episode, continued.size + lost.size, continued.size)
     }
   }
 
@@ -192,39 +189,22 @@ test "the most lopsided counts give a chart" (extremes: Extremes) {
   expect chart.places.all(place => 0.0 < place.entry.score.expected < 1.0)
 }
 
-const header = "series,genre,episode,week,started,continued,next_released\n"
-
 // The percentages of readers who leave episodes 1 to 9 of an ordinary series.
 const ordinary_losses = [40, 20, 10, 6, 6, 4, 4, 4, 4]
 
-fn settled_row(
-  title: Str,
-  genre: Int,
-  episode: Int,
-  started: Int,
-  continued: Int,
-  week: Str = "2026-10-05",
-) -> Text {
-  "{title},genre {genre},{episode},{week},{started},{continued},2026-10-05\n"
-}
-
-// A series that loses `leakiness` percent as many readers as an ordinary one.
-fn series_rows(
-  title: Str,
-  genre: Int,
+// The readers of a series that loses `leakiness` percent as many as an ordinary one.
+fn dwindling(
   audience: Int,
   episodes: Int,
   leakiness: Int,
   losses: [Int] = ordinary_losses,
-) -> Text {
-  var rows = "", readers = audience
+) -> List<Int> {
+  var readers: List<Int> = [audience]
   for at in 0..episodes {
-    lost = (readers * losses[at] * leakiness).ceil_div(10_000)
-    rows += settled_row(title, genre, at + 1, readers, readers - lost)
-    readers -= lost
+    readers.push(readers[at] - (readers[at] * losses[at] * leakiness).ceil_div(10_000))
   }
 
-  rows
+  readers
 }
 
 // Draws a series called Large, in genre 0, and up to eight others that keep their readers no
@@ -232,11 +212,14 @@ fn series_rows(
 fn platform_led_by_large(edit rng: random.Rng) -> Text {
   best = 10 + rng.below(91)
   spread = [1, 30, 140][rng.below(3)]
-  var text = header + series_rows("Large", 0, [1000, 5000, 50_000][rng.below(3)], 9, best)
+  large = dwindling([1000, 5000, 50_000][rng.below(3)], 9, best)
+  var text = header + series_rows("Large", "genre 0", large)
   for other in 0..rng.below(9) {
     audience = [10, 30, 300, 50_000][rng.below(4)]
     episodes = min(1 + rng.below(16), 9)
-    text += series_rows("Other {other}", rng.below(2), audience, episodes, best + rng.below(spread))
+    genre = "genre {rng.below(2)}"
+    readers = dwindling(audience, episodes, best + rng.below(spread))
+    text += series_rows("Other {other}", genre, readers)
   }
 
   text
@@ -254,9 +237,10 @@ test "up to five lucky readers don't beat the large audience that stays best" (s
 
   // Three series would be enough to give a genre a pattern, and genre 2 has no others.
   genre = rng.below(3)
-  text += series_rows("Lucky", genre, 5, 9, leakiness: 0)
+  text += series_rows("Lucky", "genre {genre}", dwindling(5, 9, leakiness: 0))
   for title in ["Charmed", "Blessed"] {
-    text += series_rows(title, genre, 1 + rng.below(5), min(1 + rng.below(16), 9), leakiness: 0)
+    readers = dwindling(1 + rng.below(5), min(1 + rng.below(16), 9), leakiness: 0)
+    text += series_rows(title, "genre {genre}", readers)
   }
 
   chart = chart_of_text(text)
@@ -275,15 +259,17 @@ test "five lucky readers lose even to an audience with a steep start or a leakie
   var loyal: List<Int> = copy ordinary_losses[..]
   loyal[0] = 10 + rng.below(56)
   leaky = loyal.map(loss => loss + rng.below(min(loss / 2, 15) + 1))
-  var text = header + series_rows("Large", 0, [1000, 100_000][rng.below(2)], 9, 100, loyal)
+  large = dwindling([1000, 100_000][rng.below(2)], 9, 100, loyal)
+  var text = header + series_rows("Large", "genre 0", large)
   for genre, losses in [leaky, loyal] {
+    readers = dwindling(50_000, 9, 120, losses)
     for other in 0..[0, 3, 12][rng.below(3)] {
-      text += series_rows("Other {genre} {other}", genre, 50_000, 9, 120, losses)
+      text += series_rows("Other {genre} {other}", "genre {genre}", readers)
     }
   }
 
   for genre in 0..3 {
-    text += series_rows("Lucky {genre}", genre, 5, 9, leakiness: 0)
+    text += series_rows("Lucky {genre}", "genre {genre}", dwindling(5, 9, leakiness: 0))
   }
 
   chart = chart_of_text(text)
@@ -294,11 +280,13 @@ test "five lucky readers lose even to an audience with a steep start or a leakie
 
 // This records the exception to rule 5 in NOTES.md. It isn't an aim.
 test "five lucky readers still pass the best audience if its genre is far leakier than theirs" {
-  var text = header + series_rows("Large", 0, 1000, 9, 100) + series_rows("Lucky", 1, 5, 9, 0)
+  var text = header
+    + series_rows("Large", "genre 0", dwindling(1000, 9, 100))
+    + series_rows("Lucky", "genre 1", dwindling(5, 9, 0))
   leaky = [70, 60, 40, 24, 24, 16, 16, 16, 16]
   for other in 0..30 {
-    text += series_rows("Leaky {other}", 0, 50_000, 9, 100, leaky)
-    text += series_rows("Loyal {other}", 1, 50_000, 9, 105)
+    text += series_rows("Leaky {other}", "genre 0", dwindling(50_000, 9, 100, leaky))
+    text += series_rows("Loyal {other}", "genre 1", dwindling(50_000, 9, 105))
   }
 
   chart = chart_of_text(text)
@@ -312,14 +300,16 @@ test "up to five unlucky readers get nothing flagged, where a thousand do" (seed
   genre = rng.below(3)
   for episode in 1..=12 {
     unlucky = 1 + rng.below(5)
-    text += settled_row("Large", 0, episode, unlucky, 0, week: "2026-10-12")
-    text += settled_row("Unlucky", genre, episode, unlucky, 0)
-    text += "Unlucky,genre {genre},{episode},2026-12-28,1000,0,2026-10-05\n"  // These are waiting.
+    text += episode_row("Large", "genre 0", episode, unlucky, 0, week: "2026-10-12")
+    text += episode_row("Unlucky", "genre {genre}", episode, unlucky, 0)
+
+    // These are waiting.
+    text += episode_row("Unlucky", "genre {genre}", episode, 1000, 0, week: "2026-12-28")
   }
 
   // A cliff weakens its own stage's pattern, so each platform has just one.
   cliff = 2 + rng.below(8)
-  text += settled_row("Cliff", 3, cliff, 1000, 0)
+  text += episode_row("Cliff", "genre 3", cliff, 1000, 0)
 
   flagged = chart_of_text(text).drops.filter(drop => not drop.series.starts_with("Other"))
   expect flagged.map(drop => (drop.series, drop.episode)) == [("Cliff", cliff)]
@@ -332,7 +322,8 @@ test "a few broken episodes change no other series' score or drops" (seed: u16) 
   episodes = 1 + rng.below(9)
   for at in 0..12 + rng.below(6) {
     audience = [300, 5000, 50_000][rng.below(3)]
-    text += series_rows("Other {at}", at % 2, audience, episodes, 20 + rng.below(100))
+    readers = dwindling(audience, episodes, 20 + rng.below(100))
+    text += series_rows("Other {at}", "genre {at % 2}", readers)
   }
 
   // The others keep over half of their readers at each episode, and these under a quarter.
@@ -340,13 +331,8 @@ test "a few broken episodes change no other series' score or drops" (seed: u16) 
   episode = 1 + rng.below(episodes)
   for at in 0..1 + rng.below(5) {
     readers = [20, 1000, 10_000_000_000][rng.below(3)]
-    broken += settled_row(
-      "Broken {at}",
-      rng.below(3),
-      episode,
-      readers,
-      readers * rng.below(25) / 100,
-    )
+    genre = "genre {rng.below(3)}"
+    broken += episode_row("Broken {at}", genre, episode, readers, readers * rng.below(25) / 100)
   }
 
   (before, after) = (chart_of_text(text), chart_of_text(text + broken))
@@ -362,12 +348,13 @@ test "however alike the others, an episode that nearly all leave is flagged, and
   var rng = random.new(seed), text: Text = header
   spread = [1, 5, 50][rng.below(3)]
   for at in 0..6 + rng.below(20) {
-    text += series_rows("Other {at}", at % 2, 5000, 9, 100 - rng.below(spread))
+    text += series_rows("Other {at}", "genre {at % 2}", dwindling(5000, 9, 100 - rng.below(spread)))
   }
 
   (episode, readers) = (1 + rng.below(9), [12, 19, 20, 50, 100, 400][rng.below(6)])
   continued = rng.below(readers / 20 + 1)
-  chart = chart_of_text(text + settled_row("Dead", rng.below(3), episode, readers, continued))
+  chart =
+    chart_of_text(text + episode_row("Dead", "genre {rng.below(3)}", episode, readers, continued))
   expect chart.drops.map(drop => (drop.series, drop.episode)) == [("Dead", episode)]
 
   // It's given no more credit than if two more readers had come, and stayed.
@@ -387,7 +374,7 @@ test "where losses fall smoothly, only a planted drop is flagged from episode 20
     loyalty = 2 + rng.below(40)
     for episode in 1..=length {
       lost = readers / if episode == drop { 3 } else { episode + loyalty }
-      text += settled_row("{title}", title % 2, episode, readers, readers - lost)
+      text += episode_row("{title}", "genre {title % 2}", episode, readers, readers - lost)
       readers -= lost
     }
   }
@@ -399,8 +386,8 @@ test "where losses fall smoothly, only a planted drop is flagged from episode 20
 test "every drop is listed, by title and then episode, even for a series that isn't ranked" {
   var text: Text = header
   for episode in [11, 10] {
-    for title in ["b", "c", "d"] { text += settled_row(title, 0, episode, 1000, 950) }
-    for title in ["e", "a"] { text += settled_row(title, 0, episode, 1000, 100) }
+    for title in ["b", "c", "d"] { text += episode_row(title, "genre 0", episode, 1000, 950) }
+    for title in ["e", "a"] { text += episode_row(title, "genre 0", episode, 1000, 100) }
   }
 
   chart = chart_of_text(text)
@@ -411,9 +398,10 @@ test "every drop is listed, by title and then episode, even for a series that is
 
 test "a newcomer that keeps all its readers doesn't rank below one that loses a tenth" {
   var text: Text = header
-  for episode in 1..=9 { text += settled_row("Friends", 0, episode, 30, 30) }
-  text += settled_row("Leaky", 0, 1, 1000, 900) + settled_row("Leaky", 0, 2, 900, 700)
-  text += settled_row("Keeps all", 0, 1, 1000, 1000) + settled_row("Keeps most", 0, 1, 1000, 900)
+  for episode in 1..=9 { text += episode_row("Friends", "genre 0", episode, 30, 30) }
+  text += series_rows("Leaky", "genre 0", [1000, 900, 700])
+  text += series_rows("Keeps all", "genre 0", [1000, 1000])
+  text += series_rows("Keeps most", "genre 0", [1000, 900])
 
   chart = chart_of_text(text)
   expect chart.rank_of("Keeps all") <= chart.rank_of("Keeps most")
@@ -426,11 +414,14 @@ test "of two newcomers in a genre, the one that keeps more never ranks lower" (s
   // A few series that are far apart give weak patterns.
   for other in 0..1 + rng.below(3) {
     leakiness = [0, 0, 20, 100][rng.below(4)]
-    text += series_rows("Other {other}", 0, 20 + rng.below(1000), 1 + rng.below(9), leakiness)
+    readers = dwindling(20 + rng.below(1000), 1 + rng.below(9), leakiness)
+    text += series_rows("Other {other}", "genre 0", readers)
   }
 
   percents = [60, 85, 90, 95, 100]
-  for percent in percents { text += settled_row("{percent}", 0, 1, 1000, 10 * percent) }
+  for percent in percents {
+    text += episode_row("{percent}", "genre 0", 1, 1000, 10 * percent)
+  }
 
   chart = chart_of_text(text)
   ranks = percents.reversed().map(percent => chart.rank_of("{percent}"))
@@ -450,14 +441,15 @@ test "however young the platform, a huge audience scores the share that was seen
     for episode in 1..=9 {
       percent = 30 + rng.below(70)
       week = if episode <= settled { "2026-10-05" } else { "2026-12-28" }
-      text += settled_row("{title}", title % 2, episode, 100_000_000, 1_000_000 * percent, week)
+      continued = 1_000_000 * percent
+      text += episode_row("{title}", "genre {title % 2}", episode, 100_000_000, continued, week)
       if episode <= settled { share *= F64(percent) / 100.0 }
     }
 
     seen.push(share)
   }
 
-  chart = chart_of_text(text + settled_row("Old", 0, 10 + rng.below(20), 400, 380))
+  chart = chart_of_text(text + episode_row("Old", "genre 0", 10 + rng.below(20), 400, 380))
   expect chart.places.size == seen.size
   for place in chart.places {
     share = seen[place.entry.series.to_int() else panic("the titles are numbers")]
@@ -471,15 +463,19 @@ test "a small genre's drops are all flagged, however many of its series have one
   var rng = random.new(seed), text: Text = header, planted = List<Text>()
   episode = 1 + rng.below(25)
   for other in 0..15 + rng.below(10) {
-    text += settled_row("Other {other}", 1 + rng.below(3), episode, 5000, 4400 + rng.below(350))
+    genre = "genre {1 + rng.below(3)}"
+    text += episode_row("Other {other}", genre, episode, 5000, 4400 + rng.below(350))
   }
 
   // Thin series don't make the genre large enough to set its own standard.
-  for thin in 0..rng.below(8) { text += settled_row("Thin {thin}", 0, episode, 19, 17) }
+  for thin in 0..rng.below(8) {
+    text += episode_row("Thin {thin}", "genre 0", episode, 19, 17)
+  }
+
   for member in 0..1 + rng.below(5) {
     has_drop = rng.below(4) > 0
     continued = if has_drop { 2000 + rng.below(750) } else { 4400 + rng.below(350) }
-    text += settled_row("Member {member}", 0, episode, 5000, continued)
+    text += episode_row("Member {member}", "genre 0", episode, 5000, continued)
     if has_drop { planted.push("Member {member}") }
   }
 

@@ -1,6 +1,6 @@
 import random
-
-const header = "series,genre,episode,week,started,continued,next_released\n"
+import ./csv_rows { header }
+import ./dates { date }
 
 fn rejections(text: Str) -> List<Text> {
   _ = read(text) catch e { return e.messages }
@@ -204,7 +204,7 @@ test "a file is accepted exactly when no day is in two weeks of one episode" (
   weeks: Weeks,
   is_leap: Bool,
 ) {
-  earliest = Date.parse(if is_leap { "2024-02-15" } else { "2026-12-18" }) else panic("it's a date")
+  earliest = date(if is_leap { "2024-02-15" } else { "2026-12-18" })
   var rows = List<Text>(), days = Set<(Title, Int, Int)>()
   for (title, episode, offset) in weeks {
     week = earliest.plus_days(offset) else panic("it's a date")

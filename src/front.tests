@@ -1,13 +1,10 @@
 import random
 import ./chart as charts
 import ./counts
+import ./csv_rows { episode_row, header }
+import ./dates { days_ago, usual_cutoff }
 import ./export
 import ./report
-import ./waiting { Cutoff }
-
-fn today() -> Date { Date.of(2027, 1, 4) else panic("that's a date") }
-
-fn days_ago(days: Int) -> Date { today().plus_days(-days) else panic("that's a date") }
 
 // A row's `age` is how many days ago the next episode came out. Its week is long past.
 data Line {
@@ -19,15 +16,13 @@ data Line {
   age: Int,
 }
 
-fn chart_and_page(lines: [Line], request: Request) -> (Chart, Page) {
-  var text = "series,genre,episode,week,started,continued,next_released\n"
-  for line in lines {
-    text += "{line.title},{line.genre},{line.episode},2026-01-05,{line.started},{line.continued},"
-    text += "{days_ago(line.age)}\n"
-  }
+fn Line.row(self) -> Text {
+  episode_row("{@title}", @genre, @episode, @started, @continued, "2026-01-05", "{days_ago(@age)}")
+}
 
-  catalog = counts.read(text)
-  chart = charts.build(catalog, Cutoff { as_of: today(), wait_days: 14 })
+fn chart_and_page(lines: [Line], request: Request) -> (Chart, Page) {
+  catalog = counts.read(header + lines.map(line => line.row()).join(""))
+  chart = charts.build(catalog, usual_cutoff())
   made = page(chart, catalog, request)
   (chart, made)
 }

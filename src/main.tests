@@ -1,8 +1,8 @@
 // These tests run the real main on a simulated machine.
 import json
 import server/scenarios { CommandResult, run_command }
+import ./csv_rows { header, series_rows }
 
-const header = "series,genre,episode,week,started,continued,next_released\n"
 const one_series = header + "Moth,fantasy,1,2026-11-02,10,7,2026-11-09\n"
 const example_counts: [u8] = embed "../examples/counts.csv"
 const example_chart: [u8] = embed "../examples/chart.txt"
@@ -1541,25 +1541,14 @@ test "newcomers get all their kept seats, even if they're of one genre" with sce
   })
 }
 
-// The readers are those who start each episode in turn, and then those who go on from the last.
-fn rows_of(title: Str, genre: Str, readers: [Int]) -> Text {
-  var rows = ""
-  for episode in 1..readers.size {
-    rows += "{title},{genre},{episode},2026-11-02,{readers[episode - 1]},{readers[episode]},"
-    rows += "2026-11-09\n"
-  }
-
-  rows
-}
-
 test "five lucky readers in a loyal genre don't beat the best audience of another" with scenarios {
   with_tool(() => {
-    var counts = header + rows_of("Five", "comedy", [5; 10])
-    counts += rows_of("Big", "drama", [1000, 620, 508, 462, 444, 426, 409, 393, 377, 362])
+    var counts = header + series_rows("Five", "comedy", [5; 10])
+    counts += series_rows("Big", "drama", [1000, 620, 508, 462, 444, 426, 409, 393, 377, 362])
     comedy = [50000, 30000, 24000, 21600, 20520, 19494, 18519, 17593, 16713, 15877]
     drama = [50000, 25000, 17500, 14875, 13685, 12590, 11583, 10656, 9804, 9020]
-    for at in 0..3 { counts += rows_of("C{at}", "comedy", comedy) }
-    for at in 0..10 { counts += rows_of("D{at}", "drama", drama) }
+    for at in 0..3 { counts += series_rows("C{at}", "comedy", comedy) }
+    for at in 0..10 { counts += series_rows("D{at}", "drama", drama) }
     expect run_on(counts).stdout == """
       Fair chart as of 2027-01-04, giving readers 14 days to continue
 
@@ -1597,7 +1586,7 @@ test "five lucky readers in a loyal genre don't beat the best audience of anothe
 test "five lucky readers don't beat a platform's only large audience" with scenarios {
   with_tool(() => {
     big = [100000, 30000, 24000, 21600, 20520, 19494, 18519, 17593, 16713, 15877]
-    counts = header + rows_of("Five", "comedy", [5; 10]) + rows_of("Big", "comedy", big)
+    counts = header + series_rows("Five", "comedy", [5; 10]) + series_rows("Big", "comedy", big)
     expect run_on(counts).stdout == """
       Fair chart as of 2027-01-04, giving readers 14 days to continue
 
@@ -1620,7 +1609,7 @@ test "five lucky readers don't beat a platform's only large audience" with scena
 
 test "one broken episode doesn't sink another series of its genre" with scenarios {
   with_tool(() => {
-    broken = rows_of("Broken Link", "fantasy", [2000, 1200, 1000, 0])
+    broken = series_rows("Broken Link", "fantasy", [2000, 1200, 1000, 0])
     expect run_on(example_counts.utf8_lossy() + broken).stdout == """
       Fair chart as of 2027-01-04, giving readers 14 days to continue
 
@@ -1659,8 +1648,11 @@ test "one broken episode doesn't sink another series of its genre" with scenario
 test "an episode that all of its 100 readers leave scores nothing, and is flagged" with scenarios {
   with_tool(() => {
     var counts: Text = header
-    for at in 0..100 { counts += rows_of("C{at}", "comedy", [5000, 2800 + 4 * at]) }
-    counts += rows_of("Dead", "comedy", [100, 0])
+    for at in 0..100 {
+      counts += series_rows("C{at}", "comedy", [5000, 2800 + 4 * at])
+    }
+
+    counts += series_rows("Dead", "comedy", [100, 0])
     expect run_on(counts).stdout == """
       Fair chart as of 2027-01-04, giving readers 14 days to continue
 
@@ -1899,7 +1891,7 @@ test "a long series' ordinary episodes aren't flagged, but a sudden loss is" wit
         readers.push(started - if title == "Cedar" and episode == 120 { 125 } else { lost })
       }
 
-      counts += rows_of(title, "comedy", readers)
+      counts += series_rows(title, "comedy", readers)
     }
 
     counts += """

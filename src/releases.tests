@@ -1,17 +1,13 @@
 import ./counts
-
-fn date(text: Str) -> Date { Date.parse(text) else panic("that's a date") }
-
-fn today() -> Date { date("2027-01-04") }
-
-fn days_ago(days: Int) -> Date { today().plus_days(-days) else panic("that's a date") }
+import ./csv_rows { episode_row, header }
+import ./dates { date, days_ago, today }
 
 // Takes each row's episode and next_released. Nobody has read any of them.
 fn series_of(rows: [(Int, Date?)]) -> Series {
-  var text = "series,genre,episode,week,started,continued,next_released\n"
+  var text: Text = header
   for (episode, next_released) in rows {
     cell = next_released.map(day => "{day}") else ""
-    text += "Moth,fantasy,{episode},2020-01-06,0,0,{cell}\n"
+    text += episode_row("Moth", "fantasy", episode, 0, 0, week: "2020-01-06", released: cell)
   }
 
   counts.read(text)["Moth"]

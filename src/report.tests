@@ -1,9 +1,8 @@
 import json
-import time { Date }
+import ./dates { usual_cutoff }
 import ./export
 import ./ranking { Entry }
 import ./scores { Score }
-import ./waiting { Cutoff }
 
 // With so few scores, drawn series are often tied.
 table Level | thousandths: Thousandths | shown: Str | share: F64 {
@@ -22,9 +21,8 @@ fn chart_of(levels: [Level]) -> Chart {
     readers: 1000,
   })
 
-  as_of = Date.of(2027, 1, 4) else panic("that's a date")
   Chart {
-    cutoff: Cutoff { as_of, wait_days: 14 },
+    cutoff: usual_cutoff(),
     goal: 10,
     places: ranking.rank(entries),
     unranked: [],

@@ -1,10 +1,9 @@
 import ./counts
-
-fn date(text: Str) -> Date { Date.parse(text) else panic("that's a date") }
+import ./csv_rows { header }
+import ./dates { date, usual_cutoff }
 
 // Takes rows of week, started, continued and next_released.
 fn tally_of(rows: [Str], as_of: Str, wait_days: Days = 14) -> Tally {
-  header = "series,genre,episode,week,started,continued,next_released\n"
   catalog = counts.read(header + rows.map(row => "Moth,fantasy,1,{row}").join("\n"))
   tally(catalog["Moth"].episodes[1], Cutoff { as_of: date(as_of), wait_days })
 }
@@ -44,13 +43,13 @@ test "each week is judged by itself, in any order" {
 }
 
 test "a series' episodes are tallied in order" {
-  catalog = counts.read("""
-    series,genre,episode,week,started,continued,next_released
-    Moth,fantasy,10,2026-11-09,7,0,
-    Moth,fantasy,9,2026-11-02,10,7,2026-11-09
-    """)
-  cutoff = Cutoff { as_of: date("2027-01-04"), wait_days: 14 }
-  expect evidence("Moth", catalog["Moth"], cutoff).episodes == [
+  catalog = counts.read(
+    header + """
+      Moth,fantasy,10,2026-11-09,7,0,
+      Moth,fantasy,9,2026-11-02,10,7,2026-11-09
+      """
+  )
+  expect evidence("Moth", catalog["Moth"], usual_cutoff()).episodes == [
     TalliedEpisode { number: 9, tally: Tally { continued: 7, lost: 3 } },
     TalliedEpisode { number: 10, tally: Tally { waiting: 7 } },
   ]
