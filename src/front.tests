@@ -48,7 +48,7 @@ fn drawn_request(edit rng: random.Rng) -> Request {
   Request { seats, new_seats: rng.below(seats + 1), new_days: 90, stall_days: 60 }
 }
 
-// What the ticket says of a ranked series, worked out from the rows alone.
+// How a ranked series stands for the front page, worked out from the rows alone.
 data Standing { place: Place, is_new: Bool, has_stalled: Bool, qualifies: Bool, last_age: Int }
 
 fn standing_of(place: Place, lines: [Line], goal: Int) -> Standing {
@@ -67,11 +67,9 @@ fn standing_of(place: Place, lines: [Line], goal: Int) -> Standing {
 
 fn Standing.score(self) -> Int { @place.entry.score.cautious }
 
-test "on drawn platforms, the stalled are listed and the others are seated fairly" (seed: u16) {
-  set_time_limit(120s)
-  var rng = random.new(seed)
-  lines = drawn_lines(edit rng)
-  request = drawn_request(edit rng)
+// Makes the page, and checks what holds with or without a genre limit. Returns the series that
+// haven't stalled, and those of them that are on the page.
+fn checked_seating(lines: [Line], request: Request) -> (List<Standing>, List<Standing>) {
   (chart, made) = chart_and_page(lines, request)
   ranked = chart.places.map(place => standing_of(place, lines, chart.goal))
   expect made.stalled == ranked
@@ -83,9 +81,19 @@ test "on drawn platforms, the stalled are listed and the others are seated fairl
   on = active.filter(each => made.seated.any(seat => seat.place == each.place))
   expect made.seated == on.map(each => Candidate { place: each.place, is_newcomer: each.is_new })
 
-  expect on.size >= min(request.seats, active.size)
   expect on.count(each => each.qualifies)
     >= min(request.new_seats, active.count(each => each.qualifies))
+
+  (active, on)
+}
+
+test "on drawn platforms, the stalled are listed and the others are seated fairly" (seed: u16) {
+  set_time_limit(120s)
+  var rng = random.new(seed)
+  lines = drawn_lines(edit rng)
+  request = drawn_request(edit rng)
+  (active, on) = checked_seating(lines, request)
+  expect on.size >= min(request.seats, active.size)
   for off in active.filter(each => not on.has(each)) {
     for other in on.filter(each => each.score() <= off.score()) {
       expect other.qualifies and not off.qualifies
@@ -106,16 +114,7 @@ test "on drawn platforms, a genre limit leaves off only those whose genre is ful
   lines = in_two_genres(drawn_lines(edit rng))
   limit = 1 + rng.below(2)
   request = Request { ..drawn_request(edit rng), per_genre: limit }
-  (chart, made) = chart_and_page(lines, request)
-  active = chart.places
-    .map(place => standing_of(place, lines, chart.goal))
-    .filter(each => not each.has_stalled)
-  on = active.filter(each => made.seated.any(seat => seat.place == each.place))
-  expect made.seated == on.map(each => Candidate { place: each.place, is_newcomer: each.is_new })
-
-  expect on.count(each => each.qualifies)
-    >= min(request.new_seats, active.count(each => each.qualifies))
-
+  (active, on) = checked_seating(lines, request)
   for off in active.filter(each => not on.has(each)) {
     genre = off.place.entry.genre
     better = on.count(each => each.place.entry.genre == genre and each.score() > off.score())
