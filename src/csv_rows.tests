@@ -2,6 +2,11 @@
 
 pub const header = "series,genre,episode,week,started,continued,next_released\n"
 
+const example_file: [u8] = embed "../examples/counts.csv"
+
+// The example in README.md, with its header.
+pub fn example_counts() -> Text { example_file.utf8_lossy() }
+
 // With the default dates, every reader's wait has ended by `dates.today()`, and the release is
 // recent enough for the series to be new, and not to have stalled.
 pub fn episode_row(
@@ -24,4 +29,9 @@ pub fn series_rows(title: Str, genre: Str, readers: [Int]) -> Text {
   }
 
   rows
+}
+
+// Three series, A, B and C, whose readers all continue from episodes 1 to 9.
+pub fn read_by_friends(genre: Str, readers: Int) -> Text {
+  ["A", "B", "C"].map(title => series_rows(title, genre, [readers; 10])).join("")
 }

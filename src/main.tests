@@ -1,23 +1,22 @@
 // These tests run the real main on a simulated machine.
 import json
 import server/scenarios { CommandResult, run_command }
-import ./csv_rows { header, series_rows }
+import ./csv_rows { example_counts, header, read_by_friends, series_rows }
 
 const one_series = header + "Moth,fantasy,1,2026-11-02,10,7,2026-11-09\n"
-const example_counts: [u8] = embed "../examples/counts.csv"
 const example_chart: [u8] = embed "../examples/chart.txt"
 
-fn with_tool(scene: fn()) {
+pub fn with_tool(scene: fn()) {
   scenarios.run(main, autostart: false, files: [("counts.csv", one_series)], scene)
 }
 
-fn run_on(input: [u8], options: Str = "") -> CommandResult {
+pub fn run_on(input: [u8], options: Str = "") -> CommandResult {
   run_command("--as-of 2027-01-04 {options}", input: input)
 }
 
 test "the example gives its chart" with scenarios {
   with_tool(() => {
-    expect run_on(example_counts) == CommandResult { stdout: example_chart.utf8_lossy() }
+    expect run_on(example_counts()) == CommandResult { stdout: example_chart.utf8_lossy() }
   })
 }
 
@@ -104,7 +103,7 @@ test "a title can't add a line to the chart or to a message" with scenarios {
 
 test "--json gives the same chart for programs" with scenarios {
   with_tool(() => {
-    printed = run_on(example_counts, "--json").stdout
+    printed = run_on(example_counts(), "--json").stdout
     document = json.parse(printed)
     expect document.at("ranked")
         .items()
@@ -122,21 +121,9 @@ test "--json gives the same chart for programs" with scenarios {
   })
 }
 
-// Three series, A, B and C, whose readers all continue from episodes 1 to 9.
-fn read_by_friends(genre: Str, readers: Int) -> Text {
-  var rows = ""
-  for title in ["A", "B", "C"] {
-    for episode in 1..=9 {
-      rows += "{title},{genre},{episode},2026-10-05,{readers},{readers},2026-10-05\n"
-    }
-  }
-
-  rows
-}
-
 test "three comics with two readers each don't top the chart" with scenarios {
   with_tool(() => {
-    counts = example_counts.utf8_lossy() + read_by_friends("romance", 2)
+    counts = example_counts() + read_by_friends("romance", 2)
     expect run_on(counts).stdout == """
       Fair chart as of 2027-01-04, giving readers 14 days to continue
 
@@ -174,48 +161,9 @@ test "three comics with two readers each don't top the chart" with scenarios {
   })
 }
 
-test "thin series don't shape a genre that has its own pattern" with scenarios {
-  with_tool(() => {
-    counts = example_counts.utf8_lossy() + read_by_friends("comedy", 5)
-    expect run_on(counts).stdout == """
-      Fair chart as of 2027-01-04, giving readers 14 days to continue
-
-      Ranked by a cautious estimate of the share who reach episode 10:
-      Rank  Series           Genre    Score  Expected  Episodes  Readers
-         1  Iron Orchard     fantasy  36.2%     36.6%    9 of 9   48,000
-         2  Desk Goblins     comedy   32.5%     33.0%    9 of 9   31,000
-         3  Tea, Again       comedy   30.5%     35.9%    6 of 9    1,400
-         4  Moth & Mortar    fantasy  28.1%     37.5%    2 of 9      180
-         5  The Salt Road    fantasy  24.8%     25.6%    9 of 9    9,000
-         6  Ninth Lantern    fantasy  20.7%     24.8%    7 of 9    2,200
-        =7  A                comedy   19.8%     34.0%    9 of 9        5
-        =7  B                comedy   19.8%     34.0%    9 of 9        5
-        =7  C                comedy   19.8%     34.0%    9 of 9        5
-        =7  Small Talk       comedy   19.8%     31.3%    1 of 9        4
-        =7  Two Left Hooves  comedy   19.8%     31.3%    1 of 9        4
-        12  Pigeon Court     comedy   19.2%     23.5%    4 of 9      800
-
-      Not ranked, as no reader's wait has ended on episodes 1 to 9:
-      Series       Genre
-      Cellar Door  horror
-
-      Episodes after which unusually many readers leave:
-      Series         Episode  Readers   Left  Typical
-      The Salt Road        6    4,155  38.5%     5.9%
-
-      Typical share who continue, by episode:
-      Genre        1      2      3    4-5    6-9  10-19    20+
-      comedy   52.2%  83.7%  92.3%  95.4%  94.1%  97.0%  97.0%
-      fantasy  64.0%  83.2%  90.3%  93.3%  92.7%  97.0%  97.0%
-      horror   58.7%  82.7%  91.2%  94.3%  94.1%  97.0%  97.0%
-
-      """
-  })
-}
-
 test "a thin episode can still be flagged" with scenarios {
   with_tool(() => {
-    counts = example_counts.utf8_lossy() + "Gorse,fantasy,7,2026-10-05,12,0,2026-10-05\n"
+    counts = example_counts() + "Gorse,fantasy,7,2026-10-05,12,0,2026-10-05\n"
     expect run_on(counts).stdout == """
       Fair chart as of 2027-01-04, giving readers 14 days to continue
 
@@ -251,171 +199,9 @@ test "a thin episode can still be flagged" with scenarios {
   })
 }
 
-const three_dramas = """
-  Ash,drama,1,2026-10-05,1000,600,2026-10-05
-  Ash,drama,2,2026-10-05,600,510,2026-10-05
-  Ash,drama,3,2026-10-05,510,469,2026-10-05
-  Ash,drama,4,2026-10-05,469,446,2026-10-05
-  Birch,drama,1,2026-10-05,800,400,2026-10-05
-  Birch,drama,2,2026-10-05,400,320,2026-10-05
-  Birch,drama,3,2026-10-05,320,288,2026-10-05
-  Birch,drama,4,2026-10-05,288,268,2026-10-05
-  Cedar,drama,1,2026-10-05,900,630,2026-10-05
-  Cedar,drama,2,2026-10-05,630,554,2026-10-05
-  Cedar,drama,3,2026-10-05,554,521,2026-10-05
-  Cedar,drama,4,2026-10-05,521,500,2026-10-05
-
-  """
-
-// The wait has ended for 12 of Fern's readers and these later ones. Another 500 are waiting.
-fn three_romances(later: Int) -> Text {
-  """
-    Dew,romance,1,2026-10-05,20,19,2026-10-05
-    Elm,romance,1,2026-10-05,20,18,2026-10-05
-    Fern,romance,1,2026-10-05,12,11,2026-10-05
-    Fern,romance,1,2026-12-14,{later},{later},2026-10-05
-    Fern,romance,1,2026-12-21,500,100,2026-10-05
-
-    """
-}
-
-test "19 readers and a waiting crowd don't make an episode well read" with scenarios {
-  with_tool(() => {
-    counts = header + three_dramas + three_romances(later: 7)
-    expect run_on(counts).stdout == """
-      Fair chart as of 2027-01-04, giving readers 14 days to continue
-
-      Ranked by a cautious estimate of the share who reach episode 6:
-      Rank  Series  Genre    Score  Expected  Episodes  Readers
-         1  Cedar   drama    48.6%     51.9%    4 of 5      900
-         2  Dew     romance  44.1%     59.1%    1 of 5       20
-         3  Fern    romance  43.8%     58.9%    1 of 5       19
-         4  Elm     romance  41.5%     56.5%    1 of 5       20
-         5  Ash     drama    39.0%     42.0%    4 of 5    1,000
-         6  Birch   drama    29.3%     32.1%    4 of 5      800
-
-      Not ranked, as no reader's wait has ended on episodes 1 to 9: none
-
-      Episodes after which unusually many readers leave: none
-
-      Typical share who continue, by episode:
-      Genre        1      2      3    4-5    6-9  10-19    20+
-      drama    60.4%  83.5%  91.6%  94.4%  94.3%  94.3%  94.3%
-      romance  69.2%  81.3%  90.5%  94.3%  94.3%  94.3%  94.3%
-
-      """
-  })
-}
-
-test "20 readers over two weeks make an episode well read" with scenarios {
-  with_tool(() => {
-    counts = header + three_dramas + three_romances(later: 8)
-    expect run_on(counts).stdout == """
-      Fair chart as of 2027-01-04, giving readers 14 days to continue
-
-      Ranked by a cautious estimate of the share who reach episode 6:
-      Rank  Series  Genre    Score  Expected  Episodes  Readers
-         1  Cedar   drama    48.6%     51.9%    4 of 5      900
-        =2  Dew     romance  45.7%     60.8%    1 of 5       20
-        =2  Fern    romance  45.7%     60.8%    1 of 5       20
-         4  Elm     romance  43.5%     58.5%    1 of 5       20
-         5  Ash     drama    39.0%     42.0%    4 of 5    1,000
-         6  Birch   drama    29.3%     32.1%    4 of 5      800
-
-      Not ranked, as no reader's wait has ended on episodes 1 to 9: none
-
-      Episodes after which unusually many readers leave:
-      Series  Episode  Readers   Left  Typical
-      Birch         1      800  50.0%    27.3%
-
-      Typical share who continue, by episode:
-      Genre        1      2      3    4-5    6-9  10-19    20+
-      drama    60.7%  83.5%  91.6%  94.4%  94.3%  94.3%  94.3%
-      romance  87.2%  81.6%  90.5%  94.3%  94.3%  94.3%  94.3%
-
-      """
-  })
-}
-
-test "thin episodes shape only the groups in which nothing is well read" with scenarios {
-  with_tool(() => {
-    counts = header + three_dramas + """
-      Gorse,drama,1,2026-10-05,19,0,2026-10-05
-      Holly,drama,6,2026-10-05,15,14,2026-10-05
-
-      """
-    expect run_on(counts).stdout == """
-      Fair chart as of 2027-01-04, giving readers 14 days to continue
-
-      Ranked by a cautious estimate of the share who reach episode 10:
-      Rank  Series  Genre  Score  Expected  Episodes  Readers
-         1  Cedar   drama  35.3%     39.5%    4 of 9      900
-         2  Ash     drama  28.5%     32.0%    4 of 9    1,000
-         3  Birch   drama  21.5%     24.5%    4 of 9      800
-         4  Holly   drama  20.2%     30.9%    1 of 9       15
-         5  Gorse   drama   0.2%      2.9%    1 of 9       19
-
-      Not ranked, as no reader's wait has ended on episodes 1 to 9: none
-
-      Episodes after which unusually many readers leave:
-      Series  Episode  Readers    Left  Typical
-      Gorse         1       19  100.0%    41.7%
-
-      Typical share who continue, by episode:
-      Genre      1      2      3    4-5    6-9  10-19    20+
-      drama  59.5%  83.4%  91.6%  94.4%  93.5%  93.5%  93.5%
-
-      """
-  })
-}
-
-test "where nothing is well read, every genre takes the platform's pattern" with scenarios {
-  with_tool(() => {
-    counts = header + """
-      Ash,drama,1,2026-10-05,19,13,2026-10-05
-      Ash,drama,2,2026-10-05,13,12,2026-10-05
-      Ash,drama,3,2026-10-05,12,11,2026-10-05
-      Ash,drama,4,2026-10-05,11,11,2026-10-05
-      Birch,drama,1,2026-10-05,15,9,2026-10-05
-      Birch,drama,2,2026-10-05,9,8,2026-10-05
-      Birch,drama,3,2026-10-05,8,8,2026-10-05
-      Birch,drama,4,2026-10-05,8,7,2026-10-05
-      Cedar,drama,1,2026-10-05,12,9,2026-10-05
-      Cedar,drama,2,2026-10-05,9,9,2026-10-05
-      Cedar,drama,3,2026-10-05,9,8,2026-10-05
-      Cedar,drama,4,2026-10-05,8,8,2026-10-05
-      Dew,romance,1,2026-10-05,16,8,2026-10-05
-      Dew,romance,2,2026-10-05,8,6,2026-10-05
-      Dew,romance,3,2026-10-05,6,6,2026-10-05
-      Dew,romance,4,2026-10-05,6,6,2026-10-05
-
-      """
-    expect run_on(counts).stdout == """
-      Fair chart as of 2027-01-04, giving readers 14 days to continue
-
-      Ranked by a cautious estimate of the share who reach episode 6:
-      Rank  Series  Genre    Score  Expected  Episodes  Readers
-         1  Cedar   drama    34.9%     51.9%    4 of 5       12
-         2  Ash     drama    33.7%     48.6%    4 of 5       19
-         3  Birch   drama    26.7%     41.9%    4 of 5       15
-         4  Dew     romance  21.2%     35.4%    4 of 5       16
-
-      Not ranked, as no reader's wait has ended on episodes 1 to 9: none
-
-      Episodes after which unusually many readers leave: none
-
-      Typical share who continue, by episode:
-      Genre        1      2      3    4-5    6-9  10-19    20+
-      drama    60.8%  81.5%  90.0%  94.5%  94.5%  94.5%  94.5%
-      romance  60.8%  81.5%  90.0%  94.5%  94.5%  94.5%  94.5%
-
-      """
-  })
-}
-
 test "twenty friends in their genre don't lift five lucky readers" with scenarios {
   with_tool(() => {
-    var counts = example_counts.utf8_lossy()
+    var counts = example_counts()
     for episode in 1..=9 {
       counts += "Twenty,comedy,{episode},2026-10-05,20,20,2026-10-05\n"
       counts += "Five,comedy,{episode},2026-10-05,5,5,2026-10-05\n"
@@ -499,64 +285,6 @@ test "with no evidence the goal is episode 10, and the JSON gives it" with scena
         + `"patterns":[`
         + stages.join(",")
         + "]}\n"
-  })
-}
-
-test "one group's pattern doesn't drag the next" with scenarios {
-  with_tool(() => {
-    var counts: Text = header
-    for at in 0..20 {
-      series = "S{(at + 1).zero_pad(2)},g{at % 10}"
-      counts += "{series},1,2026-10-05,5000,3000,2026-10-05\n"
-      counts += "{series},2,2026-10-05,3000,2460,2026-10-05\n"
-    }
-
-    counts += "New,g0,1,2026-10-05,500,300,2026-10-05\n"
-    expect run_on(counts).stdout == """
-      Fair chart as of 2027-01-04, giving readers 14 days to continue
-
-      Ranked by a cautious estimate of the share who reach episode 3:
-      Rank  Series  Genre  Score  Expected  Episodes  Readers
-        =1  S01     g0     48.0%     49.2%    2 of 2    5,000
-        =1  S02     g1     48.0%     49.2%    2 of 2    5,000
-        =1  S03     g2     48.0%     49.2%    2 of 2    5,000
-        =1  S04     g3     48.0%     49.2%    2 of 2    5,000
-        =1  S05     g4     48.0%     49.2%    2 of 2    5,000
-        =1  S06     g5     48.0%     49.2%    2 of 2    5,000
-        =1  S07     g6     48.0%     49.2%    2 of 2    5,000
-        =1  S08     g7     48.0%     49.2%    2 of 2    5,000
-        =1  S09     g8     48.0%     49.2%    2 of 2    5,000
-        =1  S10     g9     48.0%     49.2%    2 of 2    5,000
-        =1  S11     g0     48.0%     49.2%    2 of 2    5,000
-        =1  S12     g1     48.0%     49.2%    2 of 2    5,000
-        =1  S13     g2     48.0%     49.2%    2 of 2    5,000
-        =1  S14     g3     48.0%     49.2%    2 of 2    5,000
-        =1  S15     g4     48.0%     49.2%    2 of 2    5,000
-        =1  S16     g5     48.0%     49.2%    2 of 2    5,000
-        =1  S17     g6     48.0%     49.2%    2 of 2    5,000
-        =1  S18     g7     48.0%     49.2%    2 of 2    5,000
-        =1  S19     g8     48.0%     49.2%    2 of 2    5,000
-        =1  S20     g9     48.0%     49.2%    2 of 2    5,000
-        21  New     g0     44.2%     48.9%    1 of 2      500
-
-      Not ranked, as no reader's wait has ended on episodes 1 to 9: none
-
-      Episodes after which unusually many readers leave: none
-
-      Typical share who continue, by episode:
-      Genre      1      2      3    4-5    6-9  10-19    20+
-      g0     59.9%  81.6%  81.6%  81.6%  81.6%  81.6%  81.6%
-      g1     59.9%  81.6%  81.6%  81.6%  81.6%  81.6%  81.6%
-      g2     59.9%  81.6%  81.6%  81.6%  81.6%  81.6%  81.6%
-      g3     59.9%  81.6%  81.6%  81.6%  81.6%  81.6%  81.6%
-      g4     59.9%  81.6%  81.6%  81.6%  81.6%  81.6%  81.6%
-      g5     59.9%  81.6%  81.6%  81.6%  81.6%  81.6%  81.6%
-      g6     59.9%  81.6%  81.6%  81.6%  81.6%  81.6%  81.6%
-      g7     59.9%  81.6%  81.6%  81.6%  81.6%  81.6%  81.6%
-      g8     59.9%  81.6%  81.6%  81.6%  81.6%  81.6%  81.6%
-      g9     59.9%  81.6%  81.6%  81.6%  81.6%  81.6%  81.6%
-
-      """
   })
 }
 
@@ -709,7 +437,7 @@ test "with six well-read series, a genre's drops are judged by its own pattern" 
 
 test "a newcomer takes the kept seat, and stalled series are listed" with scenarios {
   with_tool(() => {
-    expect run_on(example_counts, "--front 2").stdout == """
+    expect run_on(example_counts(), "--front 2").stdout == """
       Fair chart as of 2027-01-04, giving readers 14 days to continue
 
       Front page, with 1 of 2 seats kept for newcomers:
@@ -754,7 +482,7 @@ test "a newcomer takes the kept seat, and stalled series are listed" with scenar
 
 test "a kept seat that nobody takes is open, and a tie runs over" with scenarios {
   with_tool(() => {
-    expect run_on(example_counts, "--front 6").stdout == """
+    expect run_on(example_counts(), "--front 6").stdout == """
       Fair chart as of 2027-01-04, giving readers 14 days to continue
 
       Front page, with 3 of 6 seats kept for newcomers:
@@ -1607,44 +1335,6 @@ test "five lucky readers don't beat a platform's only large audience" with scena
   })
 }
 
-test "one broken episode doesn't sink another series of its genre" with scenarios {
-  with_tool(() => {
-    broken = series_rows("Broken Link", "fantasy", [2000, 1200, 1000, 0])
-    expect run_on(example_counts.utf8_lossy() + broken).stdout == """
-      Fair chart as of 2027-01-04, giving readers 14 days to continue
-
-      Ranked by a cautious estimate of the share who reach episode 10:
-      Rank  Series           Genre    Score  Expected  Episodes  Readers
-         1  Iron Orchard     fantasy  36.2%     36.6%    9 of 9   48,000
-         2  Desk Goblins     comedy   32.5%     33.0%    9 of 9   31,000
-         3  Tea, Again       comedy   30.5%     35.8%    6 of 9    1,400
-         4  Moth & Mortar    fantasy  27.8%     37.1%    2 of 9      180
-         5  The Salt Road    fantasy  24.8%     25.6%    9 of 9    9,000
-         6  Ninth Lantern    fantasy  20.7%     24.9%    7 of 9    2,200
-        =7  Small Talk       comedy   20.2%     31.1%    1 of 9        4
-        =7  Two Left Hooves  comedy   20.2%     31.1%    1 of 9        4
-         9  Pigeon Court     comedy   19.3%     23.6%    4 of 9      800
-        10  Broken Link      fantasy   0.0%      0.1%    3 of 9    2,000
-
-      Not ranked, as no reader's wait has ended on episodes 1 to 9:
-      Series       Genre
-      Cellar Door  horror
-
-      Episodes after which unusually many readers leave:
-      Series         Episode  Readers    Left  Typical
-      Broken Link          3    1,000  100.0%     8.8%
-      The Salt Road        6    4,155   38.5%     5.9%
-
-      Typical share who continue, by episode:
-      Genre        1      2      3    4-5    6-9  10-19    20+
-      comedy   52.3%  83.8%  92.3%  95.4%  94.1%  97.0%  97.0%
-      fantasy  63.3%  83.2%  90.3%  93.3%  92.7%  97.0%  97.0%
-      horror   58.9%  82.9%  91.2%  94.3%  94.1%  97.0%  97.0%
-
-      """
-  })
-}
-
 test "an episode that all of its 100 readers leave scores nothing, and is flagged" with scenarios {
   with_tool(() => {
     var counts: Text = header
@@ -1769,50 +1459,6 @@ test "an episode that all of its 100 readers leave scores nothing, and is flagge
       Typical share who continue, by episode:
       Genre       1      2      3    4-5    6-9  10-19    20+
       comedy  59.9%  59.9%  59.9%  59.9%  59.9%  59.9%  59.9%
-
-      """
-  })
-}
-
-test "each fit leaves out what's under half of its own middle share" with scenarios {
-  with_tool(() => {
-    counts = header + """
-      Ash,comedy,1,2026-11-02,1000,300,2026-11-09
-      Birch,comedy,1,2026-11-02,1000,700,2026-11-09
-      Cedar,comedy,1,2026-11-02,1000,800,2026-11-09
-      Dawn,drama,1,2026-11-02,1000,299,2026-11-09
-      Echo,drama,1,2026-11-02,1000,850,2026-11-09
-      Fable,drama,1,2026-11-02,1000,900,2026-11-09
-      Gorse,horror,1,2026-11-02,1000,550,2026-11-09
-      Haze,horror,1,2026-11-02,1000,600,2026-11-09
-
-      """
-    expect run_on(counts).stdout == """
-      Fair chart as of 2027-01-04, giving readers 14 days to continue
-
-      Ranked by a cautious estimate of the share who reach episode 2:
-      Rank  Series  Genre   Score  Expected  Episodes  Readers
-         1  Fable   drama   88.3%     89.9%    1 of 1    1,000
-         2  Echo    drama   83.0%     85.0%    1 of 1    1,000
-         3  Cedar   comedy  77.8%     79.9%    1 of 1    1,000
-         4  Birch   comedy  67.6%     70.0%    1 of 1    1,000
-         5  Haze    horror  57.4%     60.0%    1 of 1    1,000
-         6  Gorse   horror  52.4%     55.0%    1 of 1    1,000
-         7  Ash     comedy  27.7%     30.1%    1 of 1    1,000
-         8  Dawn    drama   27.6%     30.0%    1 of 1    1,000
-
-      Not ranked, as no reader's wait has ended on episodes 1 to 9: none
-
-      Episodes after which unusually many readers leave:
-      Series  Episode  Readers   Left  Typical
-      Ash           1    1,000  70.0%    34.8%
-      Dawn          1    1,000  70.1%    34.8%
-
-      Typical share who continue, by episode:
-      Genre       1      2      3    4-5    6-9  10-19    20+
-      comedy  71.8%  65.2%  65.2%  65.2%  65.2%  65.2%  65.2%
-      drama   81.2%  65.2%  65.2%  65.2%  65.2%  65.2%  65.2%
-      horror  65.2%  65.2%  65.2%  65.2%  65.2%  65.2%  65.2%
 
       """
   })
