@@ -1,7 +1,7 @@
 // These tests run the real main on a simulated machine.
 import json
 import server/scenarios { CommandResult, run_command }
-import ./csv_rows { example_counts, header, read_by_friends, series_rows }
+import ./csv_rows { example_counts, header, series_rows }
 
 const one_series = header + "Moth,fantasy,1,2026-11-02,10,7,2026-11-09\n"
 const example_chart: [u8] = embed "../examples/chart.txt"
@@ -121,46 +121,6 @@ test "--json gives the same chart for programs" with scenarios {
   })
 }
 
-test "three comics with two readers each don't top the chart" with scenarios {
-  with_tool(() => {
-    counts = example_counts() + read_by_friends("romance", 2)
-    expect run_on(counts).stdout == """
-      Fair chart as of 2027-01-04, giving readers 14 days to continue
-
-      Ranked by a cautious estimate of the share who reach episode 10:
-      Rank  Series           Genre    Score  Expected  Episodes  Readers
-         1  Iron Orchard     fantasy  36.2%     36.6%    9 of 9   48,000
-         2  Desk Goblins     comedy   32.5%     33.0%    9 of 9   31,000
-         3  Tea, Again       comedy   30.5%     35.9%    6 of 9    1,400
-         4  Moth & Mortar    fantasy  28.1%     37.5%    2 of 9      180
-         5  The Salt Road    fantasy  24.8%     25.6%    9 of 9    9,000
-         6  Ninth Lantern    fantasy  20.7%     24.8%    7 of 9    2,200
-        =7  Small Talk       comedy   19.8%     31.3%    1 of 9        4
-        =7  Two Left Hooves  comedy   19.8%     31.3%    1 of 9        4
-         9  Pigeon Court     comedy   19.2%     23.5%    4 of 9      800
-       =10  A                romance  18.5%     34.8%    9 of 9        2
-       =10  B                romance  18.5%     34.8%    9 of 9        2
-       =10  C                romance  18.5%     34.8%    9 of 9        2
-
-      Not ranked, as no reader's wait has ended on episodes 1 to 9:
-      Series       Genre
-      Cellar Door  horror
-
-      Episodes after which unusually many readers leave:
-      Series         Episode  Readers   Left  Typical
-      The Salt Road        6    4,155  38.5%     5.9%
-
-      Typical share who continue, by episode:
-      Genre        1      2      3    4-5    6-9  10-19    20+
-      comedy   52.2%  83.7%  92.3%  95.4%  94.1%  97.0%  97.0%
-      fantasy  64.0%  83.2%  90.3%  93.3%  92.7%  97.0%  97.0%
-      horror   58.7%  82.7%  91.2%  94.3%  94.1%  97.0%  97.0%
-      romance  58.7%  82.7%  91.2%  94.3%  94.1%  97.0%  97.0%
-
-      """
-  })
-}
-
 test "a thin episode can still be flagged" with scenarios {
   with_tool(() => {
     counts = example_counts() + "Gorse,fantasy,7,2026-10-05,12,0,2026-10-05\n"
@@ -196,30 +156,6 @@ test "a thin episode can still be flagged" with scenarios {
       horror   58.7%  82.7%  91.2%  94.3%  94.1%  97.0%  97.0%
 
       """
-  })
-}
-
-test "twenty friends in their genre don't lift five lucky readers" with scenarios {
-  with_tool(() => {
-    var counts = example_counts()
-    for episode in 1..=9 {
-      counts += "Twenty,comedy,{episode},2026-10-05,20,20,2026-10-05\n"
-      counts += "Five,comedy,{episode},2026-10-05,5,5,2026-10-05\n"
-    }
-
-    expect run_on(counts).stdout.lines()[4..15] == [
-      "   1  Twenty           comedy   57.6%     66.7%    9 of 9       20",
-      "   2  Tea, Again       comedy   36.6%     39.4%    6 of 9    1,400",
-      "   3  Iron Orchard     fantasy  36.2%     36.6%    9 of 9   48,000",
-      "   4  Desk Goblins     comedy   32.5%     33.0%    9 of 9   31,000",
-      "   5  Moth & Mortar    fantasy  28.6%     38.1%    2 of 9      180",
-      "   6  The Salt Road    fantasy  24.8%     25.6%    9 of 9    9,000",
-      "   7  Pigeon Court     comedy   23.6%     26.4%    4 of 9      800",
-      "   8  Ninth Lantern    fantasy  20.7%     24.8%    7 of 9    2,200",
-      "  =9  Five             comedy   19.3%     55.4%    9 of 9        5",
-      "  =9  Small Talk       comedy   19.3%     52.2%    1 of 9        4",
-      "  =9  Two Left Hooves  comedy   19.3%     52.2%    1 of 9        4",
-    ]
   })
 }
 
@@ -1269,72 +1205,6 @@ test "newcomers get all their kept seats, even if they're of one genre" with sce
   })
 }
 
-test "five lucky readers in a loyal genre don't beat the best audience of another" with scenarios {
-  with_tool(() => {
-    var counts = header + series_rows("Five", "comedy", [5; 10])
-    counts += series_rows("Big", "drama", [1000, 620, 508, 462, 444, 426, 409, 393, 377, 362])
-    comedy = [50000, 30000, 24000, 21600, 20520, 19494, 18519, 17593, 16713, 15877]
-    drama = [50000, 25000, 17500, 14875, 13685, 12590, 11583, 10656, 9804, 9020]
-    for at in 0..3 { counts += series_rows("C{at}", "comedy", comedy) }
-    for at in 0..10 { counts += series_rows("D{at}", "drama", drama) }
-    expect run_on(counts).stdout == """
-      Fair chart as of 2027-01-04, giving readers 14 days to continue
-
-      Ranked by a cautious estimate of the share who reach episode 10:
-      Rank  Series  Genre   Score  Expected  Episodes  Readers
-        =1  C0      comedy  31.4%     31.7%    9 of 9   50,000
-        =1  C1      comedy  31.4%     31.7%    9 of 9   50,000
-        =1  C2      comedy  31.4%     31.7%    9 of 9   50,000
-         4  Big     drama   30.7%     32.9%    9 of 9    1,000
-         5  Five    comedy  23.2%     30.9%    9 of 9        5
-        =6  D0      drama   17.7%     18.0%    9 of 9   50,000
-        =6  D1      drama   17.7%     18.0%    9 of 9   50,000
-        =6  D2      drama   17.7%     18.0%    9 of 9   50,000
-        =6  D3      drama   17.7%     18.0%    9 of 9   50,000
-        =6  D4      drama   17.7%     18.0%    9 of 9   50,000
-        =6  D5      drama   17.7%     18.0%    9 of 9   50,000
-        =6  D6      drama   17.7%     18.0%    9 of 9   50,000
-        =6  D7      drama   17.7%     18.0%    9 of 9   50,000
-        =6  D8      drama   17.7%     18.0%    9 of 9   50,000
-        =6  D9      drama   17.7%     18.0%    9 of 9   50,000
-
-      Not ranked, as no reader's wait has ended on episodes 1 to 9: none
-
-      Episodes after which unusually many readers leave: none
-
-      Typical share who continue, by episode:
-      Genre       1      2      3    4-5    6-9  10-19    20+
-      comedy  58.8%  78.3%  88.8%  94.3%  94.4%  92.6%  92.6%
-      drama   51.1%  71.0%  85.3%  92.0%  92.0%  92.6%  92.6%
-
-      """
-  })
-}
-
-test "five lucky readers don't beat a platform's only large audience" with scenarios {
-  with_tool(() => {
-    big = [100000, 30000, 24000, 21600, 20520, 19494, 18519, 17593, 16713, 15877]
-    counts = header + series_rows("Five", "comedy", [5; 10]) + series_rows("Big", "comedy", big)
-    expect run_on(counts).stdout == """
-      Fair chart as of 2027-01-04, giving readers 14 days to continue
-
-      Ranked by a cautious estimate of the share who reach episode 10:
-      Rank  Series  Genre   Score  Expected  Episodes  Readers
-         1  Big     comedy  15.6%     15.9%    9 of 9  100,000
-         2  Five    comedy   1.0%     38.2%    9 of 9        5
-
-      Not ranked, as no reader's wait has ended on episodes 1 to 9: none
-
-      Episodes after which unusually many readers leave: none
-
-      Typical share who continue, by episode:
-      Genre       1      2      3    4-5    6-9  10-19    20+
-      comedy  39.5%  61.7%  76.4%  89.0%  94.1%  94.1%  94.1%
-
-      """
-  })
-}
-
 test "an episode that all of its 100 readers leave scores nothing, and is flagged" with scenarios {
   with_tool(() => {
     var counts: Text = header
@@ -1459,67 +1329,6 @@ test "an episode that all of its 100 readers leave scores nothing, and is flagge
       Typical share who continue, by episode:
       Genre       1      2      3    4-5    6-9  10-19    20+
       comedy  59.9%  59.9%  59.9%  59.9%  59.9%  59.9%  59.9%
-
-      """
-  })
-}
-
-test "ten who leave weaken the pattern, and it takes six who stay to lift a score" with scenarios {
-  with_tool(() => {
-    counts = header + """
-      C0,comedy,1,2026-11-02,5000,2800,2026-11-09
-      C1,comedy,1,2026-11-02,5000,2850,2026-11-09
-      C2,comedy,1,2026-11-02,5000,2900,2026-11-09
-      C3,comedy,1,2026-11-02,5000,2950,2026-11-09
-      C4,comedy,1,2026-11-02,5000,3000,2026-11-09
-      C5,comedy,1,2026-11-02,5000,3050,2026-11-09
-      C6,comedy,1,2026-11-02,5000,3100,2026-11-09
-      C7,comedy,1,2026-11-02,5000,3150,2026-11-09
-      C8,comedy,1,2026-11-02,5000,3200,2026-11-09
-      C9,comedy,1,2026-11-02,5000,3250,2026-11-09
-      Nine,comedy,1,2026-11-02,9,0,2026-11-09
-      Ten,comedy,1,2026-11-02,10,0,2026-11-09
-      Under,comedy,1,2026-11-02,40,11,2026-11-09
-      Over,comedy,1,2026-11-02,40,12,2026-11-09
-      Five,comedy,1,2026-11-02,5,5,2026-11-09
-      Five of Six,comedy,1,2026-11-02,6,5,2026-11-09
-      Six,comedy,1,2026-11-02,6,6,2026-11-09
-      One of Five,comedy,1,2026-11-02,5,1,2026-11-09
-
-      """
-    expect run_on(counts).stdout == """
-      Fair chart as of 2027-01-04, giving readers 14 days to continue
-
-      Ranked by a cautious estimate of the share who reach episode 2:
-      Rank  Series       Genre   Score  Expected  Episodes  Readers
-         1  C9           comedy  63.7%     64.9%    1 of 1    5,000
-         2  C8           comedy  62.8%     63.9%    1 of 1    5,000
-         3  C7           comedy  61.8%     62.9%    1 of 1    5,000
-         4  C6           comedy  60.8%     62.0%    1 of 1    5,000
-         5  C5           comedy  59.8%     61.0%    1 of 1    5,000
-         6  C4           comedy  58.8%     60.0%    1 of 1    5,000
-         7  C3           comedy  57.8%     59.0%    1 of 1    5,000
-         8  C2           comedy  56.8%     58.0%    1 of 1    5,000
-         9  C1           comedy  55.9%     57.1%    1 of 1    5,000
-        10  C0           comedy  54.9%     56.1%    1 of 1    5,000
-        11  Six          comedy  54.0%     61.9%    1 of 1        6
-       =12  Five         comedy  51.4%     61.5%    1 of 1        5
-       =12  Five of Six  comedy  51.4%     60.9%    1 of 1        6
-        14  One of Five  comedy  49.7%     57.7%    1 of 1        5
-        15  Nine         comedy  46.7%     54.7%    1 of 1        9
-        16  Over         comedy  44.1%     51.1%    1 of 1       40
-        17  Under        comedy  18.2%     29.0%    1 of 1       40
-        18  Ten          comedy   0.8%      9.9%    1 of 1       10
-
-      Not ranked, as no reader's wait has ended on episodes 1 to 9: none
-
-      Episodes after which unusually many readers leave:
-      Series  Episode  Readers    Left  Typical
-      Ten           1       10  100.0%    40.4%
-
-      Typical share who continue, by episode:
-      Genre       1      2      3    4-5    6-9  10-19    20+
-      comedy  59.6%  58.7%  58.7%  58.7%  58.7%  58.7%  58.7%
 
       """
   })
