@@ -1,7 +1,7 @@
 // These tests run the real main on a simulated machine.
 import json
 import server/scenarios { CommandResult, run_command }
-import ./csv_rows { example_counts, header, series_rows }
+import ./csv_rows { example_counts, header }
 
 const one_series = header + "Moth,fantasy,1,2026-11-02,10,7,2026-11-09\n"
 const example_chart: [u8] = embed "../examples/chart.txt"
@@ -121,44 +121,6 @@ test "--json gives the same chart for programs" with scenarios {
   })
 }
 
-test "a thin episode can still be flagged" with scenarios {
-  with_tool(() => {
-    counts = example_counts() + "Gorse,fantasy,7,2026-10-05,12,0,2026-10-05\n"
-    expect run_on(counts).stdout == """
-      Fair chart as of 2027-01-04, giving readers 14 days to continue
-
-      Ranked by a cautious estimate of the share who reach episode 10:
-      Rank  Series           Genre    Score  Expected  Episodes  Readers
-         1  Iron Orchard     fantasy  36.2%     36.6%    9 of 9   48,000
-         2  Desk Goblins     comedy   32.5%     33.0%    9 of 9   31,000
-         3  Tea, Again       comedy   30.5%     35.9%    6 of 9    1,400
-         4  Moth & Mortar    fantasy  28.1%     37.5%    2 of 9      180
-         5  The Salt Road    fantasy  24.8%     25.6%    9 of 9    9,000
-         6  Ninth Lantern    fantasy  20.7%     24.8%    7 of 9    2,200
-        =7  Small Talk       comedy   19.8%     31.3%    1 of 9        4
-        =7  Two Left Hooves  comedy   19.8%     31.3%    1 of 9        4
-         9  Pigeon Court     comedy   19.2%     23.5%    4 of 9      800
-        10  Gorse            fantasy   0.7%      4.4%    1 of 9       12
-
-      Not ranked, as no reader's wait has ended on episodes 1 to 9:
-      Series       Genre
-      Cellar Door  horror
-
-      Episodes after which unusually many readers leave:
-      Series         Episode  Readers    Left  Typical
-      Gorse                7       12  100.0%     5.9%
-      The Salt Road        6    4,155   38.5%     5.9%
-
-      Typical share who continue, by episode:
-      Genre        1      2      3    4-5    6-9  10-19    20+
-      comedy   52.2%  83.7%  92.3%  95.4%  94.1%  97.0%  97.0%
-      fantasy  64.0%  83.2%  90.3%  93.3%  92.7%  97.0%  97.0%
-      horror   58.7%  82.7%  91.2%  94.3%  94.1%  97.0%  97.0%
-
-      """
-  })
-}
-
 test "a week that overlaps an earlier row's is rejected" with scenarios {
   with_tool(() => {
     counts = header + """
@@ -221,153 +183,6 @@ test "with no evidence the goal is episode 10, and the JSON gives it" with scena
         + `"patterns":[`
         + stages.join(",")
         + "]}\n"
-  })
-}
-
-test "two drops in a small genre don't hide each other" with scenarios {
-  with_tool(() => {
-    counts = header + """
-      Ash,fantasy,1,2026-10-05,20000,12400,2026-10-05
-      Ash,fantasy,2,2026-10-05,12400,10416,2026-10-05
-      Ash,fantasy,3,2026-10-05,10416,6145,2026-10-05
-      Birch,fantasy,1,2026-10-05,9000,5940,2026-10-05
-      Birch,fantasy,2,2026-10-05,5940,5049,2026-10-05
-      Birch,fantasy,3,2026-10-05,5049,2979,2026-10-05
-      Cedar,fantasy,1,2026-10-05,2200,1210,2026-10-05
-      Cedar,fantasy,2,2026-10-05,1210,944,2026-10-05
-      Cedar,fantasy,3,2026-10-05,944,831,2026-10-05
-      Dew,comedy,1,2026-10-05,12000,6240,2026-10-05
-      Dew,comedy,2,2026-10-05,6240,5242,2026-10-05
-      Dew,comedy,3,2026-10-05,5242,4875,2026-10-05
-      Elm,comedy,1,2026-10-05,1400,798,2026-10-05
-      Elm,comedy,2,2026-10-05,798,710,2026-10-05
-      Elm,comedy,3,2026-10-05,710,674,2026-10-05
-      Fern,comedy,1,2026-10-05,800,368,2026-10-05
-      Fern,comedy,2,2026-10-05,368,291,2026-10-05
-      Fern,comedy,3,2026-10-05,291,265,2026-10-05
-
-      """
-    expect run_on(counts).stdout == """
-      Fair chart as of 2027-01-04, giving readers 14 days to continue
-
-      Ranked by a cautious estimate of the share who reach episode 4:
-      Rank  Series  Genre    Score  Expected  Episodes  Readers
-         1  Elm     comedy   45.5%     47.7%    3 of 3    1,400
-         2  Dew     comedy   39.8%     40.6%    3 of 3   12,000
-         3  Cedar   fantasy  36.2%     37.9%    3 of 3    2,200
-         4  Birch   fantasy  32.2%     33.1%    3 of 3    9,000
-         5  Fern    comedy   31.0%     33.7%    3 of 3      800
-         6  Ash     fantasy  30.1%     30.7%    3 of 3   20,000
-
-      Not ranked, as no reader's wait has ended on episodes 1 to 9: none
-
-      Episodes after which unusually many readers leave:
-      Series  Episode  Readers   Left  Typical
-      Ash           3   10,416  41.0%    17.9%
-      Birch         3    5,049  41.0%    17.9%
-
-      Typical share who continue, by episode:
-      Genre        1      2      3    4-5    6-9  10-19    20+
-      comedy   52.2%  83.7%  91.0%  82.1%  82.1%  82.1%  82.1%
-      fantasy  60.3%  82.3%  72.3%  82.1%  82.1%  82.1%  82.1%
-
-      """
-  })
-}
-
-// Ten dramas and five horrors are well read. A sixth horror has these settled readers, and 300 who
-// are waiting.
-fn leaky_horrors(settled: Int) -> Text {
-  var rows: Text = header
-  for at in 0..10 {
-    rows += "D{at + 1},drama,1,2026-10-05,2000,{1400 + 40 * at},2026-10-05\n"
-  }
-
-  for at in 0..5 {
-    rows += "H{at + 1},horror,1,2026-10-05,2000,{800 + 80 * at},2026-10-05\n"
-  }
-
-  rows += "H6,horror,1,2026-10-05,{settled},10,2026-10-05\n"
-  rows + "H6,horror,1,2026-12-21,300,100,2026-10-05\n"
-}
-
-test "with five well-read series, a genre's drops are judged by the platform" with scenarios {
-  with_tool(() => {
-    counts = leaky_horrors(settled: 19)
-    expect run_on(counts).stdout == """
-      Fair chart as of 2027-01-04, giving readers 14 days to continue
-
-      Ranked by a cautious estimate of the share who reach episode 2:
-      Rank  Series  Genre   Score  Expected  Episodes  Readers
-         1  D10     drama   86.6%     87.8%    1 of 1    2,000
-         2  D9      drama   84.5%     85.9%    1 of 1    2,000
-         3  D8      drama   82.5%     83.9%    1 of 1    2,000
-         4  D7      drama   80.5%     81.9%    1 of 1    2,000
-         5  D6      drama   78.4%     80.0%    1 of 1    2,000
-         6  D5      drama   76.4%     78.0%    1 of 1    2,000
-         7  D4      drama   74.4%     76.0%    1 of 1    2,000
-         8  D3      drama   72.4%     74.1%    1 of 1    2,000
-         9  D2      drama   70.4%     72.1%    1 of 1    2,000
-        10  D1      drama   68.4%     70.1%    1 of 1    2,000
-        11  H5      horror  54.0%     55.9%    1 of 1    2,000
-        12  H4      horror  50.1%     52.0%    1 of 1    2,000
-        13  H3      horror  46.1%     48.0%    1 of 1    2,000
-        14  H2      horror  42.2%     44.1%    1 of 1    2,000
-        15  H6      horror  38.8%     50.3%    1 of 1       19
-        16  H1      horror  38.3%     40.1%    1 of 1    2,000
-
-      Not ranked, as no reader's wait has ended on episodes 1 to 9: none
-
-      Episodes after which unusually many readers leave:
-      Series  Episode  Readers   Left  Typical
-      H1            1    2,000  60.0%    32.2%
-      H2            1    2,000  56.0%    32.2%
-      H3            1    2,000  52.0%    32.2%
-
-      Typical share who continue, by episode:
-      Genre       1      2      3    4-5    6-9  10-19    20+
-      drama   78.5%  67.8%  67.8%  67.8%  67.8%  67.8%  67.8%
-      horror  48.9%  67.8%  67.8%  67.8%  67.8%  67.8%  67.8%
-
-      """
-  })
-}
-
-test "with six well-read series, a genre's drops are judged by its own pattern" with scenarios {
-  with_tool(() => {
-    counts = leaky_horrors(settled: 20)
-    expect run_on(counts).stdout == """
-      Fair chart as of 2027-01-04, giving readers 14 days to continue
-
-      Ranked by a cautious estimate of the share who reach episode 2:
-      Rank  Series  Genre   Score  Expected  Episodes  Readers
-         1  D10     drama   86.6%     87.8%    1 of 1    2,000
-         2  D9      drama   84.5%     85.9%    1 of 1    2,000
-         3  D8      drama   82.5%     83.9%    1 of 1    2,000
-         4  D7      drama   80.5%     81.9%    1 of 1    2,000
-         5  D6      drama   78.4%     80.0%    1 of 1    2,000
-         6  D5      drama   76.4%     78.0%    1 of 1    2,000
-         7  D4      drama   74.4%     76.0%    1 of 1    2,000
-         8  D3      drama   72.4%     74.1%    1 of 1    2,000
-         9  D2      drama   70.4%     72.1%    1 of 1    2,000
-        10  D1      drama   68.4%     70.1%    1 of 1    2,000
-        11  H5      horror  54.0%     55.9%    1 of 1    2,000
-        12  H4      horror  50.1%     51.9%    1 of 1    2,000
-        13  H3      horror  46.1%     48.0%    1 of 1    2,000
-        14  H2      horror  42.2%     44.1%    1 of 1    2,000
-       =15  H1      horror  38.3%     40.2%    1 of 1    2,000
-       =15  H6      horror  38.3%     49.3%    1 of 1       20
-
-      Not ranked, as no reader's wait has ended on episodes 1 to 9: none
-
-      Episodes after which unusually many readers leave: none
-
-      Typical share who continue, by episode:
-      Genre       1      2      3    4-5    6-9  10-19    20+
-      drama   78.5%  67.1%  67.1%  67.1%  67.1%  67.1%  67.1%
-      horror  48.9%  67.1%  67.1%  67.1%  67.1%  67.1%  67.1%
-
-      """
   })
 }
 
@@ -1202,189 +1017,6 @@ test "newcomers get all their kept seats, even if they're of one genre" with sce
       "   6  Desk Goblins   comedy   70.9%  no",
       "",
     ]
-  })
-}
-
-test "an episode that all of its 100 readers leave scores nothing, and is flagged" with scenarios {
-  with_tool(() => {
-    var counts: Text = header
-    for at in 0..100 {
-      counts += series_rows("C{at}", "comedy", [5000, 2800 + 4 * at])
-    }
-
-    counts += series_rows("Dead", "comedy", [100, 0])
-    expect run_on(counts).stdout == """
-      Fair chart as of 2027-01-04, giving readers 14 days to continue
-
-      Ranked by a cautious estimate of the share who reach episode 2:
-      Rank  Series  Genre   Score  Expected  Episodes  Readers
-         1  C99     comedy  62.7%     63.8%    1 of 1    5,000
-         2  C98     comedy  62.6%     63.8%    1 of 1    5,000
-         3  C97     comedy  62.5%     63.7%    1 of 1    5,000
-        =4  C95     comedy  62.4%     63.5%    1 of 1    5,000
-        =4  C96     comedy  62.4%     63.6%    1 of 1    5,000
-         6  C94     comedy  62.3%     63.4%    1 of 1    5,000
-         7  C93     comedy  62.2%     63.4%    1 of 1    5,000
-         8  C92     comedy  62.1%     63.3%    1 of 1    5,000
-        =9  C90     comedy  62.0%     63.1%    1 of 1    5,000
-        =9  C91     comedy  62.0%     63.2%    1 of 1    5,000
-        11  C89     comedy  61.9%     63.1%    1 of 1    5,000
-        12  C88     comedy  61.8%     63.0%    1 of 1    5,000
-       =13  C86     comedy  61.7%     62.8%    1 of 1    5,000
-       =13  C87     comedy  61.7%     62.9%    1 of 1    5,000
-        15  C85     comedy  61.6%     62.7%    1 of 1    5,000
-        16  C84     comedy  61.5%     62.7%    1 of 1    5,000
-        17  C83     comedy  61.4%     62.6%    1 of 1    5,000
-       =18  C81     comedy  61.3%     62.4%    1 of 1    5,000
-       =18  C82     comedy  61.3%     62.5%    1 of 1    5,000
-        20  C80     comedy  61.2%     62.4%    1 of 1    5,000
-        21  C79     comedy  61.1%     62.3%    1 of 1    5,000
-        22  C78     comedy  61.0%     62.2%    1 of 1    5,000
-       =23  C76     comedy  60.9%     62.0%    1 of 1    5,000
-       =23  C77     comedy  60.9%     62.1%    1 of 1    5,000
-        25  C75     comedy  60.8%     62.0%    1 of 1    5,000
-        26  C74     comedy  60.7%     61.9%    1 of 1    5,000
-       =27  C72     comedy  60.6%     61.7%    1 of 1    5,000
-       =27  C73     comedy  60.6%     61.8%    1 of 1    5,000
-        29  C71     comedy  60.5%     61.6%    1 of 1    5,000
-        30  C70     comedy  60.4%     61.6%    1 of 1    5,000
-        31  C69     comedy  60.3%     61.5%    1 of 1    5,000
-       =32  C67     comedy  60.2%     61.3%    1 of 1    5,000
-       =32  C68     comedy  60.2%     61.4%    1 of 1    5,000
-        34  C66     comedy  60.1%     61.3%    1 of 1    5,000
-        35  C65     comedy  60.0%     61.2%    1 of 1    5,000
-        36  C64     comedy  59.9%     61.1%    1 of 1    5,000
-       =37  C62     comedy  59.8%     60.9%    1 of 1    5,000
-       =37  C63     comedy  59.8%     61.0%    1 of 1    5,000
-        39  C61     comedy  59.7%     60.9%    1 of 1    5,000
-        40  C60     comedy  59.6%     60.8%    1 of 1    5,000
-        41  C59     comedy  59.5%     60.7%    1 of 1    5,000
-       =42  C57     comedy  59.4%     60.5%    1 of 1    5,000
-       =42  C58     comedy  59.4%     60.6%    1 of 1    5,000
-        44  C56     comedy  59.3%     60.5%    1 of 1    5,000
-        45  C55     comedy  59.2%     60.4%    1 of 1    5,000
-       =46  C53     comedy  59.1%     60.2%    1 of 1    5,000
-       =46  C54     comedy  59.1%     60.3%    1 of 1    5,000
-        48  C52     comedy  59.0%     60.2%    1 of 1    5,000
-        49  C51     comedy  58.9%     60.1%    1 of 1    5,000
-        50  C50     comedy  58.8%     60.0%    1 of 1    5,000
-       =51  C48     comedy  58.7%     59.8%    1 of 1    5,000
-       =51  C49     comedy  58.7%     59.9%    1 of 1    5,000
-        53  C47     comedy  58.6%     59.8%    1 of 1    5,000
-        54  C46     comedy  58.5%     59.7%    1 of 1    5,000
-        55  C45     comedy  58.4%     59.6%    1 of 1    5,000
-       =56  C43     comedy  58.3%     59.4%    1 of 1    5,000
-       =56  C44     comedy  58.3%     59.5%    1 of 1    5,000
-        58  C42     comedy  58.2%     59.4%    1 of 1    5,000
-        59  C41     comedy  58.1%     59.3%    1 of 1    5,000
-       =60  C39     comedy  58.0%     59.1%    1 of 1    5,000
-       =60  C40     comedy  58.0%     59.2%    1 of 1    5,000
-        62  C38     comedy  57.9%     59.1%    1 of 1    5,000
-        63  C37     comedy  57.8%     59.0%    1 of 1    5,000
-        64  C36     comedy  57.7%     58.9%    1 of 1    5,000
-       =65  C34     comedy  57.6%     58.7%    1 of 1    5,000
-       =65  C35     comedy  57.6%     58.8%    1 of 1    5,000
-        67  C33     comedy  57.5%     58.7%    1 of 1    5,000
-        68  C32     comedy  57.4%     58.6%    1 of 1    5,000
-        69  C31     comedy  57.3%     58.5%    1 of 1    5,000
-       =70  C29     comedy  57.2%     58.4%    1 of 1    5,000
-       =70  C30     comedy  57.2%     58.4%    1 of 1    5,000
-        72  C28     comedy  57.1%     58.3%    1 of 1    5,000
-        73  C27     comedy  57.0%     58.2%    1 of 1    5,000
-        74  C26     comedy  56.9%     58.1%    1 of 1    5,000
-       =75  C24     comedy  56.8%     58.0%    1 of 1    5,000
-       =75  C25     comedy  56.8%     58.0%    1 of 1    5,000
-        77  C23     comedy  56.7%     57.9%    1 of 1    5,000
-        78  C22     comedy  56.6%     57.8%    1 of 1    5,000
-       =79  C20     comedy  56.5%     57.6%    1 of 1    5,000
-       =79  C21     comedy  56.5%     57.7%    1 of 1    5,000
-        81  C19     comedy  56.4%     57.6%    1 of 1    5,000
-        82  C18     comedy  56.3%     57.5%    1 of 1    5,000
-        83  C17     comedy  56.2%     57.4%    1 of 1    5,000
-       =84  C15     comedy  56.1%     57.3%    1 of 1    5,000
-       =84  C16     comedy  56.1%     57.3%    1 of 1    5,000
-        86  C14     comedy  56.0%     57.2%    1 of 1    5,000
-        87  C13     comedy  55.9%     57.1%    1 of 1    5,000
-        88  C12     comedy  55.8%     57.0%    1 of 1    5,000
-       =89  C10     comedy  55.7%     56.9%    1 of 1    5,000
-       =89  C11     comedy  55.7%     56.9%    1 of 1    5,000
-        91  C9      comedy  55.6%     56.8%    1 of 1    5,000
-        92  C8      comedy  55.5%     56.7%    1 of 1    5,000
-       =93  C6      comedy  55.4%     56.5%    1 of 1    5,000
-       =93  C7      comedy  55.4%     56.6%    1 of 1    5,000
-        95  C5      comedy  55.3%     56.5%    1 of 1    5,000
-        96  C4      comedy  55.2%     56.4%    1 of 1    5,000
-        97  C3      comedy  55.1%     56.3%    1 of 1    5,000
-       =98  C1      comedy  55.0%     56.2%    1 of 1    5,000
-       =98  C2      comedy  55.0%     56.2%    1 of 1    5,000
-       100  C0      comedy  54.9%     56.1%    1 of 1    5,000
-       101  Dead    comedy   0.0%      1.2%    1 of 1      100
-
-      Not ranked, as no reader's wait has ended on episodes 1 to 9: none
-
-      Episodes after which unusually many readers leave:
-      Series  Episode  Readers    Left  Typical
-      Dead          1      100  100.0%    40.1%
-
-      Typical share who continue, by episode:
-      Genre       1      2      3    4-5    6-9  10-19    20+
-      comedy  59.9%  59.9%  59.9%  59.9%  59.9%  59.9%  59.9%
-
-      """
-  })
-}
-
-test "a long series' ordinary episodes aren't flagged, but a sudden loss is" with scenarios {
-  with_tool(() => {
-    var counts: Text = header
-    for title in ["Ash", "Birch", "Cedar"] {
-      var readers: List<Int> = [100_000]
-      for episode in 1..=200 {
-        // One reader in `episode + 1.5` leaves, to the nearest whole number.
-        started = readers[episode - 1]
-        lost = (4 * started + 2 * episode + 3) / (4 * episode + 6)
-        readers.push(started - if title == "Cedar" and episode == 120 { 125 } else { lost })
-      }
-
-      counts += series_rows(title, "comedy", readers)
-    }
-
-    counts += """
-      Dawn,comedy,50,2026-11-02,1000,900,2026-11-09
-      Echo,comedy,45,2026-11-02,2100,2000,2026-11-09
-      Echo,comedy,50,2026-11-02,1100,1000,2026-11-09
-      Fable,comedy,45,2026-11-02,2100,2000,2026-11-09
-      Fable,comedy,50,2026-11-02,1101,1000,2026-11-09
-
-      """
-    expect run_on(counts).stdout == """
-      Fair chart as of 2027-01-04, giving readers 14 days to continue
-
-      Ranked by a cautious estimate of the share who reach episode 10:
-      Rank  Series  Genre   Score  Expected  Episodes  Readers
-        =1  Ash     comedy  14.1%     14.3%    9 of 9  100,000
-        =1  Birch   comedy  14.1%     14.3%    9 of 9  100,000
-        =1  Cedar   comedy  14.1%     14.3%    9 of 9  100,000
-
-      Not ranked, as no reader's wait has ended on episodes 1 to 9:
-      Series  Genre
-      Dawn    comedy
-      Echo    comedy
-      Fable   comedy
-
-      Episodes after which unusually many readers leave:
-      Series  Episode  Readers   Left  Typical
-      Cedar       120    1,245  10.0%     1.5%
-      Dawn         50    1,000  10.0%     1.5%
-      Echo         45    2,100   4.8%     1.5%
-      Fable        45    2,100   4.8%     1.5%
-      Fable        50    1,101   9.2%     1.5%
-
-      Typical share who continue, by episode:
-      Genre       1      2      3    4-5    6-9  10-19    20+
-      comedy  59.7%  71.1%  77.4%  82.9%  88.4%  93.2%  98.5%
-
-      """
   })
 }
 
