@@ -186,480 +186,6 @@ test "with no evidence the goal is episode 10, and the JSON gives it" with scena
   })
 }
 
-test "a newcomer takes the kept seat, and stalled series are listed" with scenarios {
-  with_tool(() => {
-    expect run_on(example_counts(), "--front 2").stdout == """
-      Fair chart as of 2027-01-04, giving readers 14 days to continue
-
-      Front page, with 1 of 2 seats kept for newcomers:
-      Rank  Series        Genre    Score  Newcomer
-         1  Iron Orchard  fantasy  36.2%  no
-         3  Tea, Again    comedy   30.5%  yes
-
-      Ranked by a cautious estimate of the share who reach episode 10:
-      Rank  Series           Genre    Score  Expected  Episodes  Readers
-         1  Iron Orchard     fantasy  36.2%     36.6%    9 of 9   48,000
-         2  Desk Goblins     comedy   32.5%     33.0%    9 of 9   31,000
-         3  Tea, Again       comedy   30.5%     35.9%    6 of 9    1,400
-         4  Moth & Mortar    fantasy  28.1%     37.5%    2 of 9      180
-         5  The Salt Road    fantasy  24.8%     25.6%    9 of 9    9,000
-         6  Ninth Lantern    fantasy  20.7%     24.8%    7 of 9    2,200
-        =7  Small Talk       comedy   19.8%     31.3%    1 of 9        4
-        =7  Two Left Hooves  comedy   19.8%     31.3%    1 of 9        4
-         9  Pigeon Court     comedy   19.2%     23.5%    4 of 9      800
-
-      Not ranked, as no reader's wait has ended on episodes 1 to 9:
-      Series       Genre
-      Cellar Door  horror
-
-      Stalled before episode 10, so given no seat:
-      Rank  Series         Last release
-         6  Ninth Lantern  2026-10-26
-         9  Pigeon Court   2026-10-12
-
-      Episodes after which unusually many readers leave:
-      Series         Episode  Readers   Left  Typical
-      The Salt Road        6    4,155  38.5%     5.9%
-
-      Typical share who continue, by episode:
-      Genre        1      2      3    4-5    6-9  10-19    20+
-      comedy   52.2%  83.7%  92.3%  95.4%  94.1%  97.0%  97.0%
-      fantasy  64.0%  83.2%  90.3%  93.3%  92.7%  97.0%  97.0%
-      horror   58.7%  82.7%  91.2%  94.3%  94.1%  97.0%  97.0%
-
-      """
-  })
-}
-
-test "a kept seat that nobody takes is open, and a tie runs over" with scenarios {
-  with_tool(() => {
-    expect run_on(example_counts(), "--front 6").stdout == """
-      Fair chart as of 2027-01-04, giving readers 14 days to continue
-
-      Front page, with 3 of 6 seats kept for newcomers:
-      Rank  Series           Genre    Score  Newcomer
-         1  Iron Orchard     fantasy  36.2%  no
-         2  Desk Goblins     comedy   32.5%  no
-         3  Tea, Again       comedy   30.5%  yes
-         4  Moth & Mortar    fantasy  28.1%  yes
-         5  The Salt Road    fantasy  24.8%  no
-        =7  Small Talk       comedy   19.8%  yes
-        =7  Two Left Hooves  comedy   19.8%  yes
-
-      Ranked by a cautious estimate of the share who reach episode 10:
-      Rank  Series           Genre    Score  Expected  Episodes  Readers
-         1  Iron Orchard     fantasy  36.2%     36.6%    9 of 9   48,000
-         2  Desk Goblins     comedy   32.5%     33.0%    9 of 9   31,000
-         3  Tea, Again       comedy   30.5%     35.9%    6 of 9    1,400
-         4  Moth & Mortar    fantasy  28.1%     37.5%    2 of 9      180
-         5  The Salt Road    fantasy  24.8%     25.6%    9 of 9    9,000
-         6  Ninth Lantern    fantasy  20.7%     24.8%    7 of 9    2,200
-        =7  Small Talk       comedy   19.8%     31.3%    1 of 9        4
-        =7  Two Left Hooves  comedy   19.8%     31.3%    1 of 9        4
-         9  Pigeon Court     comedy   19.2%     23.5%    4 of 9      800
-
-      Not ranked, as no reader's wait has ended on episodes 1 to 9:
-      Series       Genre
-      Cellar Door  horror
-
-      Stalled before episode 10, so given no seat:
-      Rank  Series         Last release
-         6  Ninth Lantern  2026-10-26
-         9  Pigeon Court   2026-10-12
-
-      Episodes after which unusually many readers leave:
-      Series         Episode  Readers   Left  Typical
-      The Salt Road        6    4,155  38.5%     5.9%
-
-      Typical share who continue, by episode:
-      Genre        1      2      3    4-5    6-9  10-19    20+
-      comedy   52.2%  83.7%  92.3%  95.4%  94.1%  97.0%  97.0%
-      fantasy  64.0%  83.2%  90.3%  93.3%  92.7%  97.0%  97.0%
-      horror   58.7%  82.7%  91.2%  94.3%  94.1%  97.0%  97.0%
-
-      """
-  })
-}
-
-const young_platform = header + """
-  Ash,drama,1,2026-08-24,1000,620,2026-09-06
-  Ash,drama,2,2026-09-07,620,521,2026-09-16
-  Ash,drama,3,2026-09-14,521,469,2026-09-26
-  Birch,drama,1,2026-08-24,1000,750,2026-09-06
-  Birch,drama,2,2026-09-07,750,675,2026-09-16
-  Cedar,drama,1,2026-11-16,400,220,2026-11-25
-  Cedar,drama,2,2026-11-23,220,176,2026-12-05
-
-  """
-
-test "one seat keeps none for newcomers, and stalling goes by the chart's goal" with scenarios {
-  with_tool(() => {
-    expect run_on(young_platform, "--front 1").stdout == """
-      Fair chart as of 2027-01-04, giving readers 14 days to continue
-
-      Front page, with 0 of 1 seat kept for newcomers:
-      Rank  Series  Genre  Score  Newcomer
-         2  Ash     drama  44.2%  no
-
-      Ranked by a cautious estimate of the share who reach episode 4:
-      Rank  Series  Genre  Score  Expected  Episodes  Readers
-         1  Birch   drama  50.0%     58.0%    2 of 3    1,000
-         2  Ash     drama  44.2%     46.8%    3 of 3    1,000
-         3  Cedar   drama  32.4%     38.5%    2 of 3      400
-
-      Not ranked, as no reader's wait has ended on episodes 1 to 9: none
-
-      Stalled before episode 4, so given no seat:
-      Rank  Series  Last release
-         1  Birch   2026-09-16
-
-      Episodes after which unusually many readers leave: none
-
-      Typical share who continue, by episode:
-      Genre      1      2      3    4-5    6-9  10-19    20+
-      drama  63.4%  83.8%  86.4%  86.4%  86.4%  86.4%  86.4%
-
-      """
-  })
-}
-
-test "with no series, the front page and the stalled say none" with scenarios {
-  with_tool(() => {
-    lines = run_on(header, "--front 2001").stdout.lines()
-    expect lines[2] == "Front page, with 1,000 of 2,001 seats kept for newcomers: none"
-    expect lines[8] == "Stalled before episode 10, so given no seat: none"
-    expect run_on(header, "--front 1 --per-genre 1000").stdout.lines()[2]
-      == "Front page, with 0 of 1 seat kept for newcomers and a genre limit of 1,000: none"
-  })
-}
-
-test "a wrong option for the front page is named, and exits with 2" with scenarios {
-  with_tool(() => {
-    for (options, message) in [
-      ("--front 2 --new-seats 3", "--new-seats can't be more than --front"),
-      ("--new-seats 0", "--new-seats needs --front"),
-      ("--new-seats 3", "--new-seats needs --front"),
-      ("--new-days 90", "--new-days needs --front"),
-      ("--stall-days 60", "--stall-days needs --front"),
-      ("--front 0", "--front must be at least 1"),
-      ("--front two", "--front has to be an integer"),
-      ("--front 2 --new-seats -1", "--new-seats must be at least 0"),
-      ("--front 2 --new-days -1", "--new-days must be at least 0"),
-      ("--front 2 --stall-days -1", "--stall-days must be at least 0"),
-      ("--per-genre 2", "--per-genre needs --front"),
-      ("--front 4 --per-genre 0", "--per-genre must be at least 1"),
-      ("--front 4 --per-genre -1", "--per-genre must be at least 1"),
-      ("--front 4 --per-genre 1.5", "--per-genre has to be an integer"),
-    ] {
-      expect run_on(young_platform, options)
-        == CommandResult { exit_code: 2, stderr: "fairchart: {message} (see --help)\n" }
-    }
-  })
-}
-
-test "the front page's options can be at their limits" with scenarios {
-  with_tool(() => {
-    most = Int.max_value()
-    least = run_on(young_platform, "--front 1 --new-seats 0 --new-days 0 --stall-days 0")
-    expect least.stdout.lines()[2..6] == [
-      "Front page, with 0 of 1 seat kept for newcomers:",
-      "Rank  Series  Genre  Score  Newcomer",
-      "   2  Ash     drama  44.2%  no",
-      "",
-    ]
-
-    options = "--front {most} --new-seats {most} --new-days {most} --stall-days {most}"
-    expect run_on(young_platform, options).stdout.lines()[4..8] == [
-      "   1  Birch   drama  50.0%  yes",
-      "   2  Ash     drama  44.2%  yes",
-      "   3  Cedar   drama  32.4%  yes",
-      "",
-    ]
-  })
-}
-
-test "--json has the front page just after the goal" with scenarios {
-  with_tool(() => {
-    parts: [Str] = [
-      `{"as_of":"2027-01-04","wait_days":14,"goal_episode":4,`,
-      `"front_page":{"seats":2,"new_seats":2,`,
-      `"seated":[{"rank":2,"tied":false,"series":"Ash","genre":"drama","score":0.442,`,
-      `"newcomer":false},`,
-      `{"rank":3,"tied":false,"series":"Cedar","genre":"drama","score":0.324,`,
-      `"newcomer":true}],`,
-      `"stalled":[{"rank":1,"tied":false,"series":"Birch","last_release":"2026-09-16"}]},`,
-      `"ranked":[{"rank":1,"tied":false,"series":"Birch","genre":"drama","score":0.5,`,
-      `"expected":0.5802,"episodes":2,"readers":1000},`,
-      `{"rank":2,"tied":false,"series":"Ash","genre":"drama","score":0.442,"expected":0.4683,`,
-      `"episodes":3,"readers":1000},`,
-      `{"rank":3,"tied":false,"series":"Cedar","genre":"drama","score":0.324,`,
-      `"expected":0.3849,"episodes":2,"readers":400}],`,
-      `"unranked":[],"drops":[],`,
-      `"patterns":[{"genre":"drama","episodes":"1","continuing":0.6336,"strength":15.5},`,
-      `{"genre":"drama","episodes":"2","continuing":0.8382,"strength":34.4},`,
-      `{"genre":"drama","episodes":"3","continuing":0.8642,"strength":23.6},`,
-      `{"genre":"drama","episodes":"4-5","continuing":0.8642,"strength":23.6},`,
-      `{"genre":"drama","episodes":"6-9","continuing":0.8642,"strength":23.6},`,
-      `{"genre":"drama","episodes":"10-19","continuing":0.8642,"strength":23.6},`,
-      `{"genre":"drama","episodes":"20+","continuing":0.8642,"strength":23.6}]}`,
-    ]
-    expect run_on(young_platform, "--front 2 --new-seats 2 --json").stdout == parts.join("") + "\n"
-  })
-}
-
-test "a tied series that has stalled keeps its mark, in the text and the JSON" with scenarios {
-  with_tool(() => {
-    counts = header + """
-      Ash,drama,1,2026-10-05,100,60,2026-10-12
-      Birch,drama,1,2026-10-05,100,60,2026-12-01
-      Birch,drama,2,2026-12-28,60,0,2026-12-30
-      Cedar,drama,2,2026-10-05,100,10,2026-12-01
-
-      """
-    lines = run_on(counts, "--front 1").stdout.lines()
-    expect lines.has("  =1  Ash     2026-10-12")
-    expect lines[4].starts_with("  =1  Birch") and lines[5] == ""
-
-    printed = run_on(counts, "--front 1 --json").stdout
-    expect printed.contains(`"seated":[{"rank":1,"tied":true,"series":"Birch",`)
-    expect printed.contains(
-      `"stalled":[{"rank":1,"tied":true,"series":"Ash","last_release":"2026-10-12"}]`
-    )
-  })
-}
-
-test "newcomers who tie for a kept seat take no open one" with scenarios {
-  with_tool(() => {
-    counts = header + """
-      Ash,drama,1,2026-03-02,2000,1400,2026-03-10
-      Ash,drama,2,2026-03-09,1400,1232,2026-03-17
-      Ash,drama,3,2026-03-16,1232,1133,2026-03-24
-      Ash,drama,4,2026-03-23,1133,1076,2026-03-31
-      Ash,drama,5,2026-03-30,1076,1022,2026-04-07
-      Ash,drama,6,2026-04-06,1022,971,2026-04-14
-      Ash,drama,7,2026-04-13,971,922,2026-04-21
-      Ash,drama,8,2026-04-20,922,876,2026-04-28
-      Ash,drama,9,2026-04-27,876,832,2026-05-05
-      Birch,drama,1,2026-03-02,1500,990,2026-03-10
-      Birch,drama,2,2026-03-09,990,842,2026-03-17
-      Birch,drama,3,2026-03-16,842,775,2026-03-24
-      Birch,drama,4,2026-03-23,775,736,2026-03-31
-      Birch,drama,5,2026-03-30,736,699,2026-04-07
-      Birch,drama,6,2026-04-06,699,664,2026-04-14
-      Birch,drama,7,2026-04-13,664,631,2026-04-21
-      Birch,drama,8,2026-04-20,631,599,2026-04-28
-      Birch,drama,9,2026-04-27,599,569,2026-05-05
-      Cedar,drama,1,2026-03-02,1800,1116,2026-03-10
-      Cedar,drama,2,2026-03-09,1116,937,2026-03-17
-      Cedar,drama,3,2026-03-16,937,862,2026-03-24
-      Cedar,drama,4,2026-03-23,862,819,2026-03-31
-      Cedar,drama,5,2026-03-30,819,778,2026-04-07
-      Cedar,drama,6,2026-04-06,778,739,2026-04-14
-      Cedar,drama,7,2026-04-13,739,702,2026-04-21
-      Cedar,drama,8,2026-04-20,702,667,2026-04-28
-      Cedar,drama,9,2026-04-27,667,634,2026-05-05
-      Dawn,drama,1,2026-11-09,900,738,2026-11-16
-      Dawn,drama,2,2026-11-16,738,686,2026-11-23
-      Dawn,drama,3,2026-11-23,686,659,2026-11-30
-      Echo,drama,1,2026-11-16,60,36,2026-11-23
-      Echo,drama,2,2026-11-23,36,30,2026-11-30
-      Fable,drama,1,2026-11-16,60,36,2026-11-23
-      Fable,drama,2,2026-11-23,36,30,2026-11-30
-      Gorse,drama,1,2026-08-10,60,36,2026-08-17
-      Gorse,drama,2,2026-11-23,36,30,2026-11-30
-      Haze,drama,1,2026-11-16,50,25,2026-11-23
-      Haze,drama,2,2026-11-23,25,20,2026-11-30
-
-      """
-    expect run_on(counts, "--front 4").stdout == """
-      Fair chart as of 2027-01-04, giving readers 14 days to continue
-
-      Front page, with 2 of 4 seats kept for newcomers:
-      Rank  Series  Genre  Score  Newcomer
-         1  Dawn    drama  46.1%  yes
-         2  Ash     drama  39.6%  no
-         3  Birch   drama  35.8%  no
-        =5  Echo    drama  28.2%  yes
-        =5  Fable   drama  28.2%  yes
-
-      Ranked by a cautious estimate of the share who reach episode 10:
-      Rank  Series  Genre  Score  Expected  Episodes  Readers
-         1  Dawn    drama  46.1%     51.4%    3 of 9      900
-         2  Ash     drama  39.6%     41.4%    9 of 9    2,000
-         3  Birch   drama  35.8%     37.8%    9 of 9    1,500
-         4  Cedar   drama  33.4%     35.2%    9 of 9    1,800
-        =5  Echo    drama  28.2%     34.6%    2 of 9       60
-        =5  Fable   drama  28.2%     34.6%    2 of 9       60
-        =5  Gorse   drama  28.2%     34.6%    2 of 9       60
-         8  Haze    drama  24.3%     30.7%    2 of 9       50
-
-      Not ranked, as no reader's wait has ended on episodes 1 to 9: none
-
-      Stalled before episode 10, so given no seat: none
-
-      Episodes after which unusually many readers leave: none
-
-      Typical share who continue, by episode:
-      Genre      1      2      3    4-5    6-9  10-19    20+
-      drama  64.7%  86.0%  92.7%  94.5%  94.6%  94.6%  94.6%
-
-      """
-  })
-}
-
-test "only releases decide who is new and who has stalled" with scenarios {
-  with_tool(() => {
-    counts = header + """
-      Ash,drama,1,2026-03-02,2000,1240,2026-03-10
-      Ash,drama,2,2026-03-09,1240,1042,2026-03-17
-      Ash,drama,3,2026-03-16,1042,959,2026-03-24
-      Ash,drama,4,2026-03-23,959,911,2026-03-31
-      Ash,drama,5,2026-03-30,911,865,2026-04-07
-      Ash,drama,6,2026-04-06,865,822,2026-04-14
-      Ash,drama,7,2026-04-13,822,781,2026-04-21
-      Ash,drama,8,2026-04-20,781,742,2026-04-28
-      Ash,drama,9,2026-04-27,742,705,2026-05-05
-      Ninety,drama,1,2026-09-28,300,210,2026-10-06
-      Ninety,drama,2,2026-11-23,210,181,2026-12-05
-      Ninety-One,drama,1,2026-09-28,300,216,2026-10-05
-      Ninety-One,drama,2,2026-11-23,216,186,2026-12-05
-      Sixty,drama,1,2026-10-05,300,198,2026-10-16
-      Sixty,drama,2,2026-10-26,198,168,2026-11-05
-      Sixty-One,drama,1,2026-10-05,300,204,2026-10-16
-      Sixty-One,drama,2,2026-10-26,204,173,2026-11-04
-      Promised,drama,1,2026-10-05,300,222,2026-10-16
-      Promised,drama,2,2026-10-19,222,195,2026-10-26
-      Promised,drama,3,2026-12-28,195,0,2027-01-05
-      Back Today,drama,1,2026-06-08,300,192,2026-06-18
-      Back Today,drama,2,2026-06-15,192,161,2026-06-28
-      Back Today,drama,3,2026-12-28,161,0,2027-01-04
-      Reposted,drama,1,2026-11-23,300,180,2026-12-05
-      Reposted,drama,2,2026-06-08,180,149,2026-06-18
-      No First,drama,2,2026-11-16,300,246,2026-11-25
-      No First,drama,3,2026-11-23,246,221,2026-12-02
-      Nine Out,drama,1,2026-03-02,500,380,2026-03-10
-      Nine Out,drama,2,2026-03-09,380,342,2026-03-17
-      Nine Out,drama,3,2026-03-16,342,315,2026-03-24
-      Nine Out,drama,4,2026-03-23,315,299,2026-03-31
-      Nine Out,drama,5,2026-03-30,299,284,2026-04-07
-      Nine Out,drama,6,2026-04-06,284,270,2026-04-14
-      Nine Out,drama,7,2026-04-13,270,256,2026-04-21
-      Nine Out,drama,8,2026-04-20,256,243,2026-04-28
-
-      """
-    expect run_on(counts, "--front 20").stdout == """
-      Fair chart as of 2027-01-04, giving readers 14 days to continue
-
-      Front page, with 10 of 20 seats kept for newcomers:
-      Rank  Series      Genre  Score  Newcomer
-         3  Ninety-One  drama  34.5%  no
-         4  Ninety      drama  33.7%  yes
-         5  Ash         drama  33.5%  no
-         7  Sixty       drama  31.7%  yes
-         8  Back Today  drama  30.7%  no
-         9  No First    drama  29.9%  no
-        10  Reposted    drama  28.8%  no
-
-      Ranked by a cautious estimate of the share who reach episode 10:
-      Rank  Series      Genre  Score  Expected  Episodes  Readers
-         1  Nine Out    drama  40.9%     44.4%    8 of 9      500
-         2  Promised    drama  35.8%     41.0%    2 of 9      300
-         3  Ninety-One  drama  34.5%     39.6%    2 of 9      300
-         4  Ninety      drama  33.7%     38.7%    2 of 9      300
-         5  Ash         drama  33.5%     35.2%    9 of 9    2,000
-         6  Sixty-One   drama  32.5%     37.4%    2 of 9      300
-         7  Sixty       drama  31.7%     36.5%    2 of 9      300
-         8  Back Today  drama  30.7%     35.3%    2 of 9      300
-         9  No First    drama  29.9%     36.1%    2 of 9      300
-        10  Reposted    drama  28.8%     33.3%    2 of 9      300
-
-      Not ranked, as no reader's wait has ended on episodes 1 to 9: none
-
-      Stalled before episode 10, so given no seat:
-      Rank  Series     Last release
-         1  Nine Out   2026-04-28
-         2  Promised   2026-10-26
-         6  Sixty-One  2026-11-04
-
-      Episodes after which unusually many readers leave: none
-
-      Typical share who continue, by episode:
-      Genre      1      2      3    4-5    6-9  10-19    20+
-      drama  67.9%  85.0%  91.0%  94.4%  94.5%  94.5%  94.5%
-
-      """
-  })
-}
-
-test "the kept seats and both limits can be changed, and 19 readers don't qualify" with scenarios {
-  with_tool(() => {
-    counts = header + """
-      Ash,drama,1,2026-03-02,2000,1400,2026-03-10
-      Ash,drama,2,2026-03-09,1400,1232,2026-03-17
-      Ash,drama,3,2026-03-16,1232,1133,2026-03-24
-      Ash,drama,4,2026-03-23,1133,1076,2026-03-31
-      Ash,drama,5,2026-03-30,1076,1022,2026-04-07
-      Ash,drama,6,2026-04-06,1022,971,2026-04-14
-      Ash,drama,7,2026-04-13,971,922,2026-04-21
-      Ash,drama,8,2026-04-20,922,876,2026-04-28
-      Ash,drama,9,2026-04-27,876,832,2026-05-05
-      Birch,drama,1,2026-03-02,1500,990,2026-03-10
-      Birch,drama,2,2026-03-09,990,842,2026-03-17
-      Birch,drama,3,2026-03-16,842,775,2026-03-24
-      Birch,drama,4,2026-03-23,775,736,2026-03-31
-      Birch,drama,5,2026-03-30,736,699,2026-04-07
-      Birch,drama,6,2026-04-06,699,664,2026-04-14
-      Birch,drama,7,2026-04-13,664,631,2026-04-21
-      Birch,drama,8,2026-04-20,631,599,2026-04-28
-      Birch,drama,9,2026-04-27,599,569,2026-05-05
-      Cedar,drama,1,2026-03-02,1800,1224,2026-03-10
-      Cedar,drama,2,2026-03-09,1224,1028,2026-03-17
-      Cedar,drama,3,2026-03-16,1028,946,2026-03-24
-      Cedar,drama,4,2026-03-23,946,899,2026-03-31
-      Cedar,drama,5,2026-03-30,899,854,2026-04-07
-      Cedar,drama,6,2026-04-06,854,811,2026-04-14
-      Cedar,drama,7,2026-04-13,811,770,2026-04-21
-      Cedar,drama,8,2026-04-20,770,732,2026-04-28
-      Cedar,drama,9,2026-04-27,732,695,2026-05-05
-      Nineteen,drama,1,2026-11-23,19,16,2026-11-30
-      Nineteen,drama,1,2026-12-28,40,30,2026-11-30
-      Twenty,drama,1,2026-09-14,20,11,2026-09-26
-      Resting,drama,1,2026-11-02,200,120,2026-11-15
-      Resting,drama,2,2026-11-23,120,96,2026-12-04
-
-      """
-    expect run_on(counts, "--front 3 --new-seats 2 --new-days 100 --stall-days 100").stdout == """
-      Fair chart as of 2027-01-04, giving readers 14 days to continue
-
-      Front page, with 2 of 3 seats kept for newcomers:
-      Rank  Series   Genre  Score  Newcomer
-         1  Ash      drama  39.5%  no
-         5  Resting  drama  28.0%  yes
-         6  Twenty   drama  27.9%  yes
-
-      Ranked by a cautious estimate of the share who reach episode 10:
-      Rank  Series    Genre  Score  Expected  Episodes  Readers
-         1  Ash       drama  39.5%     41.3%    9 of 9    2,000
-         2  Cedar     drama  36.6%     38.4%    9 of 9    1,800
-         3  Birch     drama  35.7%     37.7%    9 of 9    1,500
-         4  Nineteen  drama  31.7%     38.6%    1 of 9       19
-         5  Resting   drama  28.0%     32.8%    2 of 9      200
-         6  Twenty    drama  27.9%     34.5%    1 of 9       20
-
-      Not ranked, as no reader's wait has ended on episodes 1 to 9: none
-
-      Stalled before episode 10, so given no seat: none
-
-      Episodes after which unusually many readers leave: none
-
-      Typical share who continue, by episode:
-      Genre      1      2      3    4-5    6-9  10-19    20+
-      drama  65.2%  84.4%  91.5%  94.5%  94.5%  94.5%  94.5%
-
-      """
-  })
-}
-
 const three_genres = header + """
   Iron Orchard,fantasy,1,2026-06-01,5000,4250,2026-06-08
   Iron Orchard,fantasy,2,2026-12-21,4250,0,2027-01-04

@@ -52,3 +52,11 @@ pub fn Printed.flagged(self) -> List<Text> {
   titles = @column("Episodes after", "Series")
   List.filled_by(titles.size, at => "{titles[at]} {episodes[at]}")
 }
+
+pub fn Printed.seated(self) -> List<Text> { @column("Front page", "Series") }
+
+pub fn Printed.seated_newcomers(self) -> List<Text> {
+  @seated().filter(series => @cell("Front page", series, "Newcomer") == "yes")
+}
+
+pub fn Printed.stalled(self) -> List<Text> { @column("Stalled", "Series") }
