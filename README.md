@@ -107,8 +107,8 @@ An episode's weeks are added up, so they mustn't overlap. A rolling seven-day ex
    `log1p`, which run in a sandbox.
 3. Each episode's counts are pulled toward its genre's pattern, and more so the thinner they are. An
    episode with no evidence keeps the pattern, with all of its uncertainty. A pattern counts for at
-   most 100 readers. It counts for only 2 in an episode that at least ten settled readers left, and
-   that kept under half of the typical share. That goes for judging drops too.
+   most 100 readers. It counts for only 2 in an episode that has *collapsed*, which at least ten
+   settled readers left, and which kept under half of the typical share. That goes for drops too.
 4. The score is the share reaching the goal that the model is 95% sure of. The model treats
    episodes as independent. In simulations, 95% of series were at least as good as their score when
    that was so. When a series' episodes were alike, it was 88%, and 99% in the chart's top tenth.
@@ -131,7 +131,7 @@ Episodes share a pattern in groups: 1, 2, 3, 4-5, 6-9, 10-19 and 20 on. For each
 - A genre has its own pattern only where at least three of its series have a well-read episode in
   the group, and learns it from well-read episodes alone. Otherwise it takes the platform's. Scores
   and the table of patterns go by this rule, and drops by the rule of six above.
-- Each of those fits from well-read episodes leaves out the *broken* ones, which kept under half of
+- Each of those fits from well-read episodes leaves out the *outliers*, which kept under half of
   its middle share (the lower, if there are two). They still count toward the three and the six.
 
 A thinner episode still counts toward its own series' eligibility, score, Episodes and Readers, and
@@ -152,7 +152,7 @@ can still be flagged. The rule has limits:
 ## Where the simple rules go wrong
 - **A milder drop still shapes a pattern.** Add a fantasy that keeps 500 of 1,000 readers at episode
   3 to the example, and Moth & Mortar falls from 28.1% to 21.9%. Such drops can hide each other, and
-  so can broken episodes that are half or more of a fit, since they then set its middle share.
+  so can dead episodes that are half or more of a fit, since they then set its middle share.
 - **A series helps to shape its own pattern.** So on a small platform, keeping more readers can
   lower its score. Under one pattern, it can't.
 - **A slow decline late in a series isn't flagged.** Nor is a late drop just after a larger one, or
@@ -183,9 +183,9 @@ flagged.
   next episode has been out for the whole wait. The patterns, the scores and the drops are given
   those tallies. Only settled readers count toward Episodes, Readers and a well-read episode's 20.
 - **Patterns.** The platform's fit for a group gets each of its well-read episodes once, but for the
-  broken ones, and no thinner one. If there are none, it gets each episode with evidence. A genre
+  outliers, and no thinner one. If there are none, it gets each episode with evidence. A genre
   takes the platform's pattern for that group, unless three of its own series have a well-read
-  episode there. Then it takes the fit of just its own well-read ones, but for the broken. The
+  episode there. Then it takes the fit of just its own well-read ones, but for the outliers. The
   ones left out are exactly those under half of that fit's middle share, and are always a minority.
 - **The goal.** It's the episode after the last of the groups up to 6-9 that has a settled reader,
   or 10 if none has, so waiting readers never move it. Every series is scored against it, and each
@@ -237,7 +237,7 @@ flagged.
   drawn platforms.
 - That a pattern counts for at most 100 readers, and is weakened where an episode kept under half of
   the typical share.
-- That a few broken episodes change no other series' score or drops, that an episode which nearly
+- That a few outliers change no other series' score or drops, that an episode which nearly
   all leave is flagged and gets little credit from its pattern, and that smoothly falling losses
   aren't flagged from episode 20 on. These are tried on drawn platforms.
 - That up to five lucky readers rank below an audience of at least 1,000 that stays as well as any

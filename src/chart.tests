@@ -315,8 +315,8 @@ test "up to five unlucky readers get nothing flagged, where a thousand do" (seed
   expect flagged.map(drop => (drop.series, drop.episode)) == [("Cliff", cliff)]
 }
 
-// Each genre has six series already, so that the broken ones don't take it past three or six.
-test "a few broken episodes change no other series' score or drops" (seed: u16) {
+// Each genre has six series already, so that the outliers don't take it past three or six.
+test "a few outliers change no other series' score or drops" (seed: u16) {
   set_time_limit(120s)
   var rng = random.new(seed), text: Text = header
   episodes = 1 + rng.below(9)
@@ -327,15 +327,15 @@ test "a few broken episodes change no other series' score or drops" (seed: u16) 
   }
 
   // The others keep over half of their readers at each episode, and these under a quarter.
-  var broken = ""
+  var outliers = ""
   episode = 1 + rng.below(episodes)
   for at in 0..1 + rng.below(5) {
     readers = [20, 1000, 10_000_000_000][rng.below(3)]
     genre = "genre {rng.below(3)}"
-    broken += episode_row("Broken {at}", genre, episode, readers, readers * rng.below(25) / 100)
+    outliers += episode_row("Outlier {at}", genre, episode, readers, readers * rng.below(25) / 100)
   }
 
-  (before, after) = (chart_of_text(text), chart_of_text(text + broken))
+  (before, after) = (chart_of_text(text), chart_of_text(text + outliers))
   expect after.places.map(place => place.entry).filter(entry => entry.series.starts_with("Other"))
     == before.places.map(place => place.entry)
   expect after.drops.filter(drop => drop.series.starts_with("Other")) == before.drops

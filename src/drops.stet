@@ -5,15 +5,13 @@ import ./counts { EpisodeNumber }
 import ./genres { Pattern }
 import ./waiting { Evidence, TalliedEpisode, Tally }
 
-// A large audience makes even a trivial difference certain, so a drop also has to be big. It's
-// measured in odds because a share can't double where most readers already leave.
-const unusual_odds = 2.0
+// A large audience makes even a trivial difference certain, so a drop needs over this many times
+// the odds of leaving of whatever it's compared with. It's measured in odds because a share can't
+// double where most readers already leave.
+const unusual_odds = 2
 
 // A platform has thousands of episodes, so this is stricter than the scores' confidence.
 const confidence = 0.99
-
-// On a small platform the pattern can be so weak that two readers would outweigh it.
-const min_lost = 10
 
 // The episodes from here on share one pattern, though a series goes on losing fewer readers as it
 // ages. So each is also compared with this many of its own, just before it.
@@ -35,8 +33,8 @@ fn is_unusual(tally: Tally, typical: Beta) -> Bool {
 
   claim before beliefs.of_episode(given, pattern) { given == tally and identical(pattern, typical) }
 
-  if tally.lost < min_lost { return false }
-  unusually_few_continue = typical.kept / (typical.kept + unusual_odds * typical.lost)
+  if tally.lost < beliefs.min_lost { return false }
+  unusually_few_continue = typical.kept / (typical.kept + F64(unusual_odds) * typical.lost)
   belief = beliefs.of_episode(tally, typical)
   1.0 - belief.chance_above(unusually_few_continue) >= confidence
 }
@@ -73,7 +71,7 @@ fn is_sudden(episode: TalliedEpisode, in_order: [TalliedEpisode]) -> Bool {
 
   // The odds are multiplied out, which is exact, and still works where nobody continued.
   continued + lost == 0
-    or i128(episode.tally.lost) * continued > 2 * i128(lost) * episode.tally.continued
+    or i128(episode.tally.lost) * continued > unusual_odds * i128(lost) * episode.tally.continued
 }
 
 // The drop has the counts of one of this series' episodes, which lost at least ten readers.

@@ -17,7 +17,7 @@ fn Point.pattern(self) -> Beta {
 
 // A pattern is always worth a couple of readers, so one lucky reader never looks certain, and never
 // worth so many that a series with a real audience can't stand out from it.
-const min_strength = 2.0
+pub const min_strength = 2.0
 const max_strength = 100.0
 
 // Even if nobody has ever left, about one reader in 8,000 is expected to, and likewise for staying.

@@ -114,7 +114,7 @@ fn learn_platform_stage(all_series: [Evidence], stage: Stage, previous: Beta) ->
     if all_series.any(series => has_well_read(series, stage)) { tallies.all(is_well_read) }
   }
 
-  // Every well-read episode does have a say, unless it's left out as broken.
+  // Every well-read episode does have a say, unless it's left out as an outlier.
   claim any fit.pattern(_, _) returned fitted { identical(result, fitted) }
   claim before fit.pattern(tallies, _) {
     if all_series.any(series => has_well_read(series, stage)) {
@@ -170,7 +170,7 @@ fn learn_genre_stage(members: [Evidence], stage: Stage, platform: Beta) -> Beta 
   claim if members.count(series => has_well_read(series, stage)) < 3 { identical(result, platform) }
   claim before fit.pattern(tallies, _) { tallies.all(is_well_read) }
 
-  // Three series with well-read episodes do give it one, even if those are broken. It's fitted
+  // Three series with well-read episodes do give it one, even if those are outliers. It's fitted
   // to all of them that aren't.
   claim if members.count(series => has_well_read(series, stage)) >= 3 {
     any fit.pattern(_, _) returned fitted { identical(result, fitted) }

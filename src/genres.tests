@@ -85,19 +85,19 @@ test "each group counts its own well-read series before it sets the standard for
   }
 }
 
-test "a broken episode that's left out of the fit still counts toward three and six" {
+test "an outlier that's left out of the fit still counts toward three and six" {
   sound = samples.series("Sound", "western", [(1000, 800)])
-  broken = samples.series("Broken", "western", [(1000, 0)])
-  three = learn(two_genres() + [sound, sound, broken])["western"]
+  outlier = samples.series("Outlier", "western", [(1000, 0)])
+  three = learn(two_genres() + [sound, sound, outlier])["western"]
   expect three.for_scores.at_episode(1).mean() > 0.7
   expect three.for_drops.at_episode(1).mean() < 0.7
 
-  six = learn(two_genres() + List.filled(5, sound) + [broken])["western"]
+  six = learn(two_genres() + List.filled(5, sound) + [outlier])["western"]
   expect six.for_drops.at_episode(1) == six.for_scores.at_episode(1)
 }
 
 test "where nothing is well read, no episode is left out of the fit" {
   sound = samples.series("Sound", "western", [(19, 15)])
-  broken = samples.series("Broken", "western", [(19, 0)])
-  expect learn_platform([sound, sound, broken]).at_episode(1).mean() < 0.6
+  dead = samples.series("Dead", "western", [(19, 0)])
+  expect learn_platform([sound, sound, dead]).at_episode(1).mean() < 0.6
 }

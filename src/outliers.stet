@@ -1,5 +1,6 @@
-// Keeps broken episodes out of a fit. Just one that everyone leaves would make its whole group look
-// as if it varied wildly. Shares are compared exactly, since floats could tie two that differ.
+// Keeps outliers out of a fit. They're the episodes that kept under half of its middle share. Just
+// one that everyone leaves would make its whole group look as if it varied wildly. Shares are
+// compared exactly, since floats could tie two that differ.
 import ./waiting { Tally }
 
 spec fn keeps_less(one: Tally, other: Tally) -> Bool {

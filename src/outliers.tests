@@ -13,7 +13,7 @@ test "of two middle shares, the lower is taken" {
   expect remaining([900, 300, 900, 600]) == [900, 300, 900, 600]
 }
 
-test "broken episodes stay if they're half or more" {
+test "episodes that keep almost nobody aren't outliers if they're half or more" {
   expect remaining([0]) == [0]
   expect remaining([900, 0, 0, 900]) == [900, 0, 0, 900]
 }

@@ -94,11 +94,11 @@ fn steadied(belief: Beta) -> Beta {
   // Both limits were found numerically, for a confidence of 95%. Above the first, a bound of 0.1%
   // or more rises with the mean. The second keeps `lost` from going much below 0.1, so that the
   // bound falls as the variance grows.
-  min_strength = max(4.0 + 2.0 * relative_variance, (0.1 / relative_variance).sqrt())
-  if belief.strength() >= min_strength { return belief }
+  steady_strength = max(4.0 + 2.0 * relative_variance, (0.1 / relative_variance).sqrt())
+  if belief.strength() >= steady_strength { return belief }
 
-  odds_of_leaving = (min_strength + 1.0) * relative_variance
-  kept = min_strength / (1.0 + odds_of_leaving)
+  odds_of_leaving = (steady_strength + 1.0) * relative_variance
+  kept = steady_strength / (1.0 + odds_of_leaving)
   Beta { kept, lost: kept * odds_of_leaving }
 }
 

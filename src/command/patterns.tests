@@ -81,10 +81,10 @@ test "one group's pattern doesn't drag the next" with scenarios {
   })
 }
 
-test "one broken episode doesn't sink another series of its genre" with scenarios {
+test "one outlier doesn't sink another series of its genre" with scenarios {
   with_tool(() => {
-    broken = series_rows("Broken Link", "fantasy", [2000, 1200, 1000, 0])
-    (chart, without) = (chart_of(example_counts() + broken), chart_of(example_counts()))
+    outlier = series_rows("Broken Link", "fantasy", [2000, 1200, 1000, 0])
+    (chart, without) = (chart_of(example_counts() + outlier), chart_of(example_counts()))
     expect chart.typical("fantasy", "3") == without.typical("fantasy", "3")
     expect chart.of("Moth & Mortar", "Rank") == without.of("Moth & Mortar", "Rank")
     expect chart.text == saved("broken_link.txt")
@@ -113,5 +113,26 @@ test "each fit leaves out what's under half of its own middle share" with scenar
     expect chart.typical("comedy", "1") == "71.8%"
     expect chart.typical("horror", "1") == "65.2%"
     expect chart.text == saved("middle_shares.txt")
+  })
+}
+
+test "an episode can be an outlier without collapsing, and the other way round" with scenarios {
+  with_tool(() => {
+    var counts: Text = header
+    for at in 1..=7 {
+      counts += episode_row("C{at}", "comedy", 1, 2000, 1620 + 20 * at)
+    }
+
+    counts += episode_row("H1", "horror", 1, 2000, 1000)
+    counts += episode_row("H2", "horror", 1, 2000, 1100)
+
+    // H3 is left out of the platform's fit, but keeps over half of its own genre's typical share,
+    // which still pulls it up from 30%. Thin is in no fit, but its pattern hardly lifts it from
+    // 25%.
+    counts += episode_row("H3", "horror", 1, 30, 9) + episode_row("Thin", "comedy", 1, 16, 4)
+    chart = chart_of(counts)
+    expect chart.typical("horror", "1") == "51.3%" and chart.of("H3", "Expected") == "37.2%"
+    expect chart.typical("comedy", "1") == "84.6%" and chart.of("Thin", "Expected") == "31.6%"
+    expect chart.text == saved("outlier_and_collapse.txt")
   })
 }
