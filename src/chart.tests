@@ -174,7 +174,7 @@ table Extreme | size: Int {
 
 type Extremes = List<(Extreme, Extreme)> where 1 <= it.size <= 4
 
-// Each series repeats its counts for 20 episodes, which pushes every stage's pattern to its limit.
+// Each series repeats its counts for 20 episodes, which pushes every group's pattern to its limit.
 test "the most lopsided counts give a chart" (extremes: Extremes) {
   set_time_limit(120s)
   var text: Text = header
@@ -307,7 +307,7 @@ test "up to five unlucky readers get nothing flagged, where a thousand do" (seed
     text += episode_row("Unlucky", "genre {genre}", episode, 1000, 0, week: "2026-12-28")
   }
 
-  // A cliff weakens its own stage's pattern, so each platform has just one.
+  // A cliff weakens its own group's pattern, so each platform has just one.
   cliff = 2 + rng.below(8)
   text += episode_row("Cliff", "genre 3", cliff, 1000, 0)
 

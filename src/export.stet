@@ -4,7 +4,7 @@ import time { Date }
 import ./chart { Chart, Unranked }
 import ./drops { Drop }
 import ./front { Page }
-import ./genres { Stage }
+import ./genres { Group }
 import ./ranking { Place }
 
 data Document is Json {
@@ -15,7 +15,7 @@ data Document is Json {
   ranked: List<RankedSeries>,
   unranked: List<UnrankedSeries>,
   drops: List<EpisodeDrop>,
-  patterns: List<TypicalStage>,
+  patterns: List<TypicalGroup>,
 }
 
 data FrontPage {
@@ -42,26 +42,26 @@ data RankedSeries {
 
 data UnrankedSeries { series: Text, genre: Text }
 data EpisodeDrop { series: Text, episode: Int, readers: Int, lost: Int, typical_loss: F64 }
-data TypicalStage { genre: Text, episodes: Text, continuing: F64, strength: F64 }
+data TypicalGroup { genre: Text, episodes: Text, continuing: F64, strength: F64 }
 
 // The fit isn't accurate to more places than this.
 fn rounded(share: F64) -> F64 { share.round_to(4) }
 
-fn typical_stages(chart: Chart) -> List<TypicalStage> {
-  var stages = List<TypicalStage>()
+fn typical_groups(chart: Chart) -> List<TypicalGroup> {
+  var groups = List<TypicalGroup>()
   for genre in chart.patterns.keys().sorted() {
-    for stage in Stage.all {
-      typical = chart.patterns[genre].for_scores.at_stage(stage)
-      stages.push(TypicalStage {
+    for group in Group.all {
+      typical = chart.patterns[genre].for_scores.at_group(group)
+      groups.push(TypicalGroup {
         genre,
-        episodes: stage.episodes,
+        episodes: group.episodes,
         continuing: rounded(typical.mean()),
         strength: typical.strength().round_to(1),
       })
     }
   }
 
-  stages
+  groups
 }
 
 fn front_page_of(page: Page) -> FrontPage {
@@ -176,7 +176,7 @@ pub fn json_text(chart: Chart, front_page: Page?) -> Text {
       lost: drop.lost,
       typical_loss: rounded(drop.typical_loss),
     }),
-    patterns: typical_stages(chart),
+    patterns: typical_groups(chart),
   }
 
   json.encode(document) + "\n"

@@ -5,9 +5,9 @@ import ./fit
 import ./outliers
 import ./waiting { Evidence, Tally }
 
-// Retention changes fastest at the start, where there's also the most evidence. Later episodes
-// share a pattern with their neighbors.
-pub table Stage | episodes: Str {
+// A group of episodes that share a pattern. Retention changes fastest at the start, where there's
+// also the most evidence, so the later groups are larger.
+pub table Group | episodes: Str {
   first         | "1"
   second        | "2"
   third         | "3"
@@ -17,7 +17,7 @@ pub table Stage | episodes: Str {
   ongoing       | "20+"
 }
 
-table stage_of(number: EpisodeNumber) -> Stage {
+table group_of(number: EpisodeNumber) -> Group {
   1       => :first
   2       => :second
   3       => :third
@@ -27,12 +27,12 @@ table stage_of(number: EpisodeNumber) -> Stage {
   else    => :ongoing
 }
 
-// The share of readers who typically continue, for each of the stages in order.
-pub data Pattern { stages: List<Beta> } where stages.size == Stage.all.size
+// The share of readers who typically continue, for each of the groups in order.
+pub data Pattern { groups: List<Beta> } where groups.size == Group.all.size
 
-pub fn Pattern.at_stage(self, stage: Stage) -> Beta { @stages[Int(stage)] }
+pub fn Pattern.at_group(self, group: Group) -> Beta { @groups[Int(group)] }
 
-pub fn Pattern.at_episode(self, number: EpisodeNumber) -> Beta { @at_stage(stage_of(number)) }
+pub fn Pattern.at_episode(self, number: EpisodeNumber) -> Beta { @at_group(group_of(number)) }
 
 // What one genre's series are held to. The chart's table of patterns shows those for scores.
 pub data Standards { for_scores: Pattern, for_drops: Pattern }
@@ -49,55 +49,55 @@ const min_series_for_drops = 6
 // kept out of the patterns, or a few series read by friends would set their own standard.
 pub const min_well_read = 20
 
-// However alike the series are in one stage, that says little about where the next one lies. So it
+// However alike the series are in one group, that says little about where the next one lies. So it
 // pulls on the next one's typical share with the weight of at most this many readers.
 const max_pull_of_previous = 10.0
 
 spec fn is_well_read(tally: Tally) -> Bool { tally.continued + tally.lost >= 20 }
 
-spec fn has_well_read(series: Evidence, stage: Stage) -> Bool {
+spec fn has_well_read(series: Evidence, group: Group) -> Bool {
   any episode in series.episodes {
-    stage_of(episode.number) == stage and is_well_read(episode.tally)
+    group_of(episode.number) == group and is_well_read(episode.tally)
   }
 }
 
-spec fn has_every_well_read(tallies: [Tally], all_series: [Evidence], stage: Stage) -> Bool {
-  has_every_episode(tallies, all_series, stage, min_settled: 20)
+spec fn has_every_well_read(tallies: [Tally], all_series: [Evidence], group: Group) -> Bool {
+  has_every_episode(tallies, all_series, group, min_settled: 20)
 }
 
-// The tallies with this many settled readers are those of the stage's episodes, once for each.
+// The tallies with this many settled readers are those of the group's episodes, once for each.
 spec fn has_every_episode(
   tallies: [Tally],
   all_series: [Evidence],
-  stage: Stage,
+  group: Group,
   min_settled: Int,
 ) -> Bool {
   every tally: Tally {
     if tally.continued + tally.lost >= min_settled {
       tallies.count(other => other == tally) == all_series.sum(series => {
         series.episodes.count(
-          episode => stage_of(episode.number) == stage and episode.tally == tally
+          episode => group_of(episode.number) == group and episode.tally == tally
         )
       })
     }
   }
 }
 
-// Some of one stage's episodes, and how many series they come from.
+// Some of one group's episodes, and how many series they come from.
 data Pool { tallies: List<Tally> = [], series: Int = 0 }
 
-fn pool_of(all_series: [Evidence], stage: Stage, min_settled: Int) -> Pool {
+fn pool_of(all_series: [Evidence], group: Group, min_settled: Int) -> Pool {
   claim result.tallies.all(tally => tally.continued + tally.lost >= min_settled)
-  claim has_every_episode(result.tallies, all_series, stage, min_settled)
+  claim has_every_episode(result.tallies, all_series, group, min_settled)
   claim if min_settled == min_well_read {
-    result.series == all_series.count(series => has_well_read(series, stage))
+    result.series == all_series.count(series => has_well_read(series, group))
   }
 
   var pool = Pool {}
   for series in all_series {
     size_before = pool.tallies.size
     for episode in series.episodes {
-      if stage_of(episode.number) == stage and episode.tally.settled() >= min_settled {
+      if group_of(episode.number) == group and episode.tally.settled() >= min_settled {
         pool.tallies.push(episode.tally)
       }
     }
@@ -108,118 +108,118 @@ fn pool_of(all_series: [Evidence], stage: Stage, min_settled: Int) -> Pool {
   pool
 }
 
-fn learn_platform_stage(all_series: [Evidence], stage: Stage, previous: Beta) -> Beta {
-  // A handful of readers has no say in a stage that has a well-read episode.
+fn learn_platform_group(all_series: [Evidence], group: Group, previous: Beta) -> Beta {
+  // A handful of readers has no say in a group that has a well-read episode.
   claim before fit.pattern(tallies, _) {
-    if all_series.any(series => has_well_read(series, stage)) { tallies.all(is_well_read) }
+    if all_series.any(series => has_well_read(series, group)) { tallies.all(is_well_read) }
   }
 
   // Every well-read episode does have a say, unless it's left out as an outlier.
   claim any fit.pattern(_, _) returned fitted { identical(result, fitted) }
   claim before fit.pattern(tallies, _) {
-    if all_series.any(series => has_well_read(series, stage)) {
+    if all_series.any(series => has_well_read(series, group)) {
       any outliers.leave_out(given) returned rest {
         tallies == rest
           and given.all(is_well_read)
-          and has_every_well_read(given, all_series, stage)
+          and has_every_well_read(given, all_series, group)
       }
     }
   }
 
   // Where there's none, every episode with a settled reader has one.
   claim before fit.pattern(tallies, _) {
-    all_series.any(series => has_well_read(series, stage))
-      or has_every_episode(tallies, all_series, stage, min_settled: 1)
+    all_series.any(series => has_well_read(series, group))
+      or has_every_episode(tallies, all_series, group, min_settled: 1)
   }
 
   claim before fit.pattern(_, broader) { identical(broader, previous) }
 
-  well_read = pool_of(all_series, stage, min_well_read)
+  well_read = pool_of(all_series, group, min_well_read)
   tallies = if well_read.series > 0 {
     outliers.leave_out(well_read.tallies)
   } else {
-    pool_of(all_series, stage, min_settled: 1).tallies
+    pool_of(all_series, group, min_settled: 1).tallies
   }
 
   fit.pattern(tallies, previous, max_pull_of_previous)
 }
 
-// Each stage starts from the one before it, and keeps that one's pattern if no series has got this
+// Each group starts from the one before it, and keeps that one's pattern if no series has got this
 // far. The first starts from thinking every share equally likely.
 fn learn_platform(all_series: [Evidence]) -> Pattern {
-  claim every stage: Stage {
-    any learn_platform_stage(given, asked, previous) returned learned {
+  claim every group: Group {
+    any learn_platform_group(given, asked, previous) returned learned {
       given == all_series
-        and asked == stage
-        and identical(result.at_stage(stage), learned)
-        and (stage is :first or identical(previous, result.stages[Int(stage) - 1]))
+        and asked == group
+        and identical(result.at_group(group), learned)
+        and (group is :first or identical(previous, result.groups[Int(group) - 1]))
     }
   }
 
-  var stages = List<Beta>(), latest = Beta { kept: 1.0, lost: 1.0 }
-  for stage in Stage.all {
-    latest = learn_platform_stage(all_series, stage, latest)
-    stages.push(latest)
+  var groups = List<Beta>(), latest = Beta { kept: 1.0, lost: 1.0 }
+  for group in Group.all {
+    latest = learn_platform_group(all_series, group, latest)
+    groups.push(latest)
   }
 
-  Pattern { stages }
+  Pattern { groups }
 }
 
-fn learn_genre_stage(members: [Evidence], stage: Stage, platform: Beta) -> Beta {
+fn learn_genre_group(members: [Evidence], group: Group, platform: Beta) -> Beta {
   // A handful of readers can't give a genre a pattern of its own, and has no say in one.
-  claim if members.count(series => has_well_read(series, stage)) < 3 { identical(result, platform) }
+  claim if members.count(series => has_well_read(series, group)) < 3 { identical(result, platform) }
   claim before fit.pattern(tallies, _) { tallies.all(is_well_read) }
 
   // Three series with well-read episodes do give it one, even if those are outliers. It's fitted
   // to all of them that aren't.
-  claim if members.count(series => has_well_read(series, stage)) >= 3 {
+  claim if members.count(series => has_well_read(series, group)) >= 3 {
     any fit.pattern(_, _) returned fitted { identical(result, fitted) }
   }
 
   claim before fit.pattern(tallies, _) {
     any outliers.leave_out(given) returned rest {
-      tallies == rest and given.all(is_well_read) and has_every_well_read(given, members, stage)
+      tallies == rest and given.all(is_well_read) and has_every_well_read(given, members, group)
     }
   }
 
   claim before fit.pattern(_, broader) { identical(broader, platform) }
 
-  pool = pool_of(members, stage, min_well_read)
+  pool = pool_of(members, group, min_well_read)
   if pool.series < min_series_for_genre { return platform }
   fit.pattern(outliers.leave_out(pool.tallies), platform)
 }
 
 fn learn_genre(members: [Evidence], platform: Pattern) -> Pattern {
-  // Each stage is learned from these series, and from the platform's pattern for that same stage.
-  claim every stage: Stage {
-    any learn_genre_stage(given, asked, broader) returned learned {
+  // Each group is learned from these series, and from the platform's pattern for that same group.
+  claim every group: Group {
+    any learn_genre_group(given, asked, broader) returned learned {
       given == members
-        and asked == stage
-        and identical(broader, platform.at_stage(stage))
-        and identical(result.at_stage(stage), learned)
+        and asked == group
+        and identical(broader, platform.at_group(group))
+        and identical(result.at_group(group), learned)
     }
   }
 
-  stages = Stage.all.map(stage => learn_genre_stage(members, stage, platform.at_stage(stage)))
-  Pattern { stages }
+  groups = Group.all.map(group => learn_genre_group(members, group, platform.at_group(group)))
+  Pattern { groups }
 }
 
 fn pattern_for_drops(members: [Evidence], own: Pattern, platform: Pattern) -> Pattern {
   // A genre sets the standard for its own drops only where six of its series are well read.
-  claim every stage: Stage {
-    if members.count(series => has_well_read(series, stage)) >= 6 {
-      identical(result.at_stage(stage), own.at_stage(stage))
+  claim every group: Group {
+    if members.count(series => has_well_read(series, group)) >= 6 {
+      identical(result.at_group(group), own.at_group(group))
     } else {
-      identical(result.at_stage(stage), platform.at_stage(stage))
+      identical(result.at_group(group), platform.at_group(group))
     }
   }
 
-  stages = Stage.all.map(stage => {
-    is_small = pool_of(members, stage, min_well_read).series < min_series_for_drops
-    if is_small { platform.at_stage(stage) } else { own.at_stage(stage) }
+  groups = Group.all.map(group => {
+    is_small = pool_of(members, group, min_well_read).series < min_series_for_drops
+    if is_small { platform.at_group(group) } else { own.at_group(group) }
   })
 
-  Pattern { stages }
+  Pattern { groups }
 }
 
 // Returns the patterns of every genre that these series have.

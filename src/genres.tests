@@ -1,7 +1,7 @@
 import random
 import ./samples
 
-test stage_of {
+test group_of {
   1    => :first
   2    => :second
   3    => :third
@@ -42,7 +42,7 @@ test "episodes that no series has reached take the last pattern that was learned
   expect platform.at_episode(each(4, 9, 500)) == platform.at_episode(3)
 }
 
-test "one series with three well-read episodes in a stage doesn't give its genre a pattern" {
+test "one series with three well-read episodes in a group doesn't give its genre a pattern" {
   lucky = samples.series("Lucky", "western", List.filled(9, (50, 50)))
   all_series = two_genres() + [lucky]
   expect learn(all_series)["western"].for_scores == learn_platform(all_series)

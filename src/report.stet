@@ -2,7 +2,7 @@
 import unicode { Align }
 import ./chart { Chart, Unranked }
 import ./front { Page, Stalled }
-import ./genres { Stage }
+import ./genres { Group }
 import ./ranking { Place }
 import ./scores { Goal, Thousandths }
 import ./seating { Candidate }
@@ -174,10 +174,10 @@ fn drops_section(chart: Chart) -> Text {
 
 fn patterns_section(chart: Chart) -> Text {
   var columns: List<(Str, Align)> = [("Genre", :left)], rows = List<List<Text>>()
-  for stage in Stage.all { columns.push((stage.episodes, :right)) }
+  for group in Group.all { columns.push((group.episodes, :right)) }
   for genre in chart.patterns.keys().sorted() {
     pattern = chart.patterns[genre].for_scores
-    rows.push([genre] + pattern.stages.map(typical => percent(typical.mean())))
+    rows.push([genre] + pattern.groups.map(typical => percent(typical.mean())))
   }
 
   section("Typical share who continue, by episode", columns, rows)

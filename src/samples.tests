@@ -24,8 +24,8 @@ pub fn genre(name: Str, percents: [Int]) -> List<Evidence> {
   })
 }
 
-// A genre in which 60% of readers go on from the first episode, and more from each later stage.
+// A genre in which 60% of readers go on from the first episode, and more from each later group.
 pub fn typical() -> Pattern {
-  stages = [(15, 10), (32, 8), (72, 8), (141, 9), (192, 8), (194, 6), (196, 4)]
-  Pattern { stages: stages.map(((kept, lost)) => Beta { kept: F64(kept), lost: F64(lost) }) }
+  groups = [(15, 10), (32, 8), (72, 8), (141, 9), (192, 8), (194, 6), (196, 4)]
+  Pattern { groups: groups.map(((kept, lost)) => Beta { kept: F64(kept), lost: F64(lost) }) }
 }

@@ -106,17 +106,17 @@ test "a reader who stays never scores lower than one who leaves" (sample: Sample
   expect cautious(counts) >= if_left
 }
 
-// Draws a pattern whose stages are alike, as they are when each starts from the one before. It's
+// Draws a pattern whose groups are alike, as they are when each starts from the one before. It's
 // often as weak as a small platform's.
 fn any_pattern(edit rng: random.Rng) -> Pattern {
   log_odds = 8.0 * rng.float()
   log_range = F64([1, 3, 500][rng.below(3)]).ln()
-  stages = List.filled_by(7, _ => {
+  groups = List.filled_by(7, _ => {
     mean = 1.0 / (1.0 + (rng.float() * 2.0 - 1.0 - log_odds).exp())
     Beta.of_mean(mean, 2.0 * (log_range * rng.float()).exp())
   })
 
-  Pattern { stages }
+  Pattern { groups }
 }
 
 // Draws a series with up to nine episodes, at which few readers have left.
@@ -168,7 +168,7 @@ test "one reader never moves a score the wrong way, even across a threshold" (se
   set_time_limit(120s)
   var rng = random.new(seed)
   typical = Pattern {
-    stages: List.filled_by(7, _ => {
+    groups: List.filled_by(7, _ => {
       Beta.of_mean(F64(1 + rng.below(999)) / 1000.0, [2.0, 3.0, 20.0, 100.0][rng.below(4)])
     }),
   }

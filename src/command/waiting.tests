@@ -54,7 +54,7 @@ test "a young platform is scored as far as it has evidence" with scenarios {
 
 test "with no evidence the goal is episode 10, and the JSON gives it" with scenarios {
   with_tool(() => {
-    stages = ["1", "2", "3", "4-5", "6-9", "10-19", "20+"].map(episodes => {
+    groups = ["1", "2", "3", "4-5", "6-9", "10-19", "20+"].map(episodes => {
       `{"genre":"drama","episodes":"` + episodes + `","continuing":0.5,"strength":2}`
     })
 
@@ -62,7 +62,7 @@ test "with no evidence the goal is episode 10, and the JSON gives it" with scena
       == `{"as_of":"2027-01-04","wait_days":14,"goal_episode":10,"ranked":[],`
         + `"unranked":[{"series":"Ash","genre":"drama"}],"drops":[],`
         + `"patterns":[`
-        + stages.join(",")
+        + groups.join(",")
         + "]}\n"
   })
 }
