@@ -2,8 +2,9 @@
 import ./counts { Series }
 import ./drops { Drop }
 import ./genres { Pattern, Standards }
+import ./goals { Goal }
 import ./ranking { Entry, Place }
-import ./scores { Goal }
+import ./scores
 import ./waiting { Cutoff, Evidence }
 
 // A series that has no evidence to be ranked on yet.
@@ -25,7 +26,7 @@ spec fn is_eligible(series: Series, cutoff: Cutoff) -> Bool {
   }
 }
 
-fn has_evidence(series: Evidence) -> Bool { series.episodes.any(scores.is_measured) }
+fn has_evidence(series: Evidence) -> Bool { series.episodes.any(goals.is_measured) }
 
 fn evidence_of(name: Str, series: Series, cutoff: Cutoff) -> Evidence {
   claim result.name == name
@@ -106,7 +107,7 @@ fn entry_of(series: Evidence, typical: Pattern, goal: Goal) -> Entry {
       and identical(result.score, score)
   }
 
-  measured = series.episodes.filter(scores.is_measured)
+  measured = series.episodes.filter(goals.is_measured)
   Entry {
     series: series.name,
     genre: series.genre,
@@ -207,7 +208,7 @@ pub fn build(catalog: Map<Text, Series>, cutoff: Cutoff) -> Chart {
   }
 
   // So is the goal, which waiting readers therefore don't move.
-  claim any scores.goal_of(given) returned goal {
+  claim any goals.goal_of(given) returned goal {
     is_gathered(given, catalog, cutoff) and result.goal == goal
   }
 
@@ -246,7 +247,7 @@ pub fn build(catalog: Map<Text, Series>, cutoff: Cutoff) -> Chart {
 
   all_series = gather(catalog, cutoff)
   patterns = genres.learn(all_series)
-  goal = scores.goal_of(all_series)
+  goal = goals.goal_of(all_series)
   (entries, unranked) = score_all(all_series, patterns, goal)
   Chart {
     cutoff,

@@ -17,7 +17,7 @@ pub table Group | episodes: Str {
   ongoing       | "20+"
 }
 
-table group_of(number: EpisodeNumber) -> Group {
+pub table group_of(number: EpisodeNumber) -> Group {
   1       => :first
   2       => :second
   3       => :third

@@ -2,7 +2,7 @@
 // readers have no say in either.
 import time { Date }
 import ./counts { Episode, Series }
-import ./scores { Goal }
+import ./goals { Goal }
 import ./waiting { Days }
 
 // How many days before `as_of` the next episode came out, or none if it hadn't by then.

@@ -3,8 +3,9 @@ import unicode { Align }
 import ./chart { Chart, Unranked }
 import ./front { Page, Stalled }
 import ./genres { Group }
+import ./goals { Goal }
 import ./ranking { Place }
-import ./scores { Goal, Thousandths }
+import ./scores { Thousandths }
 import ./seating { Candidate }
 
 fn percent(share: F64) -> Text { "{(100.0 * share).to_fixed(1)}%" }
@@ -130,7 +131,7 @@ fn unranked_section(chart: Chart) -> Text {
   }
 
   section(
-    "Not ranked, as no reader's wait has ended on episodes 1 to {scores.max_goal - 1}",
+    "Not ranked, as no reader's wait has ended on episodes 1 to {goals.max_goal - 1}",
     [("Series", :left), ("Genre", :left)],
     chart.unranked.map(unranked => [unranked.series, unranked.genre]),
   )

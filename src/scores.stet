@@ -1,15 +1,9 @@
-// Scores a series by the share of new readers who will reach the goal, which is episode 10 once the
-// platform has evidence that far.
+// Scores a series by the share of new readers who will reach the goal.
 import ./beliefs
 import ./beta { Beta }
 import ./genres { Pattern }
+import ./goals { Goal }
 import ./waiting { Evidence, TalliedEpisode }
-
-pub const max_goal = 10
-
-// The episode that readers have to reach. Every series on a chart has the same one, so being short
-// or long is no advantage.
-pub type Goal = Int where 2 <= it <= max_goal
 
 // How sure we have to be that a series is at least as good as its score.
 const confidence = 0.95
@@ -23,50 +17,6 @@ pub type Thousandths = Int where 0 <= it < 1000
 pub data Score {
   cautious: Thousandths,  // The chart is ranked by this.
   expected: F64,
-}
-
-// Whether this is one of episodes 1 to 9, and some reader's wait on it has ended.
-pub fn is_measured(episode: TalliedEpisode) -> Bool {
-  episode.number < max_goal and episode.tally.settled() > 0
-}
-
-// Some series has a reader whose wait has ended, on an episode from the first to the last.
-spec fn is_reached(all_series: [Evidence], first: Int, last: Int) -> Bool {
-  any series in all_series {
-    any e in series.episodes {
-      first <= e.number <= last and e.tally.continued + e.tally.lost > 0
-    }
-  }
-}
-
-// The episode after the last group that has evidence. A later group would only repeat that one's
-// losses, until every score was near zero.
-pub fn goal_of(all_series: [Evidence]) -> Goal {
-  claim result
-    == if is_reached(all_series, 6, 9) {
-      10
-    } else if is_reached(all_series, 4, 5) {
-      6
-    } else if is_reached(all_series, 3, 3) {
-      4
-    } else if is_reached(all_series, 2, 2) {
-      3
-    } else if is_reached(all_series, 1, 1) {
-      2
-    } else {
-      10
-    }
-
-  // No settled reader of episodes 1 to 9 is left out of a score.
-  claim not is_reached(all_series, result, 9)
-
-  measured = all_series.flat_map(series => series.episodes.filter(is_measured))
-  furthest = measured.map(episode => episode.number).max() else return max_goal
-  match furthest {
-    1..=3 => furthest + 1
-    4..=5 => 6
-    else => max_goal
-  }
 }
 
 // The share who continue past all of these episodes, taken as independent. A product of betas isn't
@@ -162,7 +112,7 @@ fn reach_of(episodes: [TalliedEpisode], typical: Pattern, goal: Goal) -> Beta {
       is_belief_of(shares[at], at + 1, episodes[..done], typical)
     }
 
-    if episode.number >= goal or not is_measured(episode) { continue }
+    if episode.number >= goal or not goals.is_measured(episode) { continue }
     edit belief = shares[episode.number - 1]
     belief = beliefs.of_episode(episode.tally, belief)
   }
@@ -176,7 +126,7 @@ fn cautious_share(reach: Beta) -> Thousandths { lower_bound(steadied(reach)) }
 fn has_more_than_handful(series: Evidence) -> Bool {
   claim result == any e in series.episodes { e.number <= 9 and e.tally.continued > 5 }
 
-  series.episodes.any(episode => is_measured(episode) and episode.tally.continued > handful)
+  series.episodes.any(episode => goals.is_measured(episode) and episode.tally.continued > handful)
 }
 
 // A handful of readers can lower a score, but can't lift it above that of a series with no

@@ -1,24 +1,10 @@
 import random
 import ./samples
 
-const goals: List<Goal> = [2, 3, 4, 6, 10]
+const possible_goals: List<Goal> = [2, 3, 4, 6, 10]
 
 fn cautious(counts: [(Int, Int)], goal: Goal = 10) -> Int {
   score(samples.series("Moth", "comedy", counts), samples.typical(), goal).cautious
-}
-
-test "the goal is the episode after the last group with a settled reader" {
-  (furthest, goal) =
-    each((1, 2), (2, 3), (3, 4), (4, 6), (5, 6), (6, 10), (9, 10), (10, 2), (25, 2))
-  large = samples.series("Large", "comedy", [(50_000, 35_000)])
-  var lone = samples.series("Lone", "horror", List.filled(30, (0, 0)))
-  for edit episode in lone.episodes { episode.tally.waiting = 1000 }
-  expect goal_of([lone]) == 10
-  expect goal_of([large, lone]) == 2
-
-  lone.episodes[furthest - 1].tally.lost = 1
-  expect goal_of([large, lone]) == goal
-  expect goal_of([lone, large]) == goal
 }
 
 test "a bound is rounded down to a thousandth" {
@@ -60,7 +46,7 @@ test "a huge audience is scored by its own counts, up to the goal" {
 }
 
 test "the best and worst possible counts have scores" {
-  goal = each(goals)
+  goal = each(possible_goals)
   expect cautious(List.filled(9, (10_000_000_000, 10_000_000_000)), goal) == 999
   expect cautious(List.filled(9, (10_000_000_000, 0)), goal) == 0
 }
@@ -81,7 +67,7 @@ test "a good newcomer beats an ordinary veteran" {
 }
 
 test "five readers can't lift a score, however many leave beside them, but six can" {
-  goal = each(goals)
+  goal = each(possible_goals)
   unread = cautious([], goal)
   expect cautious(List.filled(9, (5, 5)), goal) == unread
   expect cautious([(6, 5)], goal) == unread
@@ -156,7 +142,7 @@ test "under any pattern, staying never lowers a score, and leaving never raises 
     typical = any_pattern(edit rng)
     counts = any_counts(edit rng)
     at = rng.below(counts.size)
-    for goal in [10, goals[rng.below(4)]] {
+    for goal in [10, possible_goals[rng.below(4)]] {
       found = ladder_of_scores(counts, at % (goal - 1), typical, goal)
       expect found == found.sorted()
     }
@@ -205,7 +191,7 @@ test "under any pattern, a score is never above the best guess" (seed: u16) {
   for _ in 0..50 {
     typical = any_pattern(edit rng)
     series = samples.series("Moth", "comedy", any_counts(edit rng))
-    for goal in [10, goals[rng.below(4)]] {
+    for goal in [10, possible_goals[rng.below(4)]] {
       found = score(series, typical, goal)
       expect F64(found.cautious) / 1000.0 <= found.expected
     }
