@@ -16,9 +16,30 @@ pub fn Beta.strength(self) -> F64 { @kept + @lost }
 
 pub fn Beta.mean(self) -> F64 { @kept / @strength() }
 
+// The variance over the square of the mean, or a multiple of that. Multiplying it afterward would
+// round differently, which can show in the score of a huge audience.
+pub fn Beta.relative_variance(self, times: F64 = 1.0) -> F64 {
+  times * @lost / (@kept * (@strength() + 1.0))
+}
+
 // The belief after seeing more readers. A few move it a little, and many outweigh it.
 pub fn Beta.after(self, continued: Size, lost: Size) -> Beta {
   Beta { kept: @kept + F64(continued), lost: @lost + F64(lost) }
+}
+
+// The share who continue past all of these episodes, taken as independent. A product of betas isn't
+// a beta, so this is the one with the same mean and variance. Nothing here subtracts numbers that
+// are nearly equal, since a large audience's variance would be lost in the rounding.
+pub fn through_all(episodes: [Beta]) -> Beta {
+  var kept = 1.0, lost = 0.0, relative_variance = 0.0
+  for episode in episodes {
+    lost += kept * episode.lost / episode.strength()
+    kept *= episode.mean()
+    relative_variance += episode.relative_variance(times: 1.0 + relative_variance)
+  }
+
+  strength = lost / (kept * relative_variance) - 1.0
+  Beta { kept: kept * strength, lost: lost * strength }
 }
 
 // The logarithm of the beta function for each belief, from one call to C.

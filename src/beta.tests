@@ -46,3 +46,8 @@ test "the largest audience gives a bell curve" {
   expect belief.chance_above(0.5 + 2.0 * deviation).is_near(0.02275, 1e-4)
   expect belief.chance_above(0.001) == 1.0 and belief.chance_above(0.999) == 0.0
 }
+
+test "betas that multiply to a beta give exactly that one" {
+  product = through_all([Beta { kept: 3.0, lost: 2.0 }, Beta { kept: 5.0, lost: 4.0 }])
+  expect product.kept.is_near(3.0, 1e-12) and product.lost.is_near(6.0, 1e-12)
+}

@@ -1,11 +1,11 @@
 // Lays the chart out as text, for people.
 import unicode { Align }
+import ./bounds { Thousandths }
 import ./chart { Chart, Unranked }
 import ./front { Page, Stalled }
 import ./genres { Group }
 import ./goals { Goal }
 import ./ranking { Place }
-import ./scores { Thousandths }
 import ./seating { Candidate }
 
 fn percent(share: F64) -> Text { "{(100.0 * share).to_fixed(1)}%" }
