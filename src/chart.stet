@@ -2,9 +2,10 @@
 import ./counts { Series }
 import ./drops { Drop }
 import ./genres { Pattern, Standards }
-import ./goals { Goal }
+import ./goals { Goal, has_evidence }
+import ./handfuls
 import ./ranking { Entry, Place }
-import ./scores
+import ./scores { Score }
 import ./waiting { Cutoff, Evidence }
 
 // A series that has no evidence to be ranked on yet.
@@ -25,8 +26,6 @@ spec fn is_eligible(series: Series, cutoff: Cutoff) -> Bool {
     number < 10 and waiting.has_settled_reader(episode, cutoff)
   }
 }
-
-fn has_evidence(series: Evidence) -> Bool { series.episodes.any(goals.is_measured) }
 
 fn evidence_of(name: Str, series: Series, cutoff: Cutoff) -> Evidence {
   claim result.name == name
@@ -97,21 +96,35 @@ pub proof fn readers_tell_well_read(entry: Entry, found: Evidence, series: Serie
   }
 }
 
-fn entry_of(series: Evidence, typical: Pattern, goal: Goal) -> Entry {
-  claim result.series == series.name
-  claim describes(result, series)
-  claim any scores.score(given, pattern, asked) returned score {
-    given == series
+// The score is what the series' own episodes were given, under this pattern and for this goal. If
+// it has only five readers, it's the lower of that and what no evidence was given.
+spec fn is_score_of(score: Score, series: Evidence, typical: Pattern, goal: Goal) -> Bool {
+  any scores.score(episodes, pattern, asked) returned own {
+    episodes == series.episodes
       and identical(pattern, typical)
       and asked == goal
-      and identical(result.score, score)
+      and identical(score.expected, own.expected)
+      and if handfuls.has_only_five(series) {
+        any ceiling: Int {
+          handfuls.is_ceiling(ceiling, typical, goal)
+            and score.cautious == min(own.cautious, ceiling)
+        }
+      } else {
+        score.cautious == own.cautious
+      }
   }
+}
+
+fn entry_of(series: Evidence, score: Score) -> Entry {
+  claim result.series == series.name
+  claim describes(result, series)
+  claim identical(result.score, score)
 
   measured = series.episodes.filter(goals.is_measured)
   Entry {
     series: series.name,
     genre: series.genre,
-    score: scores.score(series, typical, goal),
+    score,
     episodes: measured.size,
     readers: measured.map(episode => episode.tally.settled()).max()
       else panic("only a series with evidence is scored"),
@@ -136,20 +149,19 @@ fn score_all(
   }
 
   claim every entry in result.0 {
-    any scores.score(given, typical, asked) returned score {
-      all_series.has(given)
-        and asked == goal
-        and describes(entry, given)
-        and patterns.get(given.genre) is some(standards)
-        and identical(typical, standards.for_scores)
-        and identical(entry.score, score)
+    any series in all_series {
+      describes(entry, series)
+        and patterns.get(series.genre) is some(standards)
+        and is_score_of(entry.score, series, standards.for_scores, goal)
     }
   }
 
+  ceilings = handfuls.ceilings(all_series, patterns, goal)
   var entries = List<Entry>(), unranked = List<Unranked>()
   for series in all_series {
     if has_evidence(series) {
-      entries.push(entry_of(series, patterns[series.genre].for_scores, goal))
+      own = scores.score(series.episodes, patterns[series.genre].for_scores, goal)
+      entries.push(entry_of(series, handfuls.held_down(own, series, ceilings)))
     } else {
       unranked.push(Unranked { series: series.name, genre: series.genre })
     }
@@ -214,13 +226,11 @@ pub fn build(catalog: Map<Text, Series>, cutoff: Cutoff) -> Chart {
 
   // Each series is scored from its own tallies and its own genre's pattern, for the chart's goal.
   claim every place in result.places {
-    any scores.score(given, typical, goal) returned score {
-      is_from(given, catalog, cutoff)
-        and goal == result.goal
-        and describes(place.entry, given)
-        and result.patterns.get(given.genre) is some(standards)
-        and identical(typical, standards.for_scores)
-        and identical(place.entry.score, score)
+    any series: Evidence {
+      is_from(series, catalog, cutoff)
+        and describes(place.entry, series)
+        and result.patterns.get(series.genre) is some(standards)
+        and is_score_of(place.entry.score, series, standards.for_scores, result.goal)
     }
   }
 

@@ -14,6 +14,8 @@ pub fn is_measured(episode: TalliedEpisode) -> Bool {
   episode.number < max_goal and episode.tally.settled() > 0
 }
 
+pub fn has_evidence(series: Evidence) -> Bool { series.episodes.any(is_measured) }
+
 // Some series has a reader whose wait has ended, on an episode from the first to the last.
 spec fn is_reached(all_series: [Evidence], first: Int, last: Int) -> Bool {
   any series in all_series {

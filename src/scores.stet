@@ -4,10 +4,7 @@ import ./beta { Beta }
 import ./bounds { Thousandths }
 import ./genres { Pattern }
 import ./goals { Goal }
-import ./waiting { Evidence, TalliedEpisode }
-
-// Up to this many readers may all stay by luck, or because they're the author's friends.
-const handful = 5
+import ./waiting { TalliedEpisode }
 
 pub data Score {
   cautious: Thousandths,  // The chart is ranked by this.
@@ -63,40 +60,19 @@ fn reach_of(episodes: [TalliedEpisode], typical: Pattern, goal: Goal) -> Beta {
   beta.through_all(shares)
 }
 
-// Only those who continued are counted, or a sixth reader could raise a score by leaving.
-fn has_more_than_handful(series: Evidence) -> Bool {
-  claim result == any e in series.episodes { e.number <= 9 and e.tally.continued > 5 }
-
-  series.episodes.any(episode => goals.is_measured(episode) and episode.tally.continued > handful)
-}
-
-// A handful of readers can lower a score, but can't lift it above that of a series with no
-// evidence.
-pub fn score(series: Evidence, typical: Pattern, goal: Goal) -> Score {
+// What these episodes earn. The chart may then hold it down, as handfuls.stet says.
+pub fn score(episodes: [TalliedEpisode], typical: Pattern, goal: Goal) -> Score {
   claim before reach_of(_, pattern, asked) { identical(pattern, typical) and asked == goal }
 
-  // Both numbers come from the series' own episodes, and only a handful's score is held down.
+  // Both numbers come from these episodes.
   claim any reach_of(given, _, _) returned reach {
-    given == series.episodes
+    given == episodes
       and identical(result.expected, reach.mean())
-      and any bounds.cautious_share(bounded) returned own {
-        identical(bounded, reach)
-          and result.cautious <= own
-          and (result.cautious == own or not has_more_than_handful(series))
+      and any bounds.cautious_share(bounded) returned bound {
+        identical(bounded, reach) and result.cautious == bound
       }
   }
 
-  claim has_more_than_handful(series) or any reach_of(given, _, _) returned unread {
-    given.is_empty() and any bounds.cautious_share(bounded) returned most {
-      identical(bounded, unread) and result.cautious <= most
-    }
-  }
-
-  reach = reach_of(series.episodes, typical, goal)
-  var cautious = bounds.cautious_share(reach)
-  if not has_more_than_handful(series) {
-    cautious = min(cautious, bounds.cautious_share(reach_of([], typical, goal)))
-  }
-
-  Score { cautious, expected: reach.mean() }
+  reach = reach_of(episodes, typical, goal)
+  Score { cautious: bounds.cautious_share(reach), expected: reach.mean() }
 }

@@ -1,15 +1,26 @@
 import random
+import ./genres { Standards }
+import ./handfuls
 import ./samples
+import ./waiting { Evidence }
 
 const possible_goals: List<Goal> = [2, 3, 4, 6, 10]
 
+// The score as the chart shows it, with a handful's held down.
+fn on_chart(series: Evidence, typical: Pattern, goal: Goal) -> Score {
+  var patterns = Map<Text, Standards>()
+  patterns[series.genre] = Standards { for_scores: typical, for_drops: typical }
+  ceilings = handfuls.ceilings([series], patterns, goal)
+  handfuls.held_down(score(series.episodes, typical, goal), series, ceilings)
+}
+
 fn cautious(counts: [(Int, Int)], goal: Goal = 10) -> Int {
-  score(samples.series("Moth", "comedy", counts), samples.typical(), goal).cautious
+  on_chart(samples.series("Moth", "comedy", counts), samples.typical(), goal).cautious
 }
 
 test "a huge audience is scored by its own counts, up to the goal" {
   counts = List.filled(9, (10_000_000_000, 9_000_000_000))
-  found = score(samples.series("Moth", "comedy", counts + [(5000, 0)]), samples.typical(), 10)
+  found = on_chart(samples.series("Moth", "comedy", counts + [(5000, 0)]), samples.typical(), 10)
   expect found.cautious == 387  // 0.9^9 is 0.38742.
   expect found.expected.is_near(0.38742, 1e-5)
 }
@@ -47,7 +58,7 @@ test "five readers can't lift a score, however many leave beside them, but six c
 test "waiting readers, and those past episode 9, don't let five lift a score" {
   var series = samples.series("Moth", "comedy", List.filled(9, (5, 5)) + [(500, 500)])
   for edit episode in series.episodes { episode.tally.waiting = 500 }
-  expect score(series, samples.typical(), 10).cautious == cautious([])
+  expect on_chart(series, samples.typical(), 10).cautious == cautious([])
 }
 
 type Sample = List<(u8, u8)> where 1 <= it.size <= 9
@@ -98,7 +109,7 @@ fn ladder_of_scores(
   var found = List<Int>()
   for rung in rungs {
     counts[at] = rung
-    found.push(score(samples.series("Moth", "comedy", counts), typical, goal).cautious)
+    found.push(on_chart(samples.series("Moth", "comedy", counts), typical, goal).cautious)
   }
 
   found
@@ -143,7 +154,7 @@ test "one reader never moves a score the wrong way, even across a threshold" (se
         (continued + 1, lost + 1),
       ] {
         counts[at] = (stay + leave, stay)
-        scored = score(samples.series("Moth", "comedy", counts), typical, goal)
+        scored = on_chart(samples.series("Moth", "comedy", counts), typical, goal)
         expect F64(scored.cautious) / 1000.0 <= scored.expected
         found.push(scored.cautious)
       }
@@ -161,7 +172,7 @@ test "under any pattern, a score is never above the best guess" (seed: u16) {
     typical = any_pattern(edit rng)
     series = samples.series("Moth", "comedy", any_counts(edit rng))
     for goal in [10, possible_goals[rng.below(4)]] {
-      found = score(series, typical, goal)
+      found = on_chart(series, typical, goal)
       expect F64(found.cautious) / 1000.0 <= found.expected
     }
   }
