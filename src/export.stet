@@ -66,9 +66,9 @@ fn typical_groups(chart: Chart) -> List<TypicalGroup> {
 
 fn front_page_of(page: Page) -> FrontPage {
   FrontPage {
-    seats: page.request.seats,
-    new_seats: page.request.new_seats,
-    per_genre: page.request.per_genre,
+    seats: page.request.plan.seats,
+    new_seats: page.request.plan.new_seats,
+    per_genre: page.request.plan.per_genre,
     seated: page.seated.map(seat => SeatedSeries {
       rank: seat.place.rank,
       tied: seat.place.is_tied,
@@ -114,9 +114,9 @@ spec fn shows_drops(shown: [EpisodeDrop], drops: [Drop]) -> Bool {
 }
 
 spec fn shows_page(shown: FrontPage, page: Page) -> Bool {
-  shown.seats == page.request.seats
-    and shown.new_seats == page.request.new_seats
-    and shown.per_genre == page.request.per_genre
+  shown.seats == page.request.plan.seats
+    and shown.new_seats == page.request.plan.new_seats
+    and shown.per_genre == page.request.plan.per_genre
     and shown.seated.size == page.seated.size
     and every at, seat in page.seated {
       item = shown.seated[at]

@@ -4,16 +4,10 @@ import ./chart { Chart }
 import ./counts { Series }
 import ./ranking { Place }
 import ./releases
-import ./seating { Candidate, GenreLimit, Plan, Seats }
+import ./seating { Candidate, Plan }
 import ./waiting { Days }
 
-pub data Request {
-  seats: Seats,
-  new_seats: Seats,
-  per_genre: GenreLimit? = none,
-  new_days: Days,
-  stall_days: Days,
-} where new_seats <= seats
+pub data Request { plan: Plan, new_days: Days, stall_days: Days }
 
 pub data Stalled { place: Place, last_release: Date }
 
@@ -48,9 +42,7 @@ pub fn page(chart: Chart, catalog: Map<Text, Series>, request: Request) -> Page 
   // All the others compete for the seats that were asked for.
   claim any seating.seat(given, plan) returned seated {
     identical(result.seated, seated)
-      and plan.seats == request.seats
-      and plan.new_seats == request.new_seats
-      and plan.per_genre == request.per_genre
+      and plan == request.plan
       and identical(
         given.map(one => one.place),
         chart.places.filter(place => not is_stalled(place, chart, catalog, request.stall_days)),
@@ -98,6 +90,5 @@ pub fn page(chart: Chart, catalog: Map<Text, Series>, request: Request) -> Page 
     }
   }
 
-  plan = Plan { seats: request.seats, new_seats: request.new_seats, per_genre: request.per_genre }
-  Page { request, seated: seating.seat(candidates, plan), stalled }
+  Page { request, seated: seating.seat(candidates, request.plan), stalled }
 }

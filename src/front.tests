@@ -20,10 +20,10 @@ fn Line.row(self) -> Text {
   episode_row("{@title}", @genre, @episode, @started, @continued, "2026-01-05", "{days_ago(@age)}")
 }
 
-fn chart_and_page(lines: [Line], request: Request) -> (Chart, Page) {
+fn chart_and_page(lines: [Line], plan: Plan) -> (Chart, Page) {
   catalog = counts.read(header + lines.map(line => line.row()).join(""))
   chart = charts.build(catalog, usual_cutoff())
-  made = page(chart, catalog, request)
+  made = page(chart, catalog, Request { plan, new_days: 90, stall_days: 60 })
   (chart, made)
 }
 
@@ -43,9 +43,9 @@ fn drawn_lines(edit rng: random.Rng) -> List<Line> {
   lines
 }
 
-fn drawn_request(edit rng: random.Rng) -> Request {
+fn drawn_plan(edit rng: random.Rng) -> Plan {
   seats = 1 + rng.below(6)
-  Request { seats, new_seats: rng.below(seats + 1), new_days: 90, stall_days: 60 }
+  Plan { seats, new_seats: rng.below(seats + 1), per_genre: none }
 }
 
 // How a ranked series stands for the front page, worked out from the rows alone.
@@ -69,8 +69,8 @@ fn Standing.score(self) -> Int { @place.entry.score.cautious }
 
 // Makes the page, and checks what holds with or without a genre limit. Returns the series that
 // haven't stalled, and those of them that are on the page.
-fn checked_seating(lines: [Line], request: Request) -> (List<Standing>, List<Standing>) {
-  (chart, made) = chart_and_page(lines, request)
+fn checked_seating(lines: [Line], plan: Plan) -> (List<Standing>, List<Standing>) {
+  (chart, made) = chart_and_page(lines, plan)
   ranked = chart.places.map(place => standing_of(place, lines, chart.goal))
   expect made.stalled == ranked
     .filter(each => each.has_stalled)
@@ -82,7 +82,7 @@ fn checked_seating(lines: [Line], request: Request) -> (List<Standing>, List<Sta
   expect made.seated == on.map(each => Candidate { place: each.place, is_newcomer: each.is_new })
 
   expect on.count(each => each.qualifies)
-    >= min(request.new_seats, active.count(each => each.qualifies))
+    >= min(plan.new_seats, active.count(each => each.qualifies))
 
   (active, on)
 }
@@ -91,14 +91,13 @@ test "on drawn platforms, the stalled are listed and the others are seated fairl
   set_time_limit(120s)
   var rng = random.new(seed)
   lines = drawn_lines(edit rng)
-  request = drawn_request(edit rng)
-  (active, on) = checked_seating(lines, request)
-  expect on.size >= min(request.seats, active.size)
+  plan = drawn_plan(edit rng)
+  (active, on) = checked_seating(lines, plan)
+  expect on.size >= min(plan.seats, active.size)
   for off in active.filter(each => not on.has(each)) {
     for other in on.filter(each => each.score() <= off.score()) {
       expect other.qualifies and not off.qualifies
-      expect active.count(each => each.qualifies and each.score() > other.score())
-        < request.new_seats
+      expect active.count(each => each.qualifies and each.score() > other.score()) < plan.new_seats
     }
   }
 }
@@ -113,16 +112,16 @@ test "on drawn platforms, a genre limit leaves off only those whose genre is ful
   var rng = random.new(seed)
   lines = in_two_genres(drawn_lines(edit rng))
   limit = 1 + rng.below(2)
-  request = Request { ..drawn_request(edit rng), per_genre: limit }
-  (active, on) = checked_seating(lines, request)
+  plan = Plan { ..drawn_plan(edit rng), per_genre: limit }
+  (active, on) = checked_seating(lines, plan)
   for off in active.filter(each => not on.has(each)) {
     genre = off.place.entry.genre
     better = on.count(each => each.place.entry.genre == genre and each.score() > off.score())
     if better >= limit { continue }
-    expect on.size >= request.seats
+    expect on.size >= plan.seats
     for other in on.filter(each => each.score() <= off.score()) {
       expect other.qualifies and not off.qualifies
-      expect on.count(each => each.qualifies and each.score() > other.score()) < request.new_seats
+      expect on.count(each => each.qualifies and each.score() > other.score()) < plan.new_seats
     }
   }
 }
@@ -131,9 +130,9 @@ test "a genre limit changes nothing outside the front page" (seed: u16) {
   set_time_limit(120s)
   var rng = random.new(seed)
   lines = in_two_genres(drawn_lines(edit rng))
-  request = drawn_request(edit rng)
-  (chart, unlimited) = chart_and_page(lines, request)
-  (limited_chart, limited) = chart_and_page(lines, Request { ..request, per_genre: 1 })
+  plan = drawn_plan(edit rng)
+  (chart, unlimited) = chart_and_page(lines, plan)
+  (limited_chart, limited) = chart_and_page(lines, Plan { ..plan, per_genre: 1 })
 
   (_, some(after)) = report.text(chart, unlimited).cut_text("Ranked by") else panic("it's printed")
   expect report.text(limited_chart, limited).ends_with(after)
@@ -147,10 +146,10 @@ test "the order of the rows makes no difference to the page" (seed: u16) {
   set_time_limit(120s)
   var rng = random.new(seed)
   lines = drawn_lines(edit rng)
-  request = drawn_request(edit rng)
+  plan = drawn_plan(edit rng)
   var shuffled = copy lines
   rng.shuffle(edit shuffled)
-  expect chart_and_page(shuffled, request) == chart_and_page(lines, request)
+  expect chart_and_page(shuffled, plan) == chart_and_page(lines, plan)
 }
 
 test "a well-read episode past the ninth doesn't earn a kept seat" {
@@ -161,15 +160,15 @@ test "a well-read episode past the ninth doesn't earn a kept seat" {
     Line { ..line, title: 2, started: 500, continued: 400 },
     Line { ..line, title: 2, episode: 2, age: 100 },
   ]
-  request = Request { seats: 1, new_seats: 1, new_days: 90, stall_days: 60 }
-  expect chart_and_page(lines, request).1.seated.map(seat => seat.place.entry.series) == ["2"]
+  plan = Plan { seats: 1, new_seats: 1, per_genre: none }
+  expect chart_and_page(lines, plan).1.seated.map(seat => seat.place.entry.series) == ["2"]
 }
 
 test "a front page changes nothing else in the text or the JSON" (seed: u16) {
   set_time_limit(120s)
   var rng = random.new(seed)
   lines = drawn_lines(edit rng)
-  (chart, made) = chart_and_page(lines, drawn_request(edit rng))
+  (chart, made) = chart_and_page(lines, drawn_plan(edit rng))
 
   var sections = report.text(chart, made).split_text("\n\n").map(section => "{section}")
   expect sections.remove(4).starts_with("Stalled before")

@@ -10,7 +10,7 @@ import ./counts
 import ./export
 import ./front
 import ./report
-import ./seating { GenreLimit, Seats }
+import ./seating { GenreLimit, Plan, Seats }
 import ./waiting { Cutoff, Days }
 
 type PageSeats = Int where it >= 1
@@ -49,9 +49,7 @@ Options is cli.Cli {
 fn Options.front_request(self) -> front.Request? {
   seats = try @seats
   front.Request {
-    seats,
-    new_seats: @new_seats else (seats / 2),
-    per_genre: @per_genre,
+    plan: Plan { seats, new_seats: @new_seats else (seats / 2), per_genre: @per_genre },
     new_days: @new_days else 90,
     stall_days: @stall_days else 60,
   }
@@ -97,9 +95,9 @@ fn main() -> u8 {
       and last counts.read returned accepted
       and identical(catalog, accepted)
       and last cli.read<Options> returned asked
-      and asked.seats == request.seats
-      and request.new_seats == (asked.new_seats else request.seats.floor_div(2))
-      and request.per_genre == asked.per_genre
+      and asked.seats == request.plan.seats
+      and request.plan.new_seats == (asked.new_seats else request.plan.seats.floor_div(2))
+      and request.plan.per_genre == asked.per_genre
       and request.new_days == (asked.new_days else 90)
       and request.stall_days == (asked.stall_days else 60)
   }

@@ -77,12 +77,10 @@ fn front_section(page: Page) -> Text {
     lines.size > 0 and shows_seated(lines[1..], page.seated) and result.ends_with(laid_out)
   }
 
-  seats = page.request.seats.with_noun("seat", "seats")
-  var title =
-    "Front page, with {page.request.new_seats.with_commas()} of {seats} kept for newcomers"
-  if page.request.per_genre is some(limit) {
-    title += " and a genre limit of {limit.with_commas()}"
-  }
+  plan = page.request.plan
+  seats = plan.seats.with_noun("seat", "seats")
+  var title = "Front page, with {plan.new_seats.with_commas()} of {seats} kept for newcomers"
+  if plan.per_genre is some(limit) { title += " and a genre limit of {limit.with_commas()}" }
 
   section(
     title,
