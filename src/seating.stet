@@ -1,4 +1,6 @@
 // Shares out the front page's seats, first the kept ones and then the open ones.
+part seating_proofs
+
 import ./genres
 import ./ranking { Place }
 
@@ -89,6 +91,7 @@ fn passing_score(rivals: [Candidate], seats: Seats) -> Int {
 
   claim rivals.count(rival => rival.score() >= result) >= min(seats, rivals.size)
 
+  // With no seats, no score is enough. With more seats than rivals, any score is.
   if seats == 0 { return Int.max_value() }
   if seats > rivals.size { return 0 }
   best_first = rivals.sorted_by(rival => -rival.score())
@@ -164,57 +167,47 @@ fn bar_for(rivals: [Candidate], seats: Seats, per_genre: GenreLimit?) -> Bar {
   Bar { overall: passing_score(with_room, seats), by_genre }
 }
 
-// The scores that win a kept seat, within the limit or in spite of it.
-data KeptBar { within_limit: Bar, despite_limit: Int }
+// The scores that win a kept seat. There's one in spite of the limit only once that has given way.
+data KeptBar { within_limit: Bar, despite_limit: Int? = none }
 
 fn Candidate.has_kept_seat(self, bar: KeptBar) -> Bool {
-  @qualifies() and (@clears(bar.within_limit) or @score() >= bar.despite_limit)
+  @qualifies()
+    and (@clears(bar.within_limit) or (bar.despite_limit is some(lowest) and @score() >= lowest))
 }
 
-// If the limit gives way, the kept seats that are left go to the best of those that it passed over.
-fn kept_bar(candidates: [Candidate], plan: Plan, gives_way: Bool) -> KeptBar {
-  claim every one in candidates {
-    one.has_kept_seat(result) == wins_kept(one, candidates, plan, gives_way)
-  }
+spec fn has_given_way(bar: KeptBar) -> Bool { bar.despite_limit is not none }
 
-  claim if gives_way or plan.per_genre is none {
-    candidates.count(one => one.has_kept_seat(result))
-      >= min(plan.new_seats, candidates.count(one => is_qualified(one)))
+// The bar picks out just those who win a kept seat.
+spec fn is_kept_bar(bar: KeptBar, candidates: [Candidate], plan: Plan) -> Bool {
+  kept = candidates.filter(one => one.has_kept_seat(bar))
+  every one in candidates {
+    one.has_kept_seat(bar) == wins_kept(one, candidates, plan, has_given_way(bar))
   }
+    // Only a limit that holds can cost the newcomers any of their seats.
+    and if has_given_way(bar) or plan.per_genre is none {
+      kept.size >= min(plan.new_seats, candidates.count(one => is_qualified(one)))
+    }
+    // Whoever qualifies and loses has a full genre, or is behind all who win.
+    and every one in candidates {
+      not is_qualified(one)
+        or one.has_kept_seat(bar)
+        or is_genre_full(one, kept, plan.per_genre)
+        or every other in kept { beats(other, one) }
+    }
+}
 
-  claim every one in candidates {
-    kept = candidates.filter(other => other.has_kept_seat(result))
-    not is_qualified(one)
-      or one.has_kept_seat(result)
-      or is_genre_full(one, kept, plan.per_genre)
-      or every other in kept { beats(other, one) }
-  }
+// The first step, which gives out the kept seats within the genre limit.
+fn kept_bar(candidates: [Candidate], plan: Plan) -> KeptBar {
+  claim not has_given_way(result) and is_kept_bar(result, candidates, plan)
 
   qualified = candidates.filter(one => one.qualifies())
   within_limit = bar_for(qualified, plan.new_seats, plan.per_genre)
-  losers = qualified.filter(one => not one.clears(within_limit))
-  untaken = max(plan.new_seats - (qualified.size - losers.size), 0)
-  despite_limit = passing_score(losers, if gives_way { untaken } else { 0 })
-  spec bar = KeptBar { within_limit, despite_limit }
+  spec bar = KeptBar { within_limit }
 
-  // The kept seats are those won within the limit, and those that the best of the losers take.
+  // Those with a kept seat are the qualified who clear the bar.
   prove identical(qualified, candidates.filter(one => is_qualified(one)))
   spec taken = qualified.count(one => one.clears(within_limit))
-  prove taken == qualified.size - losers.size
-  prove every one in qualified {
-    qualified.count(
-      other => wins(other, qualified, plan.new_seats, plan.per_genre) or beats(other, one)
-    ) == taken + losers.count(other => beats(other, one))
-  }
-
-  prove every one in qualified {
-    one.clears(within_limit)
-      or (one.score() >= despite_limit)
-        == (gives_way and taken + losers.count(other => beats(other, one)) < plan.new_seats)
-  }
-
-  prove candidates.count(one => one.has_kept_seat(bar))
-    == taken + losers.count(one => one.score() >= despite_limit)
+  prove candidates.count(one => one.has_kept_seat(bar)) == taken
   prove if plan.per_genre is none { taken >= min(plan.new_seats, qualified.size) }
   prove every one in qualified {
     if is_genre_full(one, qualified.filter(other => other.clears(within_limit)), plan.per_genre) {
@@ -222,12 +215,28 @@ fn kept_bar(candidates: [Candidate], plan: Plan, gives_way: Bool) -> KeptBar {
     }
   }
 
-  KeptBar { within_limit, despite_limit }
+  KeptBar { within_limit }
 }
 
-fn seat_in_two_steps(candidates: [Candidate], plan: Plan, gives_way: Bool) -> List<Candidate> {
-  claim identical(result, winners(candidates, plan, gives_way))
-  claim if gives_way or plan.per_genre is none {
+// Gives the kept seats that are left to the best of those that the limit passed over.
+fn give_way(held: KeptBar, candidates: [Candidate], plan: Plan) -> KeptBar {
+  proved require not has_given_way(held) and is_kept_bar(held, candidates, plan)
+
+  claim has_given_way(result) and is_kept_bar(result, candidates, plan)
+
+  losers = candidates.filter(one => one.qualifies() and not one.has_kept_seat(held))
+  untaken = max(plan.new_seats - candidates.count(one => one.has_kept_seat(held)), 0)
+  lowest = passing_score(losers, untaken)
+  proof best_losers_win(held, lowest, losers, candidates, plan)
+  KeptBar { ..held, despite_limit: lowest }
+}
+
+// The second step, which adds the winners of the open seats to those of the kept ones.
+fn fill_page(candidates: [Candidate], plan: Plan, for_kept: KeptBar) -> List<Candidate> {
+  proved require is_kept_bar(for_kept, candidates, plan)
+
+  claim identical(result, winners(candidates, plan, has_given_way(for_kept)))
+  claim if has_given_way(for_kept) or plan.per_genre is none {
     result.count(one => is_qualified(one))
       >= min(plan.new_seats, candidates.count(one => is_qualified(one)))
   }
@@ -238,17 +247,17 @@ fn seat_in_two_steps(candidates: [Candidate], plan: Plan, gives_way: Bool) -> Li
       or is_genre_full(one, result, plan.per_genre)
       or (result.size >= plan.seats and every other in result {
         beats(other, one)
-          or (wins_kept(other, candidates, plan, gives_way) and not is_qualified(one))
+          or (wins_kept(other, candidates, plan, has_given_way(for_kept)) and not is_qualified(one))
       })
   }
 
-  for_kept = kept_bar(candidates, plan, gives_way)
   remaining = candidates.filter(one => not one.has_kept_seat(for_kept))
   taken = min(plan.new_seats, candidates.size - remaining.size)
   for_open = bar_for(remaining, plan.seats - taken, plan.per_genre)
   seated = candidates.filter(one => one.has_kept_seat(for_kept) or one.clears(for_open))
 
   // The page is the two steps' winners, so a genre that's full in either is full on the page.
+  spec gives_way = has_given_way(for_kept)
   spec kept = candidates.filter(one => one.has_kept_seat(for_kept))
   spec open = remaining.filter(one => one.clears(for_open))
   prove kept.size + remaining.size == candidates.size
@@ -303,11 +312,11 @@ pub fn seat(candidates: [Candidate], plan: Plan) -> List<Candidate> {
     }
   }
 
-  seated = seat_in_two_steps(candidates, plan, gives_way: false)
+  held = kept_bar(candidates, plan)
+  seated = fill_page(candidates, plan, held)
   owed = min(plan.new_seats, candidates.count(one => one.qualifies()))
-  if seated.count(one => one.qualifies()) < owed {
-    return seat_in_two_steps(candidates, plan, gives_way: true)
-  }
+  if seated.count(one => one.qualifies()) >= owed { return seated }
 
-  seated
+  // The genre limit has cost newcomers a seat that was kept for them.
+  fill_page(candidates, plan, give_way(held, candidates, plan))
 }
