@@ -116,7 +116,6 @@ spec fn is_score_of(score: Score, series: Evidence, typical: Pattern, goal: Goal
 }
 
 fn entry_of(series: Evidence, score: Score) -> Entry {
-  claim result.series == series.name
   claim describes(result, series)
   claim identical(result.score, score)
 

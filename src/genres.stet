@@ -109,7 +109,8 @@ fn pool_of(all_series: [Evidence], group: Group, min_settled: Int) -> Pool {
 }
 
 fn learn_platform_group(all_series: [Evidence], group: Group, previous: Beta) -> Beta {
-  // A handful of readers has no say in a group that has a well-read episode.
+  // A handful of readers has no say in a group that has a well-read episode. The rule below covers
+  // this, but it's the harm, which has to be ruled out however outliers come to be handled.
   claim before fit.pattern(tallies, _) {
     if all_series.any(series => has_well_read(series, group)) { tallies.all(is_well_read) }
   }
@@ -166,8 +167,10 @@ fn learn_platform(all_series: [Evidence]) -> Pattern {
 }
 
 fn learn_genre_group(members: [Evidence], group: Group, platform: Beta) -> Beta {
-  // A handful of readers can't give a genre a pattern of its own, and has no say in one.
+  // A handful of readers can't give a genre a pattern of its own.
   claim if members.count(series => has_well_read(series, group)) < 3 { identical(result, platform) }
+
+  // Nor has it a say in one. As for the platform, this states the harm apart from the rule below.
   claim before fit.pattern(tallies, _) { tallies.all(is_well_read) }
 
   // Three series with well-read episodes do give it one, even if those are outliers. It's fitted

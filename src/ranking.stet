@@ -47,47 +47,24 @@ fn place_of(entry: Entry, in_order: [Entry]) -> Place {
 
 // Tied series are listed by name, which has no effect on their rank.
 pub fn rank(entries: [Entry]) -> List<Place> {
+  // Each entry gets one place, and the right one.
   claim is_permutation(result.map(place => place.entry), entries)
+  claim is_ranked(result)
+
+  // The permutation covers this, but the chart's proof needs it name by name.
   claim every name: Text {
     result.count(place => place.entry.series == name)
       == entries.count(entry => entry.series == name)
   }
 
-  claim every place in result {
-    place.rank == 1 + entries.count(other => other.score.cautious > place.entry.score.cautious)
-  }
-
-  claim every place in result {
-    place.is_tied
-      == (entries.count(other => other.score.cautious == place.entry.score.cautious) > 1)
-  }
-
-  claim every i in 1..result.size {
-    result[i - 1].entry.score.cautious >= result[i].entry.score.cautious
-  }
-
-  // No series is ranked behind one that it equals or beats.
+  // No series is ranked behind one that it equals or beats. This states the harm without is_ranked,
+  // so that it would catch a slip there.
   claim every a in result {
     every b in result {
       (a.rank <= b.rank) == (a.entry.score.cautious >= b.entry.score.cautious)
     }
   }
 
-  claim is_ranked(result) by { same_scores(result, entries) }
-
   in_order = entries.sorted_by(entry => (-entry.score.cautious, entry.series[..]))
   in_order.map(entry => place_of(entry, in_order))
-}
-
-// Counting scores among the places is the same as counting them among the entries.
-proof fn same_scores(places: [Place], entries: [Entry]) {
-  require is_permutation(places.map(place => place.entry), entries)
-
-  claim every place in places {
-    score = place.entry.score.cautious
-    places.count(other => other.entry.score.cautious > score)
-        == entries.count(other => other.score.cautious > score)
-      and places.count(other => other.entry.score.cautious == score)
-        == entries.count(other => other.score.cautious == score)
-  }
 }

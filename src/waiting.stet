@@ -114,25 +114,9 @@ pub spec fn is_evidence_of(found: Evidence, series: Series, cutoff: Cutoff) -> B
 
 pub fn evidence(name: Str, series: Series, cutoff: Cutoff) -> Evidence {
   claim result.name == name
-  claim every number, _ in series.episodes {
-    result.episodes.count(tallied => tallied.number == number) == 1
-  }
-
   claim is_evidence_of(result, series, cutoff)
   claim every i in 1..result.episodes.size {
     result.episodes[i - 1].number <= result.episodes[i].number
-  }
-
-  claim every number, episode in series.episodes {
-    any tallied in result.episodes {
-      tallied.number == number
-        and (tallied.tally.settled() > 0) == has_settled_reader(episode, cutoff)
-    }
-  }
-
-  claim every tallied in result.episodes {
-    series.episodes.get(tallied.number) is some(episode)
-      and (tallied.tally.settled() > 0) == has_settled_reader(episode, cutoff)
   }
 
   episodes = series.episodes.map((number, episode) => TalliedEpisode {
