@@ -66,5 +66,17 @@ pub fn rank(entries: [Entry]) -> List<Place> {
   }
 
   in_order = entries.sorted_by(entry => (-entry.score.cautious, entry.series[..]))
-  in_order.map(entry => place_of(entry, in_order))
+  places = in_order.map(entry => place_of(entry, in_order))
+
+  // Counting scores among the places is the same as counting them among the entries. Saying so
+  // keeps the proof quick and steady.
+  prove every place in places {
+    score = place.entry.score.cautious
+    places.count(other => other.entry.score.cautious > score)
+        == in_order.count(other => other.score.cautious > score)
+      and places.count(other => other.entry.score.cautious == score)
+        == in_order.count(other => other.score.cautious == score)
+  }
+
+  places
 }
